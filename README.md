@@ -1,0 +1,3 @@
+# alike
+
+Finds items that play similar roles in a typed network, by counting the paths between them.
