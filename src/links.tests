@@ -1,0 +1,28 @@
+const first = Hop { relation: 0, is_backward: false }
+const second = Hop { relation: 1, is_backward: false }
+
+test "a link can be followed backward, but only by its own relation" {
+  var links = Links.new()
+  links.set(first, 1, 2, 3)
+  expect links.count(first, 1, 2) == 3 and links.count(first.reversed(), 2, 1) == 3
+  expect links.count(first, 2, 1) == 0 and links.count(second, 1, 2) == 0
+}
+
+test "a removed link leaves nothing behind" {
+  var links = Links.new()
+  links.set(first, 1, 2, 3)
+  links.set(first, 1, 2, 0)
+  links.set(second, 4, 5, 0)
+  expect links.rows.is_empty()
+}
+
+test "counts multiply along a route, and add up across routes" {
+  var links = Links.new()
+  links.set(first, 0, 1, 2)
+  links.set(first, 0, 2, 1)
+  links.set(second, 1, 3, 5)
+  links.set(second, 2, 3, 1)
+  expect links.product_row([first, second], 0) == Map.of_pairs([(3, 11)])
+  expect links.product_row([second.reversed(), first.reversed()], 3) == Map.of_pairs([(0, 11)])
+  expect links.product_row([second, first], 0).is_empty()
+}
