@@ -2,9 +2,76 @@
 
 pub module
 
+import ./src/catalog { Catalog }
+import ./src/links { Hop, Links }
 import ./src/patterns
+import ./src/rows { Count, NodeId, dot, too_many }
 
+pub type Node = catalog.Node
+pub type NameError = catalog.NameError
 pub type Relation = patterns.Relation
 pub type Step = patterns.Step
 pub type Pattern = patterns.Pattern
 pub type PatternError = patterns.PatternError
+
+pub type LinkCount = Int where it >= 0
+
+// There are more paths between these two nodes than an Int can hold. They may be the same node.
+pub data Overflow { pattern: Pattern, from: Text, to: Text }
+
+Overflow is Shown {
+  fn text(self) -> Text {
+    "there are too many {@pattern} paths from {@from} to {@to} to count"
+  }
+}
+
+pub type Network { catalog: Catalog, links: Links }
+
+pub fn Network.new() -> Network { Network { catalog: Catalog.new(), links: Links.new() } }
+
+// Adds a node, unless it's already there.
+pub fn Network.add_node(edit self, node_type: Str, name: Str) {
+  @catalog.add_node(Node { node_type, name })
+}
+
+// Adds a kind of link from one node type to another, unless it's already there, and returns it.
+pub fn Network.add_relation(edit self, name: Str, from: Str, to: Str) -> Relation fails NameError {
+  relation = Relation { name, from, to }
+  @catalog.add_relation(relation)
+  relation
+}
+
+// Sets how many links of a relation lead from one node to another, in place of any that did before.
+// A path that could take any of n links counts as n paths.
+pub fn Network.set_link(edit self, relation: Relation, from: Str, to: Str, count: LinkCount = 1)
+    fails NameError {
+  (hop, start, end) = @find_link(relation, from, to)
+  @links.set(hop, start, end, u64(count))
+}
+
+// Removes all the links of a relation from one node to another, if there are any.
+pub fn Network.remove_link(edit self, relation: Relation, from: Str, to: Str) fails NameError {
+  @set_link(relation, from, to, 0)
+}
+
+pub fn Network.link_count(self, relation: Relation, from: Str, to: Str) -> Int fails NameError {
+  (hop, start, end) = @find_link(relation, from, to)
+  Int(@links.count(hop, start, end))
+}
+
+// Counts the paths that follow a pattern from one node to another. A path may revisit a node.
+pub fn Network.count_paths(edit self, pattern: Pattern, from: Str, to: Str) -> Int
+    fails NameError | Overflow {
+  hops = @catalog.outward_hops(pattern)
+  start = @catalog.node_id(pattern.node_type(), from)
+  end = @catalog.node_id(pattern.node_type(), to)
+  count = dot(@links.product_row(hops, start), @links.product_row(hops, end))
+  if count == too_many { fail Overflow { pattern, from, to } }
+  Int(count)
+}
+
+fn Network.find_link(self, relation: Relation, from: Str, to: Str) -> (Hop, NodeId, NodeId)
+    fails NameError {
+  hop = Hop { relation: @catalog.relation_id(relation), is_backward: false }
+  (hop, @catalog.node_id(relation.from, from), @catalog.node_id(relation.to, to))
+}

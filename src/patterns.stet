@@ -3,6 +3,10 @@
 // A kind of link, such as "writes" from "author" to "paper". `from` and `to` are node types.
 pub data Relation { name: Text, from: Text, to: Text }
 
+pub Relation is Shown {
+  fn text(self) -> Text { "{@name} ({@from} to {@to})" }
+}
+
 // A relation, and the direction in which a path follows its links.
 pub data Step { relation: Relation, is_backward: Bool }
 

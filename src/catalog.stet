@@ -1,0 +1,60 @@
+// Gives numbers to a network's nodes and relations, and refuses names that it doesn't know.
+
+import ./links { Hop }
+import ./patterns { Pattern, Relation }
+import ./rows { NodeId }
+
+// Nodes of different types may have the same name.
+pub data Node { node_type: Text, name: Text }
+
+pub Node is Shown {
+  fn text(self) -> Text { "{@node_type} {@name}" }
+}
+
+pub type NameError =
+  | unknown_node(Node)
+  | unknown_relation(Relation)
+  // This relation already has the name, and joins other node types.
+  | name_taken(Relation)
+
+NameError is Shown {
+  fn text(self) -> Text {
+    match self {
+      :unknown_node(node) => "the network has no {node}"
+      :unknown_relation(relation) => "the network has no relation {relation}"
+      :name_taken(relation) => "that name is taken by the relation {relation}"
+    }
+  }
+}
+
+// Nothing is ever removed, so a position in `nodes` or `relations` serves as a number.
+pub type Catalog { nodes: Set<Node>, relations: Map<Text, Relation> }
+
+pub fn Catalog.new() -> Catalog { Catalog { nodes: Set(), relations: Map() } }
+
+pub fn Catalog.add_node(edit self, take node: Node) { @nodes.put(node) }
+
+pub fn Catalog.add_relation(edit self, relation: Relation) fails NameError {
+  known = @relations.get_or_insert(relation.name, relation)
+  if known != relation { fail :name_taken(known) }
+}
+
+pub fn Catalog.node(self, id: NodeId) -> read Node { @nodes.key_at(id) }
+
+pub fn Catalog.node_id(self, node_type: Str, name: Str) -> NodeId fails NameError {
+  node = Node { node_type, name }
+  @nodes.position(node) else fail :unknown_node(node)
+}
+
+pub fn Catalog.relation_id(self, relation: Relation) -> Size fails NameError {
+  id = @relations.position(relation.name) else fail :unknown_relation(relation)
+  if @relations.value_at(id) != relation { fail :unknown_relation(relation) }
+  id
+}
+
+// The hops from a pattern's start to its middle.
+pub fn Catalog.outward_hops(self, pattern: Pattern) -> List<Hop> fails NameError {
+  pattern.outward.map(step => {
+    Hop { relation: @relation_id(step.relation), is_backward: step.is_backward }
+  })
+}
