@@ -3,9 +3,10 @@
 pub module
 
 import ./src/catalog { Catalog }
-import ./src/links { Hop, Links }
+import ./src/counter { Counter }
+import ./src/links { Hop }
 import ./src/patterns
-import ./src/rows { Count, NodeId, dot, too_many }
+import ./src/rows { NodeId, too_many }
 
 pub type Node = catalog.Node
 pub type NameError = catalog.NameError
@@ -25,9 +26,17 @@ Overflow is Shown {
   }
 }
 
-pub type Network { catalog: Catalog, links: Links }
+// Queries edit a network, because they fill its cache. The cache never changes an answer.
+pub type Network { catalog: Catalog, counter: Counter }
 
-pub fn Network.new() -> Network { Network { catalog: Catalog.new(), links: Links.new() } }
+// `cache_limit` is the most counts that cached rows of products may hold. They start over when
+// they're full.
+pub fn Network.new(cache_limit: Size = 20_000_000) -> Network {
+  Network { catalog: Catalog.new(), counter: Counter(cache_limit) }
+}
+
+// Frees the cache's memory.
+pub fn Network.clear_cache(edit self) { @counter.clear_cache() }
 
 // Adds a node, unless it's already there.
 pub fn Network.add_node(edit self, node_type: Str, name: Str) {
@@ -46,7 +55,7 @@ pub fn Network.add_relation(edit self, name: Str, from: Str, to: Str) -> Relatio
 pub fn Network.set_link(edit self, relation: Relation, from: Str, to: Str, count: LinkCount = 1)
     fails NameError {
   (hop, start, end) = @find_link(relation, from, to)
-  @links.set(hop, start, end, u64(count))
+  @counter.set_link(hop, start, end, u64(count))
 }
 
 // Removes all the links of a relation from one node to another, if there are any.
@@ -56,7 +65,7 @@ pub fn Network.remove_link(edit self, relation: Relation, from: Str, to: Str) fa
 
 pub fn Network.link_count(self, relation: Relation, from: Str, to: Str) -> Int fails NameError {
   (hop, start, end) = @find_link(relation, from, to)
-  Int(@links.count(hop, start, end))
+  Int(@counter.links.count(hop, start, end))
 }
 
 // Counts the paths that follow a pattern from one node to another. A path may revisit a node.
@@ -65,7 +74,7 @@ pub fn Network.count_paths(edit self, pattern: Pattern, from: Str, to: Str) -> I
   hops = @catalog.outward_hops(pattern)
   start = @catalog.node_id(pattern.node_type(), from)
   end = @catalog.node_id(pattern.node_type(), to)
-  count = dot(@links.product_row(hops, start), @links.product_row(hops, end))
+  count = @counter.count(hops, start, end)
   if count == too_many { fail Overflow { pattern, from, to } }
   Int(count)
 }

@@ -55,9 +55,10 @@ pub fn Model.count_paths(self, outward: [Step], from: Str, to: Str) -> Int? {
   total.to_integer().to_int()
 }
 
-// Builds a network from scratch. It adds everything in a random order, which mustn't matter.
+// Builds a network from scratch. The order and the cache's size are random, and mustn't matter.
 pub fn Model.network(self, edit rng: random.Rng) -> Network {
-  var network = Network(), shuffled_names = copy names, links = @links.keys()
+  var network = Network(cache_limit: pick(edit rng, [0, 8, 1000, 1000]))
+  var shuffled_names = copy names, links = @links.keys()
   for node_type in ["author", "paper", "venue"] {
     rng.shuffle(edit shuffled_names)
     for name in shuffled_names { network.add_node(node_type, name) }

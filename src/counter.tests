@@ -1,0 +1,66 @@
+const writes = Hop { relation: 0, is_backward: false }
+const appears_in = Hop { relation: 1, is_backward: false }
+const cites = Hop { relation: 2, is_backward: false }
+const to_venue: List<Hop> = [writes, appears_in]
+
+// Authors 0 to 2 each wrote one of the papers 10 to 12, which all appear in venue 20.
+fn three_authors(cache_limit: Size = 100) -> Counter {
+  var counter = Counter(cache_limit)
+  for author in 0..3 {
+    counter.set_link(writes, author, 10 + author, 1)
+    counter.set_link(appears_in, 10 + author, 20, 1)
+  }
+
+  for author in 0..3 { _ = counter.row(to_venue, author) }
+  counter
+}
+
+fn Counter.cached_authors(edit self) -> List<NodeId> {
+  @forget_stale()
+  product = @products.get(to_venue) else return []
+  product.rows.keys().sorted()
+}
+
+test "a change drops only the rows whose paths can reach it" {
+  var counter = three_authors()
+  counter.set_link(appears_in, 11, 20, 5)
+  expect counter.cached_authors() == [0, 2]
+  expect counter.count(to_venue, 0, 1) == 5
+}
+
+test "another relation's link, or one that's set to what it was, drops nothing" {
+  var counter = three_authors()
+  counter.set_link(cites, 10, 11, 1)
+  counter.set_link(writes, 0, 10, 1)
+  expect counter.cached_authors() == [0, 1, 2]
+}
+
+test "a row is dropped even if the way to a changed link is then removed too" {
+  var counter = three_authors()
+  counter.set_link(appears_in, 11, 20, 0)
+  counter.set_link(writes, 1, 11, 0)
+  expect counter.count(to_venue, 0, 1) == 0
+}
+
+test "a full cache starts over, and a row that's too large isn't kept" {
+  var counter = three_authors(cache_limit: 4)
+  expect counter.cached_authors() == [2]
+
+  counter = three_authors(cache_limit: 1)
+  expect counter.cached_authors() == []
+  expect counter.count(to_venue, 0, 1) == 1
+}
+
+test "a dropped row gives its room back" {
+  var counter = three_authors(cache_limit: 6)
+  counter.set_link(writes, 0, 10, 2)
+  _ = counter.row(to_venue, 0)
+  expect counter.cached_authors() == [0, 1, 2]
+}
+
+test "changes aren't noted while nothing is cached" {
+  var counter = three_authors()
+  counter.clear_cache()
+  counter.set_link(writes, 0, 10, 2)
+  expect counter.changed.is_empty() and counter.count(to_venue, 0, 1) == 2
+}
