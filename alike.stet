@@ -6,7 +6,10 @@ import ./src/catalog { Catalog }
 import ./src/counter { Counter }
 import ./src/links { Hop }
 import ./src/patterns
-import ./src/rows { NodeId, too_many }
+import ./src/rows { Count, NodeId, too_many }
+import ./src/scores
+
+pub type PathCount = scores.PathCount
 
 pub type Node = catalog.Node
 pub type NameError = catalog.NameError
@@ -14,6 +17,7 @@ pub type Relation = patterns.Relation
 pub type Step = patterns.Step
 pub type Pattern = patterns.Pattern
 pub type PatternError = patterns.PatternError
+pub type Overlap = scores.Overlap
 
 pub type LinkCount = Int where it >= 0
 
@@ -74,7 +78,28 @@ pub fn Network.count_paths(edit self, pattern: Pattern, from: Str, to: Str) -> I
   hops = @catalog.outward_hops(pattern)
   start = @catalog.node_id(pattern.node_type(), from)
   end = @catalog.node_id(pattern.node_type(), to)
-  count = @counter.count(hops, start, end)
+  exact(@counter.count(hops, start, end), pattern, from, to)
+}
+
+// How alike two nodes are by PathSim, from 0 to 1. It's the same in both directions.
+pub fn Network.likeness(edit self, pattern: Pattern, name: Str, peer: Str) -> F64
+    fails NameError | Overflow {
+  @overlap(pattern, name, peer).score()
+}
+
+// The exact counts that two nodes' likeness comes from.
+pub fn Network.overlap(edit self, pattern: Pattern, name: Str, peer: Str) -> Overlap
+    fails NameError | Overflow {
+  hops = @catalog.outward_hops(pattern)
+  node_id = @catalog.node_id(pattern.node_type(), name)
+  peer_id = @catalog.node_id(pattern.node_type(), peer)
+  own = exact(@counter.round_trips(hops, node_id), pattern, name, name)
+  peer_own = exact(@counter.round_trips(hops, peer_id), pattern, peer, peer)
+  shared = exact(@counter.count(hops, node_id, peer_id), pattern, name, peer)
+  Overlap { shared, own, peer_own }
+}
+
+fn exact(count: Count, pattern: Pattern, from: Str, to: Str) -> Int fails Overflow {
   if count == too_many { fail Overflow { pattern, from, to } }
   Int(count)
 }

@@ -7,7 +7,13 @@ import ./links { Hop, Links }
 import ./rows { Count, NodeId, Row, dot }
 
 // The parts of a product of matrices that have been needed so far.
-type Product { rows: Map<NodeId, Frozen<Row>> = Map() }
+type Product {
+  rows: Map<NodeId, Frozen<Row>> = Map(),
+
+  // The diagonal of the product times its transpose. Ranking a node's peers needs this of every
+  // candidate, and it's far smaller than their rows.
+  round_trips: Map<NodeId, Count> = Map(),
+}
 
 pub type Counter {
   pub readonly links: Links,
@@ -41,6 +47,18 @@ pub fn Counter.count(edit self, outward: [Hop], from: NodeId, to: NodeId) -> Cou
   dot(from_row.value, to_row.value)
 }
 
+// Counts the paths that follow `outward` from a node, and then come back to that node.
+pub fn Counter.round_trips(edit self, outward: [Hop], node: NodeId) -> Count {
+  @forget_stale()
+  edit product = @products.get_or_insert(outward, Product {})
+  if product.round_trips.get(node) is some(count) { return count }
+
+  row = @links.product_row(outward, node)
+  count = dot(row, row)
+  product.round_trips[node] = count
+  count
+}
+
 // Counts the paths that follow the hops from one node, by where they end.
 pub fn Counter.row(edit self, hops: [Hop], from: NodeId) -> Frozen<Row> {
   @forget_stale()
@@ -72,6 +90,7 @@ fn Counter.forget_stale(edit self) {
   if @changed.is_empty() { return }
   for hops, edit product in @products {
     for node in affected_starts(@links, @changed, hops) {
+      product.round_trips.swap_remove(node)
       if product.rows.swap_remove(node) is some(row) { @room += row.value.size + 1 }
     }
   }

@@ -1,7 +1,7 @@
 // A slow, plain model of a network, which lists every path and counts with unlimited integers. It
 // uses the package's types for names, and none of its logic.
 
-import alike { Network, Relation, Step }
+import alike { Network, Overlap, Relation, Step }
 import big { Nat }
 import random
 
@@ -54,6 +54,21 @@ pub fn Model.count_paths(self, outward: [Step], from: Str, to: Str) -> Int? {
 
   total.to_integer().to_int()
 }
+
+// Returns none if one of the three counts is too large for an Int.
+pub fn Model.overlap(self, outward: [Step], name: Str, peer: Str) -> Overlap? {
+  shared = try @count_paths(outward, name, peer)
+  own = try @count_paths(outward, name, name)
+  Overlap { shared, own, peer_own: try @count_paths(outward, peer, peer) }
+}
+
+pub fn pathsim(overlap: Overlap) -> F64 {
+  total = F64(overlap.own) + F64(overlap.peer_own)
+  if total == 0.0 { 0.0 } else { 2.0 * F64(overlap.shared) / total }
+}
+
+// The model and the package may round their last bits differently.
+pub fn is_close(a: F64, b: F64) -> Bool { (a - b).abs() <= 1e-14 * b }
 
 // Builds a network from scratch. The order and the cache's size are random, and mustn't matter.
 pub fn Model.network(self, edit rng: random.Rng) -> Network {

@@ -50,3 +50,19 @@ pub fn outputs(counts: [(Str, Str, Int)]) -> Network {
 
   network
 }
+
+// The example in the paper that introduced PathSim (Sun, Han, Yan, Yu and Wu, VLDB 2011).
+pub fn pathsim_example() -> Network {
+  outputs([
+    ("Mike", "SIGMOD", 2),
+    ("Mike", "VLDB", 1),
+    ("Jim", "SIGMOD", 50),
+    ("Jim", "VLDB", 20),
+    ("Mary", "SIGMOD", 2),
+    ("Mary", "ICDE", 1),
+    ("Bob", "SIGMOD", 2),
+    ("Bob", "VLDB", 1),
+    ("Ann", "ICDE", 1),
+    ("Ann", "KDD", 1),
+  ])
+}
