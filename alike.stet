@@ -2,6 +2,7 @@
 
 pub module
 
+import ./src/blends
 import ./src/catalog { Catalog }
 import ./src/counter { Counter }
 import ./src/links { Hop }
@@ -17,6 +18,9 @@ pub type Relation = patterns.Relation
 pub type Step = patterns.Step
 pub type Pattern = patterns.Pattern
 pub type PatternError = patterns.PatternError
+pub type Blend = blends.Blend
+pub type BlendError = blends.BlendError
+pub type Part = blends.Part
 pub type Overlap = scores.Overlap
 
 pub type LinkCount = Int where it >= 0
@@ -85,6 +89,12 @@ pub fn Network.count_paths(edit self, pattern: Pattern, from: Str, to: Str) -> I
 pub fn Network.likeness(edit self, pattern: Pattern, name: Str, peer: Str) -> F64
     fails NameError | Overflow {
   @overlap(pattern, name, peer).score()
+}
+
+// The weighted mean of two nodes' likeness by each of a blend's patterns.
+pub fn Network.blended_likeness(edit self, blend: Blend, name: Str, peer: Str) -> F64
+    fails NameError | Overflow {
+  blends.mean(blend, blend.parts.map(part => @likeness(part.pattern, name, peer)))
 }
 
 // The exact counts that two nodes' likeness comes from.
