@@ -7,8 +7,9 @@ import ./src/catalog { Catalog }
 import ./src/counter { Counter }
 import ./src/links { Hop }
 import ./src/patterns
-import ./src/rows { Count, NodeId, too_many }
-import ./src/scores
+import ./src/ranking
+import ./src/rows { NodeId }
+import ./src/scores { exact }
 
 pub type PathCount = scores.PathCount
 
@@ -21,18 +22,13 @@ pub type PatternError = patterns.PatternError
 pub type Blend = blends.Blend
 pub type BlendError = blends.BlendError
 pub type Part = blends.Part
+pub type Overflow = scores.Overflow
 pub type Overlap = scores.Overlap
 
 pub type LinkCount = Int where it >= 0
 
-// There are more paths between these two nodes than an Int can hold. They may be the same node.
-pub data Overflow { pattern: Pattern, from: Text, to: Text }
-
-Overflow is Shown {
-  fn text(self) -> Text {
-    "there are too many {@pattern} paths from {@from} to {@to} to count"
-  }
-}
+// A node that resembles the one that was asked about.
+pub data Peer { name: Text, score: F64 }
 
 // Queries edit a network, because they fill its cache. The cache never changes an answer.
 pub type Network { catalog: Catalog, counter: Counter }
@@ -109,9 +105,19 @@ pub fn Network.overlap(edit self, pattern: Pattern, name: Str, peer: Str) -> Ove
   Overlap { shared, own, peer_own }
 }
 
-fn exact(count: Count, pattern: Pattern, from: Str, to: Str) -> Int fails Overflow {
-  if count == too_many { fail Overflow { pattern, from, to } }
-  Int(count)
+// Finds the nodes that are most like the named one, best first, and by name where scores tie. It
+// leaves out the node itself, and those that share no path with it.
+pub fn Network.peers(edit self, pattern: Pattern, name: Str, limit: Size = 10) -> List<Peer>
+    fails NameError | Overflow {
+  @blended_peers(blends.single(pattern), name, limit)
+}
+
+// Does what `peers` does, by the scores of `blended_likeness`.
+pub fn Network.blended_peers(edit self, blend: Blend, name: Str, limit: Size = 10) -> List<Peer>
+    fails NameError | Overflow {
+  node = @catalog.node_id(blend.node_type(), name)
+  best = ranking.best_peers(@catalog, edit @counter, blend, node, limit)
+  best.map(peer => Peer { name: @catalog.name(peer.node), score: peer.score })
 }
 
 fn Network.find_link(self, relation: Relation, from: Str, to: Str) -> (Hop, NodeId, NodeId)

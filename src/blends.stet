@@ -45,6 +45,8 @@ pub fn Blend.of(weighted: [(Pattern, F64)]) -> Blend fails BlendError {
   Blend { parts }
 }
 
+pub fn single(pattern: Pattern) -> Blend { Blend { parts: [Part { pattern, weight: 1.0 }] } }
+
 // The type of the nodes that this blend compares.
 pub fn Blend.node_type(self) -> Str { @parts[0].pattern.node_type() }
 

@@ -41,6 +41,8 @@ pub fn Catalog.add_relation(edit self, relation: Relation) fails NameError {
 
 pub fn Catalog.node(self, id: NodeId) -> read Node { @nodes.key_at(id) }
 
+pub fn Catalog.name(self, id: NodeId) -> Str { @node(id).name }
+
 pub fn Catalog.node_id(self, node_type: Str, name: Str) -> NodeId fails NameError {
   node = Node { node_type, name }
   @nodes.position(node) else fail :unknown_node(node)

@@ -3,8 +3,8 @@
 // A change to a link only makes a note. The next query then drops just the rows whose paths could
 // reach a changed link, so a batch of changes costs one sweep of the network and not one for each.
 
-import ./links { Hop, Links }
-import ./rows { Count, NodeId, Row, dot }
+import ./links { Hop, Links, way_back }
+import ./rows { Count, NodeId, Row, add_scaled, dot }
 
 // The parts of a product of matrices that have been needed so far.
 type Product {
@@ -45,6 +45,15 @@ pub fn Counter.count(edit self, outward: [Hop], from: NodeId, to: NodeId) -> Cou
   from_row = @row(outward, from)
   to_row = @row(outward, to)
   dot(from_row.value, to_row.value)
+}
+
+// Does what `count` does, for all the nodes that the paths can end at.
+pub fn Counter.count_to_all(edit self, outward: [Hop], from: NodeId) -> Row {
+  back = way_back(outward)
+  middles = @row(outward, from)
+  var total: Row = Map()
+  for middle, count in middles.value { add_scaled(edit total, @row(back, middle).value, count) }
+  total
 }
 
 // Counts the paths that follow `outward` from a node, and then come back to that node.

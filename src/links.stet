@@ -7,6 +7,9 @@ pub data Hop { relation: Size, is_backward: Bool }
 
 pub fn Hop.reversed(self) -> Hop { Hop { relation: @relation, is_backward: not @is_backward } }
 
+// The hops that retrace a path, from its end to its start.
+pub fn way_back(hops: [Hop]) -> List<Hop> { hops.reversed().map(hop => hop.reversed()) }
+
 // Each link is stored at both of its ends, so that it can be followed either way.
 pub type Links { rows: Map<(Hop, NodeId), Row> }
 

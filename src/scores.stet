@@ -1,6 +1,24 @@
 // Turns path counts into scores.
 
+import ./patterns { Pattern }
+import ./rows { Count, too_many }
+
 pub type PathCount = Int where it >= 0
+
+// There are more paths between these two nodes than an Int can hold. They may be the same node.
+pub data Overflow { pattern: Pattern, from: Text, to: Text }
+
+pub Overflow is Shown {
+  fn text(self) -> Text {
+    "there are too many {@pattern} paths from {@from} to {@to} to count"
+  }
+}
+
+// Converts the count of a pattern's paths between two nodes, unless it was capped.
+pub fn exact(count: Count, pattern: Pattern, from: Str, to: Str) -> PathCount fails Overflow {
+  if count == too_many { fail Overflow { pattern, from, to } }
+  Int(count)
+}
 
 // The counts that PathSim compares: the paths between two nodes, and from each back to itself.
 pub data Overlap { shared: PathCount, own: PathCount, peer_own: PathCount }

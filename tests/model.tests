@@ -1,7 +1,7 @@
 // A slow, plain model of a network, which lists every path and counts with unlimited integers. It
 // uses the package's types for names, and none of its logic.
 
-import alike { Network, Overlap, Relation, Step }
+import alike { Blend, Network, Overlap, Pattern, Relation, Step }
 import big { Nat }
 import random
 
@@ -67,6 +67,33 @@ pub fn pathsim(overlap: Overlap) -> F64 {
   if total == 0.0 { 0.0 } else { 2.0 * F64(overlap.shared) / total }
 }
 
+// The outward steps of some patterns, each with a weight above 0.
+pub type Weighted = List<(List<Step>, F64)>
+
+pub fn blend_of(weighted: Weighted) -> Blend {
+  Blend.of(weighted.map(((outward, weight)) => (Pattern.round_trip(outward), weight)))
+}
+
+// The blended score of each other node that shares a path with this one, or none if a count that's
+// needed is too large for an Int.
+pub fn Model.peer_scores(self, weighted: Weighted, name: Str) -> Map<Text, F64>? {
+  var scores = Map<Text, F64>()
+  for peer in names {
+    shares = weighted.any(((outward, _)) => @count_paths(outward, name, peer) != 0)
+    if not shares { continue }
+
+    var total = 0.0, total_weight = 0.0
+    for (outward, weight) in weighted {
+      total += weight * pathsim(try @overlap(outward, name, peer))
+      total_weight += weight
+    }
+
+    if peer != name { scores[peer] = total / total_weight }
+  }
+
+  scores
+}
+
 // The model and the package may round their last bits differently.
 pub fn is_close(a: F64, b: F64) -> Bool { (a - b).abs() <= 1e-14 * b }
 
@@ -123,6 +150,14 @@ pub fn random_outward(edit rng: random.Rng, node_type: Str) -> List<Step> {
   }
 
   steps
+}
+
+pub fn random_weighted(edit rng: random.Rng) -> Weighted {
+  node_type = random_type(edit rng)
+  List.filled_by(1 + rng.below(3), _ => {
+    outward = random_outward(edit rng, node_type)
+    (outward, pick(edit rng, [0.1, 1.0, 7.0]))
+  })
 }
 
 pub fn random_type(edit rng: random.Rng) -> Text { pick(edit rng, ["author", "paper", "venue"]) }
