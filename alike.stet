@@ -5,6 +5,7 @@ pub module
 import ./src/blends
 import ./src/catalog { Catalog }
 import ./src/counter { Counter }
+import ./src/evidence { Spread }
 import ./src/links { Hop }
 import ./src/patterns
 import ./src/ranking
@@ -22,13 +23,19 @@ pub type PatternError = patterns.PatternError
 pub type Blend = blends.Blend
 pub type BlendError = blends.BlendError
 pub type Part = blends.Part
+pub type Connector = evidence.Connector
+pub type Detail = evidence.Detail
+pub type Example = evidence.Example
 pub type Overflow = scores.Overflow
 pub type Overlap = scores.Overlap
 
 pub type LinkCount = Int where it >= 0
 
-// A node that resembles the one that was asked about.
-pub data Peer { name: Text, score: F64 }
+// A node that resembles the one that was asked about. It has evidence for each of a blend's parts.
+pub data Peer { name: Text, score: F64, evidence: List<Evidence> }
+
+// Why two nodes are as alike as they are by one pattern.
+pub data Evidence { pattern: Pattern, overlap: Overlap, connectors: List<Connector> }
 
 // Queries edit a network, because they fill its cache. The cache never changes an answer.
 pub type Network { catalog: Catalog, counter: Counter }
@@ -107,17 +114,69 @@ pub fn Network.overlap(edit self, pattern: Pattern, name: Str, peer: Str) -> Ove
 
 // Finds the nodes that are most like the named one, best first, and by name where scores tie. It
 // leaves out the node itself, and those that share no path with it.
-pub fn Network.peers(edit self, pattern: Pattern, name: Str, limit: Size = 10) -> List<Peer>
-    fails NameError | Overflow {
-  @blended_peers(blends.single(pattern), name, limit)
+pub fn Network.peers(
+  edit self,
+  pattern: Pattern,
+  name: Str,
+  limit: Size = 10,
+  detail: Detail = Detail {},
+) -> List<Peer> fails NameError | Overflow {
+  @blended_peers(blends.single(pattern), name, limit, detail)
 }
 
 // Does what `peers` does, by the scores of `blended_likeness`.
-pub fn Network.blended_peers(edit self, blend: Blend, name: Str, limit: Size = 10) -> List<Peer>
-    fails NameError | Overflow {
+pub fn Network.blended_peers(
+  edit self,
+  blend: Blend,
+  name: Str,
+  limit: Size = 10,
+  detail: Detail = Detail {},
+) -> List<Peer> fails NameError | Overflow {
   node = @catalog.node_id(blend.node_type(), name)
   best = ranking.best_peers(@catalog, edit @counter, blend, node, limit)
-  best.map(peer => Peer { name: @catalog.name(peer.node), score: peer.score })
+  var peers =
+    best.map(peer => Peer { name: @catalog.name(peer.node), score: peer.score, evidence: [] })
+  for part in blend.parts {
+    near = @spread(part.pattern, name)
+    for edit peer in peers {
+      peer.evidence.push(@explain_from(near, part.pattern, name, peer.name, detail))
+    }
+  }
+
+  peers
+}
+
+// Gives the evidence for any two nodes, as `peers` does for those that it finds.
+pub fn Network.explain(
+  edit self,
+  pattern: Pattern,
+  name: Str,
+  peer: Str,
+  detail: Detail = Detail {},
+) -> Evidence fails NameError | Overflow {
+  @explain_from(@spread(pattern, name), pattern, name, peer, detail)
+}
+
+// `near` is the named node's spread, which all of its peers can share.
+fn Network.explain_from(
+  edit self,
+  near: Spread,
+  pattern: Pattern,
+  name: Str,
+  peer: Str,
+  detail: Detail,
+) -> Evidence fails NameError | Overflow {
+  overlap = @overlap(pattern, name, peer)
+  connectors = evidence.connectors(@catalog, @counter.links, near, @spread(pattern, peer), detail)
+  Evidence { pattern, overlap, connectors }
+}
+
+fn Network.spread(self, pattern: Pattern, name: Str) -> Spread fails NameError {
+  Spread(
+    @counter.links,
+    @catalog.outward_hops(pattern),
+    @catalog.node_id(pattern.node_type(), name),
+  )
 }
 
 fn Network.find_link(self, relation: Relation, from: Str, to: Str) -> (Hop, NodeId, NodeId)

@@ -1,6 +1,6 @@
 // Compares the package with the model on random networks, whose links change between queries.
 
-import alike { Blend, Network, Overflow, Pattern, Peer }
+import alike { Blend, Connector, Detail, Network, Overflow, Pattern, Peer }
 import random
 import ./model { Counts, blend_of, change_link, is_close, names, pathsim, pick }
 import ./model { random_model, random_outward, random_type, random_weighted }
@@ -63,6 +63,8 @@ test "peers are the nodes that share a path, best first" (seed: u64, counts: Cou
       for peer in peers {
         expect is_close(peer.score, scores[peer.name])
         expect peer.score == network.blended_likeness(blend, peer.name, name)
+        expect peer.evidence
+          == blend.parts.map(part => network.explain(part.pattern, name, peer.name))
       }
 
       for limit in 0..peers.size {
@@ -73,6 +75,46 @@ test "peers are the nodes that share a path, best first" (seed: u64, counts: Cou
     }
 
     for _ in 0..rng.below(4) { change_link(edit model, edit network, edit rng, counts) }
+  }
+}
+
+test "full evidence is every path once, and less is the start of it" (seed: u64, counts: Counts) {
+  var rng = random.new(seed), model = random_model(edit rng, counts)
+  var network = model.network(edit rng)
+  outward = random_outward(edit rng, random_type(edit rng))
+  pattern = Pattern.round_trip(outward)
+  for _ in 0..6 {
+    change_link(edit model, edit network, edit rng, counts)
+    (a, b) = (pick(edit rng, names), pick(edit rng, names))
+    overlap = model.overlap(outward, a, b) else {
+      expect network.explain(pattern, a, b) fails Overflow { .. }
+      continue
+    }
+
+    full = network.explain(pattern, a, b, Detail { connectors: 1 << 56, examples: 1 << 56 })
+    expect full.overlap == overlap and full.connectors.sum(each => each.paths) == overlap.shared
+    expect full.connectors == full.connectors.sorted_by(each => (-each.paths, each.node.name[..]))
+
+    var listed = List<(List<Text>, Int?)>()
+    for connector in full.connectors {
+      expect connector.paths > 0 and connector.examples.sum(each => each.paths) == connector.paths
+      for example in connector.examples {
+        expect example.nodes[outward.size] == connector.node
+        expect example.nodes.map(node => node.node_type).join("-") == "{pattern}"
+        listed.push((example.nodes.map(node => node.name), example.paths))
+      }
+    }
+
+    walks = model.walks(outward, a).filter(walk => walk.names.last() == b)
+    expected = walks.map(walk => (walk.names, walk.ways.to_integer().to_int()))
+    expect listed.sorted_by(path => path.0) == expected.sorted_by(path => path.0)
+
+    detail = Detail { connectors: rng.below(4), examples: rng.below(6) }
+    start = full.connectors.first_items(detail.connectors).map(each => {
+      Connector { ..each, examples: each.examples.first_items(detail.examples) }
+    })
+
+    expect network.explain(pattern, a, b, detail).connectors == start
   }
 }
 
