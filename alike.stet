@@ -61,6 +61,15 @@ pub fn Network.add_relation(edit self, name: Str, from: Str, to: Str) -> Relatio
   relation
 }
 
+// The network's relations, in the order that they were added.
+pub fn Network.relations(self) -> List<Relation> { @catalog.relation_list() }
+
+// Makes a pattern from the node types that it visits, out and back, as in
+// ["author", "paper", "author"]. Where several relations would do, use `Pattern.of` instead.
+pub fn Network.pattern(self, node_types: [Str]) -> Pattern fails PatternError {
+  patterns.through(@relations(), node_types)
+}
+
 // Sets how many links of a relation lead from one node to another, in place of any that did before.
 // A path that could take any of n links counts as n paths.
 pub fn Network.set_link(edit self, relation: Relation, from: Str, to: Str, count: LinkCount = 1)

@@ -48,6 +48,8 @@ pub fn Catalog.node_id(self, node_type: Str, name: Str) -> NodeId fails NameErro
   @nodes.position(node) else fail :unknown_node(node)
 }
 
+pub fn Catalog.relation_list(self) -> List<Relation> { @relations.values() }
+
 pub fn Catalog.relation_id(self, relation: Relation) -> Size fails NameError {
   id = @relations.position(relation.name) else fail :unknown_relation(relation)
   if @relations.value_at(id) != relation { fail :unknown_relation(relation) }

@@ -32,6 +32,10 @@ pub type PatternError =
   // The step at this index doesn't start at the node type where the one before it ends.
   | disconnected(Int)
   | not_symmetric
+  // No relation joins these two node types.
+  | no_relation(Text, Text)
+  // More than one step leads from the first node type to the second.
+  | ambiguous(Text, Text)
 
 PatternError is Shown {
   fn text(self) -> Text {
@@ -39,6 +43,8 @@ PatternError is Shown {
       :no_steps => "a pattern needs at least one step"
       :disconnected(at) => "the step at index {at} doesn't start where the one before it ends"
       :not_symmetric => "a pattern has to come back by the relations that it went out by"
+      :no_relation(from, to) => "no relation joins {from} to {to}"
+      :ambiguous(from, to) => "there are several ways from {from} to {to}, so list the steps"
     }
   }
 }
@@ -68,6 +74,22 @@ pub fn Pattern.round_trip(outward: [Step]) -> Pattern fails PatternError {
 
   check_connected(outward)
   Pattern { outward }
+}
+
+// Makes the pattern that visits these node types, if the relations leave no choice about its steps.
+pub fn through(relations: [Relation], node_types: [Str]) -> Pattern fails PatternError {
+  all_steps = relations.flat_map(relation => [relation.forward(), relation.backward()])
+  var steps = List<Step>()
+  for at in 1..node_types.size {
+    from = node_types[at - 1]
+    to = node_types[at]
+    choices = all_steps.filter(step => step.start_type() == from and step.end_type() == to)
+    if choices.is_empty() { fail :no_relation(from, to) }
+    if choices.size > 1 { fail :ambiguous(from, to) }
+    steps.push(choices[0])
+  }
+
+  Pattern.of(steps)
 }
 
 // The type of the nodes that this pattern compares.

@@ -72,3 +72,26 @@ test "an overflow in paths that lead elsewhere doesn't spoil a count" {
   expect network.count_paths(by_venue(), "Ann", "Bo") fails Overflow { .. }
   expect network.count_paths(by_venue(), "Ann", "Cy") == 1
 }
+
+test "a pattern can be named by its node types" {
+  network = library()
+  expect network.relations() == [writes, appears_in]
+  expect network.pattern(["author", "paper", "venue", "paper", "author"]) == by_venue()
+  expect "{network.pattern(["venue", "paper", "venue"])}" == "venue-paper-venue"
+}
+
+test "node types that don't connect, or don't come back, are refused" {
+  network = library()
+  expect network.pattern(["author", "venue", "author"]) fails :no_relation("author", "venue")
+  expect network.pattern(["author", "paper", "venue"]) fails :not_symmetric
+  expect network.pattern(["author"]) fails :no_steps
+  expect network.pattern([]) fails :no_steps
+}
+
+test "a choice of relations or of directions isn't guessed" {
+  var network = library()
+  _ = network.add_relation("reviews", "author", "paper")
+  _ = network.add_relation("cites", "paper", "paper")
+  expect network.pattern(["author", "paper", "author"]) fails :ambiguous("author", "paper")
+  expect network.pattern(["paper", "paper", "paper"]) fails :ambiguous("paper", "paper")
+}
