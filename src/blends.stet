@@ -31,6 +31,8 @@ BlendError is Shown {
 pub fn Blend.of(weighted: [(Pattern, F64)]) -> Blend fails BlendError {
   var largest = 0.0
   for at, (pattern, weight) in weighted {
+    invariant every i in 0..at { weighted[i].0.node_type() == weighted[0].0.node_type() }
+
     if not weight.is_finite() or weight < 0.0 { fail :bad_weight(at) }
     if pattern.node_type() != weighted[0].0.node_type() { fail :mixed_types(at) }
     largest = max(largest, weight)
@@ -38,6 +40,8 @@ pub fn Blend.of(weighted: [(Pattern, F64)]) -> Blend fails BlendError {
 
   var parts = List<Part>()
   for (pattern, weight) in weighted {
+    invariant every part in parts { part.pattern.node_type() == weighted[0].0.node_type() }
+
     if weight > 0.0 { parts.push(Part { pattern, weight: weight / largest }) }
   }
 
