@@ -1,5 +1,7 @@
 // Rows of sparse matrices of path counts.
 
+import ./sums { all_nodes, capped, sparse_sum }
+
 pub type NodeId = Size
 
 // Stands for every count that's too large for an Int. Counts are only added and multiplied, and are
@@ -16,6 +18,10 @@ pub fn count_at(row: Row, node: NodeId) -> Count { row.get(node) else 0 }
 
 // Adds `factor` times `row` to `total`.
 pub fn add_scaled(edit total: Row, row: Row, factor: Count) {
+  claim every node: NodeId {
+    count_at(total, node) == capped(count_at(old total, node) + factor * count_at(row, node))
+  }
+
   for node, count in row {
     edit sum = total.get_or_insert(node, 0)
     sum = add_product(sum, factor, count)
@@ -23,11 +29,24 @@ pub fn add_scaled(edit total: Row, row: Row, factor: Count) {
 }
 
 pub fn dot(a: Row, b: Row) -> Count {
+  claim result == capped(all_nodes().sum(node => count_at(a, node) * count_at(b, node)))
+
+  proof sparse_sum(a, node => count_at(b, node))
+
   var total: Count = 0
-  for node, count in a { total = add_product(total, count, count_at(b, node)) }
+  for at in 0..a.size {
+    invariant a.entry_list()[..at].sum(entry => entry.value * count_at(b, entry.key)) >= 0
+    invariant total
+      == capped(a.entry_list()[..at].sum(entry => entry.value * count_at(b, entry.key)))
+
+    total = add_product(total, a.value_at(at), count_at(b, a.key_at(at)))
+  }
+
   total
 }
 
 pub fn add_product(total: Count, a: Count, b: Count) -> Count {
+  claim result == capped(total + a * b)
+
   u64(min(i128(a) * b + total, too_many))
 }
