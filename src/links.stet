@@ -1,6 +1,8 @@
 // A network's links, as a sparse matrix for each relation and direction.
 
+import ./paths { one_more_hop, paths, retraced }
 import ./rows { Count, NodeId, Row, add_scaled, count_at }
+import ./sums { all_nodes, capped, capped_dot, sparse_sum }
 
 // A step of a pattern, with its relation's number in place of its names.
 pub data Hop { relation: Size, is_backward: Bool }
@@ -8,10 +10,21 @@ pub data Hop { relation: Size, is_backward: Bool }
 pub fn Hop.reversed(self) -> Hop { Hop { relation: @relation, is_backward: not @is_backward } }
 
 // The hops that retrace a path, from its end to its start.
-pub fn way_back(hops: [Hop]) -> List<Hop> { hops.reversed().map(hop => hop.reversed()) }
+pub fn way_back(hops: [Hop]) -> List<Hop> {
+  claim result == retraced(hops)
+
+  hops.reversed().map(hop => hop.reversed())
+}
 
 // Each link is stored at both of its ends, so that it can be followed either way.
 pub type Links { rows: Map<(Hop, NodeId), Row> }
+  claim every hop: Hop, from: NodeId, to: NodeId {
+    stored(@rows, hop, from, to) == stored(@rows, hop.reversed(), to, from)
+  }
+
+spec fn stored(rows: Map<(Hop, NodeId), Row>, hop: Hop, from: NodeId, to: NodeId) -> Count {
+  if rows.get((hop, from)) is some(row) { count_at(row, to) } else { 0 }
+}
 
 const no_links: Row = Map()
 
@@ -25,6 +38,15 @@ pub fn Links.count(self, hop: Hop, from: NodeId, to: NodeId) -> Count {
 }
 
 pub fn Links.set(edit self, hop: Hop, from: NodeId, to: NodeId, count: Count) {
+  claim @count(hop, from, to) == count
+
+  // No other link changes.
+  claim every other: Hop, start: NodeId, end: NodeId {
+    (other, start, end) == (hop, from, to)
+      or (other, start, end) == (hop.reversed(), to, from)
+      or @count(other, start, end) == (old self).count(other, start, end)
+  }
+
   set_one_way(edit @rows, hop, from, to, count)
   set_one_way(edit @rows, hop.reversed(), to, from, count)
 }
@@ -36,6 +58,15 @@ fn set_one_way(
   to: NodeId,
   count: Count,
 ) {
+  claim every other: Hop, start: NodeId, end: NodeId {
+    stored(rows, other, start, end)
+      == if (other, start, end) == (hop, from, to) {
+        count
+      } else {
+        stored(old rows, other, start, end)
+      }
+  }
+
   edit row = rows.get_or_insert((hop, from), Map())
   if count > 0 { row[to] = count } else { row.swap_remove(to) }
   if row.is_empty() { rows.swap_remove((hop, from)) }
@@ -43,15 +74,62 @@ fn set_one_way(
 
 // Extends the paths that `row` counts by one hop, which multiplies it by that hop's matrix.
 pub fn Links.advance(self, row: Row, hop: Hop) -> Row {
+  claim every to: NodeId {
+    count_at(result, to)
+      == capped(all_nodes().sum(node => count_at(row, node) * @count(hop, node, to)))
+  }
+
   var next: Row = Map()
-  for node, count in row { add_scaled(edit next, @row(hop, node), count) }
+  for at in 0..row.size {
+    invariant every to: NodeId {
+      so_far = row.entry_list()[..at].sum(entry => entry.value * @count(hop, entry.key, to))
+      so_far >= 0 and count_at(next, to) == capped(so_far)
+    }
+
+    add_scaled(edit next, @row(hop, row.key_at(at)), row.value_at(at))
+  }
+
+  prove every to: NodeId {
+    row.entry_list().sum(entry => entry.value * @count(hop, entry.key, to))
+      == all_nodes().sum(node => count_at(row, node) * @count(hop, node, to))
+  } by {
+    sparse_sum(row, node => @count(hop, node, to))
+  }
+
   next
 }
 
 // Counts the paths that follow all the hops from one node. That's its row in their product.
 pub fn Links.product_row(self, hops: [Hop], from: NodeId) -> Row {
+  claim is_product_row(result, self, hops, from)
+
   var row: Row = Map()
   row[from] = 1
-  for hop in hops { row = @advance(row, hop) }
+  for at, hop in hops {
+    invariant is_product_row(row, self, hops[..at], from)
+
+    spec done = hops[..at]
+    prove every to: NodeId {
+      capped(all_nodes().sum(node => count_at(row, node) * @count(hop, node, to)))
+        == capped(paths(self, done + [hop], from, to))
+    } by {
+      one_more_hop(self, done, hop, from, to)
+      capped_dot(
+        node => count_at(row, node),
+        node => @count(hop, node, to),
+        node => paths(self, done, from, node),
+        node => @count(hop, node, to),
+      )
+    }
+
+    prove hops[..at + 1] == done + [hop]
+    row = @advance(row, hop)
+  }
+
   row
+}
+
+// The row has the number of paths to each node, exactly unless that's above the cap.
+pub spec fn is_product_row(row: Row, links: Links, hops: [Hop], from: NodeId) -> Bool {
+  every to: NodeId { count_at(row, to) == capped(paths(links, hops, from, to)) }
 }

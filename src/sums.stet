@@ -71,15 +71,35 @@ proof fn one_entry(row: Row, node: NodeId, factor: Int) {
   }
 }
 
-pub proof fn capped_product(a: Int, b: Int) {
+// A dot product of capped counts, once it's capped itself, is the capped product of the exact ones.
+pub proof fn capped_dot(
+  a: fn(NodeId) -> Int,
+  b: fn(NodeId) -> Int,
+  exact_a: fn(NodeId) -> Int,
+  exact_b: fn(NodeId) -> Int,
+) {
+  require every node: NodeId { exact_a(node) >= 0 and a(node) == capped(exact_a(node)) }
+  require every node: NodeId { exact_b(node) >= 0 and b(node) == capped(exact_b(node)) }
+  claim capped(all_nodes().sum(node => a(node) * b(node)))
+    == capped(all_nodes().sum(node => exact_a(node) * exact_b(node)))
+
+  prove every node in all_nodes() {
+    a(node) * b(node) >= 0 and capped(a(node) * b(node)) == capped(exact_a(node) * exact_b(node))
+  } by {
+    capped_product(exact_a(node), exact_b(node))
+  }
+
+  capped_sum(all_nodes(), node => a(node) * b(node), node => exact_a(node) * exact_b(node))
+}
+
+proof fn capped_product(a: Int, b: Int) {
   require a >= 0, b >= 0
   claim capped(capped(a) * capped(b)) == capped(a * b)
-  claim capped(capped(a) * b) == capped(a * b)
-  claim a * b >= 0 and capped(a) * b >= 0 and capped(a) * capped(b) >= 0
+  claim capped(a) * capped(b) >= 0
 }
 
 // Terms that only differ above the cap have sums that only differ above it.
-pub proof fn capped_sum(nodes: [NodeId], f: fn(NodeId) -> Int, g: fn(NodeId) -> Int) {
+proof fn capped_sum(nodes: [NodeId], f: fn(NodeId) -> Int, g: fn(NodeId) -> Int) {
   require every node in nodes { f(node) >= 0 and capped(f(node)) == capped(g(node)) }
   claim nodes.sum(f) >= 0 and capped(nodes.sum(f)) == capped(nodes.sum(g))
 
