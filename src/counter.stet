@@ -3,8 +3,12 @@
 // A change to a link only makes a note. The next query then drops just the rows whose paths could
 // reach a changed link, so a batch of changes costs one sweep of the network and not one for each.
 
-import ./links { Hop, Links, way_back }
-import ./rows { Count, NodeId, Row, add_scaled, dot }
+part counter_proofs
+
+import ./links { Hop, Links, is_product_row, is_set, way_back }
+import ./paths { joined, meeting, paths, pattern_paths, retraced }
+import ./rows { Count, NodeId, Row, add_scaled, count_at, dot }
+import ./sums { all_nodes, capped, capped_dot, sparse_sum }
 
 // The parts of a product of matrices that have been needed so far.
 type Product {
@@ -21,48 +25,111 @@ pub type Counter {
 
   // Where links have changed since the products were last brought up to date.
   changed: Set<(Hop, NodeId)>,
+  links_then: ProofOnly<Links>,
 
   // The most counts that the cached rows may hold, and how many more can be added to them.
   cache_limit: Size,
   room: Size,
 }
+  // The cache is right for the links as they were, and every change since then has been noted.
+  claim every hops, product in @products { is_right(product, @links_then, hops) }
+  claim differ_only_at(@links, @links_then, @changed)
+  claim if @changed.is_empty() { identical(@links, @links_then) }
+
+spec fn is_right(product: Product, links: Links, hops: [Hop]) -> Bool {
+  (every node, row in product.rows { is_product_row(row.value, links, hops, node) })
+    and every node, count in product.round_trips {
+      count == capped(pattern_paths(links, hops, node, node))
+    }
+}
+
+spec fn differ_only_at(now: Links, then: Links, changed: Set<(Hop, NodeId)>) -> Bool {
+  every hop: Hop, from: NodeId, to: NodeId {
+    changed.has((hop, from)) or now.count(hop, from, to) == then.count(hop, from, to)
+  }
+}
 
 pub fn Counter.new(cache_limit: Size) -> Counter {
-  Counter { links: Links.new(), products: Map(), changed: Set(), cache_limit, room: cache_limit }
+  links = Links.new()
+  Counter {
+    links,
+    products: Map(),
+    changed: Set(),
+    links_then: proof_only(links),
+    cache_limit,
+    room: cache_limit,
+  }
 }
 
 pub fn Counter.set_link(edit self, hop: Hop, from: NodeId, to: NodeId, count: Count) {
+  claim is_set(@links, old @links, hop, from, to, count)
+
   if @links.count(hop, from, to) == count { return }
   @links.set(hop, from, to, count)
-  if @products.is_empty() { return }
-  @changed.add((hop, from))
-  @changed.add((hop.reversed(), to))
+  if @products.is_empty() {
+    @links_then = proof_only(@links)
+  } else {
+    @changed.add((hop, from))
+    @changed.add((hop.reversed(), to))
+  }
 }
 
 // Counts the paths from one node to another that follow `outward` and then come back. They're the
 // pairs of outward paths that meet, so the matrix of the whole pattern is never built.
 pub fn Counter.count(edit self, outward: [Hop], from: NodeId, to: NodeId) -> Count {
+  claim result == capped(pattern_paths(@links, outward, from, to))
+  claim identical(@links, old @links)
+
   from_row = @row(outward, from)
   to_row = @row(outward, to)
+  proof rows_meet(@links, outward, from, to, from_row.value, to_row.value)
   dot(from_row.value, to_row.value)
 }
 
 // Does what `count` does, for all the nodes that the paths can end at.
 pub fn Counter.count_to_all(edit self, outward: [Hop], from: NodeId) -> Row {
+  claim every to: NodeId {
+    count_at(result, to) == capped(pattern_paths(@links, outward, from, to))
+  }
+
+  claim identical(@links, old @links)
+
+  spec links = @links
   back = way_back(outward)
   middles = @row(outward, from)
   var total: Row = Map()
-  for middle, count in middles.value { add_scaled(edit total, @row(back, middle).value, count) }
+  for at in 0..middles.value.size {
+    invariant identical(@links, links)
+    invariant every to: NodeId {
+      so_far = middles.value.entry_list()[..at]
+        .sum(entry => entry.value * capped(paths(links, back, entry.key, to)))
+      so_far >= 0 and count_at(total, to) == capped(so_far)
+    }
+
+    ends = @row(back, middles.value.key_at(at))
+    add_scaled(edit total, ends.value, middles.value.value_at(at))
+  }
+
+  prove every to: NodeId {
+    count_at(total, to) == capped(pattern_paths(links, outward, from, to))
+  } by {
+    there_and_back(links, outward, back, from, to, middles.value)
+  }
+
   total
 }
 
 // Counts the paths that follow `outward` from a node, and then come back to that node.
 pub fn Counter.round_trips(edit self, outward: [Hop], node: NodeId) -> Count {
+  claim result == capped(pattern_paths(@links, outward, node, node))
+  claim identical(@links, old @links)
+
   @forget_stale()
   edit product = @products.get_or_insert(outward, Product {})
   if product.round_trips.get(node) is some(count) { return count }
 
   row = @links.product_row(outward, node)
+  proof rows_meet(@links, outward, node, node, row, row)
   count = dot(row, row)
   product.round_trips[node] = count
   count
@@ -70,6 +137,9 @@ pub fn Counter.round_trips(edit self, outward: [Hop], node: NodeId) -> Count {
 
 // Counts the paths that follow the hops from one node, by where they end.
 pub fn Counter.row(edit self, hops: [Hop], from: NodeId) -> Frozen<Row> {
+  claim is_product_row(result.value, @links, hops, from)
+  claim identical(@links, old @links)
+
   @forget_stale()
   if @products.get(hops) is some(product) and product.rows.get(from) is some(row) { return row }
 
@@ -85,44 +155,98 @@ pub fn Counter.row(edit self, hops: [Hop], from: NodeId) -> Frozen<Row> {
 }
 
 pub fn Counter.clear_cache(edit self) {
+  claim identical(@links, old @links)
+
   @products = Map()
   @changed = Set()
+  @links_then = proof_only(@links)
   @room = @cache_limit
 }
 
 fn Counter.forget_rows(edit self) {
+  claim identical(@links, old @links) and identical(@changed, old @changed)
+
   for _, edit product in @products { product.rows = Map() }
   @room = @cache_limit
 }
 
 fn Counter.forget_stale(edit self) {
+  claim identical(@links, old @links) and @changed.is_empty()
+
   if @changed.is_empty() { return }
-  for hops, edit product in @products {
-    for node in affected_starts(@links, @changed, hops) {
-      product.round_trips.swap_remove(node)
-      if product.rows.swap_remove(node) is some(row) { @room += row.value.size + 1 }
+  for at in 0..@products.size {
+    invariant @products.size == old @products.size
+    invariant every i, entry in @products.entry_list() {
+      if i < at {
+        is_right(entry.value, @links, entry.key)
+      } else {
+        is_right(entry.value, @links_then, entry.key)
+      }
     }
+
+    hops = copy @products.key_at(at)
+    affected = affected_starts(@links, @changed, hops)
+    spec before = @products.value_at(at)
+    @room += forget(edit @products.value_at(at), affected)
+    proof still_right(before, @products.value_at(at), @links, @links_then, @changed, hops)
   }
 
   @changed = Set()
+  @links_then = proof_only(@links)
+}
+
+// Drops what a product holds for these nodes, and returns the room that their rows took.
+fn forget(edit product: Product, nodes: Set<NodeId>) -> Int {
+  claim every node, row in product.rows {
+    not nodes.has(node) and identical((old product).rows.get(node), some(row))
+  }
+
+  claim every node, count in product.round_trips {
+    not nodes.has(node) and (old product).round_trips.get(node) == count
+  }
+
+  var freed = 0
+  for node in nodes {
+    product.round_trips.swap_remove(node)
+    if product.rows.swap_remove(node) is some(row) { freed += row.value.size + 1 }
+  }
+
+  freed
 }
 
 // The nodes from which the hops can lead to a changed link. Today's links are enough to find them:
 // up to the first changed link on a path, they're the same as the ones that the cache saw.
 fn affected_starts(links: Links, changed: Set<(Hop, NodeId)>, hops: [Hop]) -> Set<NodeId> {
+  claim every node: NodeId {
+    result.has(node) or not meets_change(links, changed, hops, node)
+  }
+
   var affected = Set<NodeId>()
-  for hop in reverse hops {
-    var earlier = Set<NodeId>()
-    for node in affected {
-      for previous, _ in links.row(hop.reversed(), node) { earlier.add(previous) }
+  for at, hop in reverse hops {
+    invariant every node: NodeId {
+      affected.has(node) or not meets_change(links, changed, hops[at..], node)
     }
 
-    for (changed_hop, node) in changed {
-      if changed_hop == hop { earlier.add(node) }
-    }
-
+    var earlier = links.sources(hop, affected)
+    add_changed(edit earlier, changed, hop)
+    prove hops[at..][0] == hop and hops[at..][1..] == hops[at + 1..]
     affected = earlier
   }
 
   affected
+}
+
+fn add_changed(edit nodes: Set<NodeId>, changed: Set<(Hop, NodeId)>, hop: Hop) {
+  claim every node: NodeId {
+    nodes.has(node) == ((old nodes).has(node) or changed.has((hop, node)))
+  }
+
+  for (changed_hop, node) in changed {
+    invariant every other: NodeId {
+      is_done = changed.has((hop, other)) and not _rest.has((hop, other))
+      nodes.has(other) == ((old nodes).has(other) or is_done)
+    }
+
+    if changed_hop == hop { nodes.add(node) }
+  }
 }

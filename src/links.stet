@@ -38,14 +38,7 @@ pub fn Links.count(self, hop: Hop, from: NodeId, to: NodeId) -> Count {
 }
 
 pub fn Links.set(edit self, hop: Hop, from: NodeId, to: NodeId, count: Count) {
-  claim @count(hop, from, to) == count
-
-  // No other link changes.
-  claim every other: Hop, start: NodeId, end: NodeId {
-    (other, start, end) == (hop, from, to)
-      or (other, start, end) == (hop.reversed(), to, from)
-      or @count(other, start, end) == (old self).count(other, start, end)
-  }
+  claim is_set(self, old self, hop, from, to, count)
 
   set_one_way(edit @rows, hop, from, to, count)
   set_one_way(edit @rows, hop.reversed(), to, from, count)
@@ -70,6 +63,26 @@ fn set_one_way(
   edit row = rows.get_or_insert((hop, from), Map())
   if count > 0 { row[to] = count } else { row.swap_remove(to) }
   if row.is_empty() { rows.swap_remove((hop, from)) }
+}
+
+// The nodes from which one hop leads to any of the targets.
+pub fn Links.sources(self, hop: Hop, targets: Set<NodeId>) -> Set<NodeId> {
+  claim every from: NodeId, to: NodeId {
+    if targets.has(to) and @count(hop, from, to) > 0 { result.has(from) }
+  }
+
+  var sources = Set<NodeId>()
+  for target in targets {
+    invariant every from: NodeId, to: NodeId {
+      if targets.has(to) and not _rest.has(to) and @count(hop.reversed(), to, from) > 0 {
+        sources.has(from)
+      }
+    }
+
+    sources.extend(@row(hop.reversed(), target).keys())
+  }
+
+  sources
 }
 
 // Extends the paths that `row` counts by one hop, which multiplies it by that hop's matrix.
@@ -132,4 +145,21 @@ pub fn Links.product_row(self, hops: [Hop], from: NodeId) -> Row {
 // The row has the number of paths to each node, exactly unless that's above the cap.
 pub spec fn is_product_row(row: Row, links: Links, hops: [Hop], from: NodeId) -> Bool {
   every to: NodeId { count_at(row, to) == capped(paths(links, hops, from, to)) }
+}
+
+// One link has this count, whichever way it's followed, and no other link has changed.
+pub spec fn is_set(
+  after: Links,
+  before: Links,
+  hop: Hop,
+  from: NodeId,
+  to: NodeId,
+  count: Int,
+) -> Bool {
+  every other: Hop, start: NodeId, end: NodeId {
+    is_this_link =
+      (other, start, end) == (hop, from, to) or (other, start, end) == (hop.reversed(), to, from)
+    after.count(other, start, end)
+      == if is_this_link { count } else { Int(before.count(other, start, end)) }
+  }
 }

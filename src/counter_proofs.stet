@@ -1,0 +1,114 @@
+// The lemmas behind the counter's claims.
+
+part of counter
+
+// Some path from the node, along these hops, comes to a node whose links for its next hop changed.
+spec fn meets_change(links: Links, changed: Set<(Hop, NodeId)>, hops: [Hop], node: NodeId) -> Bool {
+  decreases hops.size
+
+  hops.size > 0
+    and (changed.has((hops[0], node)) or any next: NodeId {
+      links.count(hops[0], node, next) > 0 and meets_change(links, changed, hops[1..], next)
+    })
+}
+
+proof fn unaffected(
+  now: Links,
+  then: Links,
+  changed: Set<(Hop, NodeId)>,
+  hops: [Hop],
+  from: NodeId,
+  to: NodeId,
+) {
+  require differ_only_at(now, then, changed), not meets_change(now, changed, hops, from)
+  decreases hops.size
+  claim paths(now, hops, from, to) == paths(then, hops, from, to)
+
+  unfold paths(now, hops, from, to) 1
+  unfold paths(then, hops, from, to) 1
+  if hops.size == 0 { return }
+  prove every next: NodeId {
+    now.count(hops[0], from, next) * paths(now, hops[1..], next, to)
+      == then.count(hops[0], from, next) * paths(then, hops[1..], next, to)
+  } by {
+    if now.count(hops[0], from, next) > 0 { unaffected(now, then, changed, hops[1..], next, to) }
+  }
+}
+
+proof fn still_right(
+  before: Product,
+  after: Product,
+  now: Links,
+  then: Links,
+  changed: Set<(Hop, NodeId)>,
+  hops: [Hop],
+) {
+  require differ_only_at(now, then, changed), is_right(before, then, hops)
+  require every node, row in after.rows {
+    not meets_change(now, changed, hops, node) and identical(before.rows.get(node), some(row))
+  }
+
+  require every node, count in after.round_trips {
+    not meets_change(now, changed, hops, node) and before.round_trips.get(node) == count
+  }
+
+  claim is_right(after, now, hops)
+
+  prove every node: NodeId, to: NodeId {
+    meets_change(now, changed, hops, node)
+      or paths(now, hops, node, to) == paths(then, hops, node, to)
+  } by {
+    if not meets_change(now, changed, hops, node) { unaffected(now, then, changed, hops, node, to) }
+  }
+
+  prove every node, _ in after.round_trips {
+    pattern_paths(now, hops, node, node) == pattern_paths(then, hops, node, node)
+  } by {
+    meeting(now, hops, node, node)
+    meeting(then, hops, node, node)
+  }
+}
+
+proof fn rows_meet(
+  links: Links,
+  outward: [Hop],
+  from: NodeId,
+  to: NodeId,
+  from_row: Row,
+  to_row: Row,
+) {
+  require is_product_row(from_row, links, outward, from), is_product_row(to_row, links, outward, to)
+  claim capped(all_nodes().sum(node => count_at(from_row, node) * count_at(to_row, node)))
+    == capped(pattern_paths(links, outward, from, to))
+
+  meeting(links, outward, from, to)
+  capped_dot(
+    node => count_at(from_row, node),
+    node => count_at(to_row, node),
+    node => paths(links, outward, from, node),
+    node => paths(links, outward, to, node),
+  )
+}
+
+proof fn there_and_back(
+  links: Links,
+  outward: [Hop],
+  back: [Hop],
+  from: NodeId,
+  to: NodeId,
+  middles: Row,
+) {
+  require back == retraced(outward), is_product_row(middles, links, outward, from)
+  claim capped(
+    middles.entry_list().sum(entry => entry.value * capped(paths(links, back, entry.key, to)))
+  ) == capped(pattern_paths(links, outward, from, to))
+
+  sparse_sum(middles, node => capped(paths(links, back, node, to)))
+  joined(links, outward, back, from, to)
+  capped_dot(
+    node => count_at(middles, node),
+    node => capped(paths(links, back, node, to)),
+    node => paths(links, outward, from, node),
+    node => paths(links, back, node, to),
+  )
+}
