@@ -6,7 +6,8 @@ import ./src/blends
 import ./src/catalog { Catalog }
 import ./src/counter { Counter }
 import ./src/evidence { Spread }
-import ./src/links { Hop }
+import ./src/links { Hop, is_set }
+import ./src/paths { at_most_own, pattern_paths, same_both_ways }
 import ./src/patterns
 import ./src/ranking
 import ./src/rows { NodeId }
@@ -74,6 +75,20 @@ pub fn Network.pattern(self, node_types: [Str]) -> Pattern fails PatternError {
 // A path that could take any of n links counts as n paths.
 pub fn Network.set_link(edit self, relation: Relation, from: Str, to: Str, count: LinkCount = 1)
     fails NameError {
+  spec hop_set = (old @catalog).hop_of(relation, false)
+  spec from_id = (old @catalog).id_of(relation.from, from)
+  spec to_id = (old @catalog).id_of(relation.to, to)
+
+  claim succeeds
+    == (@catalog.has_relation(relation)
+      and @catalog.has_node(relation.from, from)
+      and @catalog.has_node(relation.to, to))
+  claim if succeeds {
+    is_set(@counter.links, old @counter.links, hop_set, from_id, to_id, count)
+  } else {
+    identical(self, old self)
+  }
+
   (hop, start, end) = @find_link(relation, from, to)
   @counter.set_link(hop, start, end, u64(count))
 }
@@ -91,6 +106,17 @@ pub fn Network.link_count(self, relation: Relation, from: Str, to: Str) -> Int f
 // Counts the paths that follow a pattern from one node to another. A path may revisit a node.
 pub fn Network.count_paths(edit self, pattern: Pattern, from: Str, to: Str) -> Int
     fails NameError | Overflow {
+  spec count = (old self).true_count(pattern, from, to)
+
+  claim @has_same_graph(old self)
+  claim if not @knows(pattern, from, to) {
+    fails NameError
+  } else if count > Int.max_value() {
+    fails Overflow
+  } else {
+    succeeds and result == count
+  }
+
   hops = @catalog.outward_hops(pattern)
   start = @catalog.node_id(pattern.node_type(), from)
   end = @catalog.node_id(pattern.node_type(), to)
@@ -100,6 +126,12 @@ pub fn Network.count_paths(edit self, pattern: Pattern, from: Str, to: Str) -> I
 // How alike two nodes are by PathSim, from 0 to 1. It's the same in both directions.
 pub fn Network.likeness(edit self, pattern: Pattern, name: Str, peer: Str) -> F64
     fails NameError | Overflow {
+  claim @has_same_graph(old self)
+  claim succeeds == (@knows(pattern, name, peer) and @counts_fit(pattern, name, peer))
+  claim if succeeds {
+    identical(result, @true_overlap(pattern, name, peer).score())
+  }
+
   @overlap(pattern, name, peer).score()
 }
 
@@ -112,6 +144,15 @@ pub fn Network.blended_likeness(edit self, blend: Blend, name: Str, peer: Str) -
 // The exact counts that two nodes' likeness comes from.
 pub fn Network.overlap(edit self, pattern: Pattern, name: Str, peer: Str) -> Overlap
     fails NameError | Overflow {
+  claim @has_same_graph(old self)
+  claim if not @knows(pattern, name, peer) {
+    fails NameError
+  } else if not @counts_fit(pattern, name, peer) {
+    fails Overflow
+  } else {
+    succeeds and result == @true_overlap(pattern, name, peer)
+  }
+
   hops = @catalog.outward_hops(pattern)
   node_id = @catalog.node_id(pattern.node_type(), name)
   peer_id = @catalog.node_id(pattern.node_type(), peer)
@@ -192,4 +233,50 @@ fn Network.find_link(self, relation: Relation, from: Str, to: Str) -> (Hop, Node
     fails NameError {
   hop = Hop { relation: @catalog.relation_id(relation), is_backward: false }
   (hop, @catalog.node_id(relation.from, from), @catalog.node_id(relation.to, to))
+}
+
+// Claims use the definitions below, none of which reads the cache.
+
+// The number of paths that follow the pattern along today's links, however large it is.
+pub spec fn Network.true_count(self, pattern: Pattern, from: Str, to: Str) -> Int {
+  start = @catalog.id_of(pattern.node_type(), from)
+  end = @catalog.id_of(pattern.node_type(), to)
+  pattern_paths(@counter.links, @catalog.hops_of(pattern), start, end)
+}
+
+pub spec fn Network.knows(self, pattern: Pattern, name: Str, peer: Str) -> Bool {
+  @catalog.has_relations(pattern)
+    and @catalog.has_node(pattern.node_type(), name)
+    and @catalog.has_node(pattern.node_type(), peer)
+}
+
+pub spec fn Network.counts_fit(self, pattern: Pattern, name: Str, peer: Str) -> Bool {
+  @true_count(pattern, name, peer) <= Int.max_value()
+    and @true_count(pattern, name, name) <= Int.max_value()
+    and @true_count(pattern, peer, peer) <= Int.max_value()
+}
+
+// This means nothing unless the counts fit.
+pub spec fn Network.true_overlap(self, pattern: Pattern, name: Str, peer: Str) -> Overlap {
+  if not @counts_fit(pattern, name, peer) { return Overlap { shared: 0, own: 0, peer_own: 0 } }
+  Overlap {
+    shared: @true_count(pattern, name, peer),
+    own: @true_count(pattern, name, name),
+    peer_own: @true_count(pattern, peer, peer),
+  }
+}
+
+pub spec fn Network.has_same_graph(self, other: Network) -> Bool {
+  identical(@catalog, other.catalog) and identical(@counter.links, other.counter.links)
+}
+
+// There are as many paths in each direction, and they can't outnumber the mean of each node's own.
+pub proof fn Network.count_laws(self, pattern: Pattern, a: Str, b: Str) {
+  claim @true_count(pattern, a, b) == @true_count(pattern, b, a)
+  claim 2 * @true_count(pattern, a, b) <= @true_count(pattern, a, a) + @true_count(pattern, b, b)
+
+  spec a_id = @catalog.id_of(pattern.node_type(), a)
+  spec b_id = @catalog.id_of(pattern.node_type(), b)
+  same_both_ways(@counter.links, @catalog.hops_of(pattern), a_id, b_id)
+  at_most_own(@counter.links, @catalog.hops_of(pattern), a_id, b_id)
 }

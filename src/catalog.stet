@@ -44,6 +44,9 @@ pub fn Catalog.node(self, id: NodeId) -> read Node { @nodes.key_at(id) }
 pub fn Catalog.name(self, id: NodeId) -> Str { @node(id).name }
 
 pub fn Catalog.node_id(self, node_type: Str, name: Str) -> NodeId fails NameError {
+  claim succeeds == @has_node(node_type, name)
+  claim if succeeds { result == @id_of(node_type, name) }
+
   node = Node { node_type, name }
   @nodes.position(node) else fail :unknown_node(node)
 }
@@ -51,6 +54,9 @@ pub fn Catalog.node_id(self, node_type: Str, name: Str) -> NodeId fails NameErro
 pub fn Catalog.relation_list(self) -> List<Relation> { @relations.values() }
 
 pub fn Catalog.relation_id(self, relation: Relation) -> Size fails NameError {
+  claim succeeds == @has_relation(relation)
+  claim if succeeds { result == @hop_of(relation, false).relation }
+
   id = @relations.position(relation.name) else fail :unknown_relation(relation)
   if @relations.value_at(id) != relation { fail :unknown_relation(relation) }
   id
@@ -58,7 +64,36 @@ pub fn Catalog.relation_id(self, relation: Relation) -> Size fails NameError {
 
 // The hops from a pattern's start to its middle.
 pub fn Catalog.outward_hops(self, pattern: Pattern) -> List<Hop> fails NameError {
+  claim succeeds == @has_relations(pattern)
+  claim if succeeds { result == @hops_of(pattern) }
+
   pattern.outward.map(step => {
     Hop { relation: @relation_id(step.relation), is_backward: step.is_backward }
   })
+}
+
+// Claims use the definitions below. A number means nothing unless the catalog has the name.
+
+pub spec fn Catalog.has_node(self, node_type: Str, name: Str) -> Bool {
+  @nodes.has(Node { node_type, name })
+}
+
+pub spec fn Catalog.has_relation(self, relation: Relation) -> Bool {
+  @relations.get(relation.name) == relation
+}
+
+pub spec fn Catalog.has_relations(self, pattern: Pattern) -> Bool {
+  every step in pattern.outward { @has_relation(step.relation) }
+}
+
+pub spec fn Catalog.id_of(self, node_type: Str, name: Str) -> NodeId {
+  @nodes.position(Node { node_type, name }) else 0
+}
+
+pub spec fn Catalog.hop_of(self, relation: Relation, is_backward: Bool) -> Hop {
+  Hop { relation: @relations.position(relation.name) else 0, is_backward }
+}
+
+pub spec fn Catalog.hops_of(self, pattern: Pattern) -> [Hop] {
+  pattern.outward.map(step => @hop_of(step.relation, step.is_backward))
 }

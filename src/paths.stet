@@ -137,7 +137,7 @@ pub proof fn retracing(links: Links, hops: [Hop], from: NodeId, to: NodeId) {
   unfold paths(links, hops, from, to) 1
 }
 
-// A pattern's paths are the pairs of outward paths that meet, so they're as many in each direction.
+// A pattern's paths are the pairs of outward paths that meet.
 pub proof fn meeting(links: Links, outward: [Hop], from: NodeId, to: NodeId) {
   claim pattern_paths(links, outward, from, to) == all_nodes()
     .sum(middle => paths(links, outward, from, middle) * paths(links, outward, to, middle))
@@ -148,4 +148,36 @@ pub proof fn meeting(links: Links, outward: [Hop], from: NodeId, to: NodeId) {
   } by {
     retracing(links, outward, to, middle)
   }
+}
+
+pub proof fn same_both_ways(links: Links, outward: [Hop], a: NodeId, b: NodeId) {
+  claim pattern_paths(links, outward, a, b) == pattern_paths(links, outward, b, a)
+
+  meeting(links, outward, a, b)
+  meeting(links, outward, b, a)
+}
+
+// This is why PathSim is at most 1. At each middle node, 2xy is at most x² + y².
+pub proof fn at_most_own(links: Links, outward: [Hop], a: NodeId, b: NodeId) {
+  claim 2 * pattern_paths(links, outward, a, b)
+    <= pattern_paths(links, outward, a, a) + pattern_paths(links, outward, b, b)
+
+  meeting(links, outward, a, b)
+  meeting(links, outward, a, a)
+  meeting(links, outward, b, b)
+  at_most_squares(
+    all_nodes(),
+    node => paths(links, outward, a, node),
+    node => paths(links, outward, b, node),
+  )
+}
+
+proof fn at_most_squares(nodes: [NodeId], x: fn(NodeId) -> Int, y: fn(NodeId) -> Int) {
+  claim 2 * nodes.sum(node => x(node) * y(node))
+    <= nodes.sum(node => x(node) * x(node)) + nodes.sum(node => y(node) * y(node))
+
+  if nodes.size == 0 { return }
+  spec last = nodes[nodes.size - 1]
+  prove (x(last) - y(last)) * (x(last) - y(last)) >= 0
+  at_most_squares(nodes[..nodes.size - 1], x, y)
 }

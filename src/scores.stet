@@ -26,6 +26,9 @@ pub data Overlap { shared: PathCount, own: PathCount, peer_own: PathCount }
 // PathSim, which is twice the shared paths over the sum of each node's own, or 0 if none are
 // shared.
 pub fn Overlap.score(self) -> F64 {
+  // A network's counts are proved to meet this condition.
+  tested claim if 2 * @shared <= @own + @peer_own { 0.0 <= result <= 1.0 }
+
   if @shared == 0 { return 0.0 }
 
   // Adding before rounding to floats keeps the score from passing 1.
