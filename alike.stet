@@ -13,8 +13,6 @@ import ./src/ranking
 import ./src/rows { NodeId }
 import ./src/scores { exact }
 
-pub type PathCount = scores.PathCount
-
 pub type Node = catalog.Node
 pub type NameError = catalog.NameError
 pub type Relation = patterns.Relation
@@ -29,6 +27,7 @@ pub type Detail = evidence.Detail
 pub type Example = evidence.Example
 pub type Overflow = scores.Overflow
 pub type Overlap = scores.Overlap
+pub type PathCount = scores.PathCount
 
 pub type LinkCount = Int where it >= 0
 
@@ -44,19 +43,31 @@ pub type Network { catalog: Catalog, counter: Counter }
 // `cache_limit` is the most counts that cached rows of products may hold. They start over when
 // they're full.
 pub fn Network.new(cache_limit: Size = 20_000_000) -> Network {
+  claim every hop: Hop, from: NodeId, to: NodeId { result.counter.links.count(hop, from, to) == 0 }
+
   Network { catalog: Catalog.new(), counter: Counter(cache_limit) }
 }
 
 // Frees the cache's memory.
-pub fn Network.clear_cache(edit self) { @counter.clear_cache() }
+pub fn Network.clear_cache(edit self) {
+  claim @has_same_graph(old self)
+
+  @counter.clear_cache()
+}
 
 // Adds a node, unless it's already there.
 pub fn Network.add_node(edit self, node_type: Str, name: Str) {
+  claim @catalog.has_node(node_type, name)
+  claim @catalog.extends(old @catalog) and identical(@counter, old @counter)
+
   @catalog.add_node(Node { node_type, name })
 }
 
 // Adds a kind of link from one node type to another, unless it's already there, and returns it.
 pub fn Network.add_relation(edit self, name: Str, from: Str, to: Str) -> Relation fails NameError {
+  claim if succeeds { @catalog.has_relation(result) }
+  claim @catalog.extends(old @catalog) and identical(@counter, old @counter)
+
   relation = Relation { name, from, to }
   @catalog.add_relation(relation)
   relation
@@ -83,6 +94,7 @@ pub fn Network.set_link(edit self, relation: Relation, from: Str, to: Str, count
     == (@catalog.has_relation(relation)
       and @catalog.has_node(relation.from, from)
       and @catalog.has_node(relation.to, to))
+  claim identical(@catalog, old @catalog)
   claim if succeeds {
     is_set(@counter.links, old @counter.links, hop_set, from_id, to_id, count)
   } else {

@@ -32,9 +32,16 @@ pub type Catalog { nodes: Set<Node>, relations: Map<Text, Relation> }
 
 pub fn Catalog.new() -> Catalog { Catalog { nodes: Set(), relations: Map() } }
 
-pub fn Catalog.add_node(edit self, take node: Node) { @nodes.put(node) }
+pub fn Catalog.add_node(edit self, take node: Node) {
+  claim @nodes.has(old node) and @extends(old self)
+
+  @nodes.put(node)
+}
 
 pub fn Catalog.add_relation(edit self, relation: Relation) fails NameError {
+  claim @extends(old self)
+  claim if succeeds { @has_relation(relation) }
+
   known = @relations.get_or_insert(relation.name, relation)
   if known != relation { fail :name_taken(known) }
 }
@@ -96,4 +103,10 @@ pub spec fn Catalog.hop_of(self, relation: Relation, is_backward: Bool) -> Hop {
 
 pub spec fn Catalog.hops_of(self, pattern: Pattern) -> [Hop] {
   pattern.outward.map(step => @hop_of(step.relation, step.is_backward))
+}
+
+// Every name that the earlier catalog had still has the same number, and so keeps its links.
+pub spec fn Catalog.extends(self, earlier: Catalog) -> Bool {
+  earlier.nodes.keys().is_prefix_of(@nodes.keys())
+    and earlier.relations.entry_list().is_prefix_of(@relations.entry_list())
 }
