@@ -99,7 +99,6 @@ pub fn Counter.count_to_all(edit self, outward: [Hop], from: NodeId) -> Row {
   middles = @row(outward, from)
   var total: Row = Map()
   for at in 0..middles.value.size {
-    invariant identical(@links, links)
     invariant every to: NodeId {
       so_far = middles.value.entry_list()[..at]
         .sum(entry => entry.value * capped(paths(links, back, entry.key, to)))
@@ -175,7 +174,6 @@ fn Counter.forget_stale(edit self) {
 
   if @changed.is_empty() { return }
   for at in 0..@products.size {
-    invariant @products.size == old @products.size
     invariant every i, entry in @products.entry_list() {
       if i < at {
         is_right(entry.value, @links, entry.key)
@@ -223,13 +221,13 @@ fn affected_starts(links: Links, changed: Set<(Hop, NodeId)>, hops: [Hop]) -> Se
 
   var affected = Set<NodeId>()
   for at, hop in reverse hops {
+    // Working from the last hop to the first, `affected` covers the hops that are done.
     invariant every node: NodeId {
       affected.has(node) or not meets_change(links, changed, hops[at..], node)
     }
 
     var earlier = links.sources(hop, affected)
     add_changed(edit earlier, changed, hop)
-    prove hops[at..][0] == hop and hops[at..][1..] == hops[at + 1..]
     affected = earlier
   }
 

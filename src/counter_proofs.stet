@@ -24,8 +24,6 @@ proof fn unaffected(
   decreases hops.size
   claim paths(now, hops, from, to) == paths(then, hops, from, to)
 
-  unfold paths(now, hops, from, to) 1
-  unfold paths(then, hops, from, to) 1
   if hops.size == 0 { return }
   prove every next: NodeId {
     now.count(hops[0], from, next) * paths(now, hops[1..], next, to)

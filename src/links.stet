@@ -119,6 +119,7 @@ pub fn Links.product_row(self, hops: [Hop], from: NodeId) -> Row {
   var row: Row = Map()
   row[from] = 1
   for at, hop in hops {
+    // The row counts the paths along the hops that are done, and each hop extends them.
     invariant is_product_row(row, self, hops[..at], from)
 
     spec done = hops[..at]

@@ -35,10 +35,6 @@ pub spec fn pattern_paths(links: Links, outward: [Hop], from: NodeId, to: NodeId
 pub proof fn one_hop(links: Links, hop: Hop, from: NodeId, to: NodeId) {
   claim paths(links, [hop], from, to) == links.count(hop, from, to)
 
-  prove every next: NodeId {
-    paths(links, [hop][1..], next, to) == if next == to { 1 } else { 0 }
-  }
-
   sum_of_one_term(to, next => links.count(hop, from, next) * paths(links, [hop][1..], next, to))
 }
 
@@ -49,10 +45,6 @@ pub proof fn joined(links: Links, first: [Hop], second: [Hop], from: NodeId, to:
     .sum(middle => paths(links, first, from, middle) * paths(links, second, middle, to))
 
   if first.size == 0 {
-    prove every middle: NodeId {
-      paths(links, first, from, middle) == if from == middle { 1 } else { 0 }
-    }
-
     sum_of_one_term(
       from,
       middle => paths(links, first, from, middle) * paths(links, second, middle, to),
@@ -62,11 +54,6 @@ pub proof fn joined(links: Links, first: [Hop], second: [Hop], from: NodeId, to:
 
   spec hop = first[0]
   spec rest = first[1..]
-  prove (first + second)[1..] == rest + second and (first + second)[0] == hop
-  prove paths(links, first + second, from, to) == all_nodes()
-      .sum(next => links.count(hop, from, next) * paths(links, rest + second, next, to)) by {
-    unfold paths(links, first + second, from, to) 1
-  }
 
   prove every next in all_nodes() {
     links.count(hop, from, next) * paths(links, rest + second, next, to) == all_nodes().sum(
@@ -90,7 +77,6 @@ pub proof fn joined(links: Links, first: [Hop], second: [Hop], from: NodeId, to:
         * paths(links, second, middle, to)
     )
   } by {
-    unfold paths(links, first, from, middle) 1
     sum_scaled(
       all_nodes(),
       paths(links, second, middle, to),
@@ -154,7 +140,6 @@ pub proof fn same_both_ways(links: Links, outward: [Hop], a: NodeId, b: NodeId) 
   claim pattern_paths(links, outward, a, b) == pattern_paths(links, outward, b, a)
 
   meeting(links, outward, a, b)
-  meeting(links, outward, b, a)
 }
 
 // This is why PathSim is at most 1. At each middle node, 2xy is at most x² + y².
@@ -163,8 +148,6 @@ pub proof fn at_most_own(links: Links, outward: [Hop], a: NodeId, b: NodeId) {
     <= pattern_paths(links, outward, a, a) + pattern_paths(links, outward, b, b)
 
   meeting(links, outward, a, b)
-  meeting(links, outward, a, a)
-  meeting(links, outward, b, b)
   at_most_squares(
     all_nodes(),
     node => paths(links, outward, a, node),
@@ -177,7 +160,5 @@ proof fn at_most_squares(nodes: [NodeId], x: fn(NodeId) -> Int, y: fn(NodeId) ->
     <= nodes.sum(node => x(node) * x(node)) + nodes.sum(node => y(node) * y(node))
 
   if nodes.size == 0 { return }
-  spec last = nodes[nodes.size - 1]
-  prove (x(last) - y(last)) * (x(last) - y(last)) >= 0
   at_most_squares(nodes[..nodes.size - 1], x, y)
 }

@@ -35,7 +35,6 @@ pub fn dot(a: Row, b: Row) -> Count {
 
   var total: Count = 0
   for at in 0..a.size {
-    invariant a.entry_list()[..at].sum(entry => entry.value * count_at(b, entry.key)) >= 0
     invariant total
       == capped(a.entry_list()[..at].sum(entry => entry.value * count_at(b, entry.key)))
 

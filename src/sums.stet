@@ -20,7 +20,6 @@ pub proof fn sum_of_one_term(node: NodeId, term: fn(NodeId) -> Int) {
   claim all_nodes().sum(term) == term(node)
 
   sum_differs_at(all_nodes(), node, term, _ => 0)
-  sum_bounds(all_nodes(), _ => 0, 0, 0)
 }
 
 // A sum over a sparse row's entries is the sum over all nodes.
@@ -59,16 +58,6 @@ pub proof fn sparse_sum(row: Row, factor: fn(NodeId) -> Int) {
 proof fn one_entry(row: Row, node: NodeId, factor: Int) {
   claim count_at(row, node) * factor
     == row.entry_list().sum(entry => if entry.key == node { entry.value * factor } else { 0 })
-
-  spec entries = row.entry_list()
-  if row.position(node) is some(at) {
-    sum_differs_at(
-      entries,
-      at,
-      entry => if entry.key == node { entry.value * factor } else { 0 },
-      _ => 0,
-    )
-  }
 }
 
 // A dot product of capped counts, once it's capped itself, is the capped product of the exact ones.
@@ -83,19 +72,7 @@ pub proof fn capped_dot(
   claim capped(all_nodes().sum(node => a(node) * b(node)))
     == capped(all_nodes().sum(node => exact_a(node) * exact_b(node)))
 
-  prove every node in all_nodes() {
-    a(node) * b(node) >= 0 and capped(a(node) * b(node)) == capped(exact_a(node) * exact_b(node))
-  } by {
-    capped_product(exact_a(node), exact_b(node))
-  }
-
   capped_sum(all_nodes(), node => a(node) * b(node), node => exact_a(node) * exact_b(node))
-}
-
-proof fn capped_product(a: Int, b: Int) {
-  require a >= 0, b >= 0
-  claim capped(capped(a) * capped(b)) == capped(a * b)
-  claim capped(a) * capped(b) >= 0
 }
 
 // Terms that only differ above the cap have sums that only differ above it.
