@@ -199,9 +199,9 @@ pub fn Network.blended_peers(
   var peers =
     best.map(peer => Peer { name: @catalog.name(peer.node), score: peer.score, evidence: [] })
   for part in blend.parts {
-    near = @spread(part.pattern, name)
+    var near = @spread(part.pattern, name)
     for edit peer in peers {
-      peer.evidence.push(@explain_from(near, part.pattern, name, peer.name, detail))
+      peer.evidence.push(@explain_from(edit near, part.pattern, name, peer.name, detail))
     }
   }
 
@@ -216,20 +216,22 @@ pub fn Network.explain(
   peer: Str,
   detail: Detail = Detail {},
 ) -> Evidence fails NameError | Overflow {
-  @explain_from(@spread(pattern, name), pattern, name, peer, detail)
+  var near = @spread(pattern, name)
+  @explain_from(edit near, pattern, name, peer, detail)
 }
 
 // `near` is the named node's spread, which all of its peers can share.
 fn Network.explain_from(
   edit self,
-  near: Spread,
+  edit near: Spread,
   pattern: Pattern,
   name: Str,
   peer: Str,
   detail: Detail,
 ) -> Evidence fails NameError | Overflow {
   overlap = @overlap(pattern, name, peer)
-  connectors = evidence.connectors(@catalog, @counter.links, near, @spread(pattern, peer), detail)
+  connectors =
+    evidence.connectors(@catalog, @counter.links, edit near, @spread(pattern, peer), detail)
   Evidence { pattern, overlap, connectors }
 }
 

@@ -83,7 +83,13 @@ pub fn Counter.count(edit self, outward: [Hop], from: NodeId, to: NodeId) -> Cou
   from_row = @row(outward, from)
   to_row = @row(outward, to)
   proof rows_meet(@links, outward, from, to, from_row.value, to_row.value)
-  dot(from_row.value, to_row.value)
+
+  // A dot product takes time for each entry of its first row, and one of these may be a hub's.
+  if from_row.value.size <= to_row.value.size {
+    dot(from_row.value, to_row.value)
+  } else {
+    dot(to_row.value, from_row.value)
+  }
 }
 
 // Does what `count` does, for all the nodes that the paths can end at.

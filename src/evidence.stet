@@ -19,7 +19,14 @@ pub Example is Shown {
 }
 
 // Where the outward paths from one node are at their start, and after each hop.
-pub type Spread { outward: List<Hop>, layers: List<Row> } where layers.size == outward.size + 1
+pub type Spread {
+  outward: List<Hop>,
+  layers: List<Row>,
+
+  // The trails that have been listed, by middle node and limit. A hub's are slow to find, and its
+  // peers mostly meet it at the same few nodes.
+  known_trails: Map<(NodeId, Size), List<Trail>> = Map(),
+} where layers.size == outward.size + 1
 
 // The end of an outward path, written from its middle node back toward its start.
 type Trail { nodes: List<NodeId>, paths: Int }
@@ -35,7 +42,7 @@ pub fn Spread.new(links: Links, outward: [Hop], start: NodeId) -> Spread {
 pub fn connectors(
   catalog: Catalog,
   links: Links,
-  near: Spread,
+  edit near: Spread,
   far: Spread,
   detail: Detail,
 ) -> List<Connector> {
@@ -50,7 +57,7 @@ pub fn connectors(
   })
 
   best.map(((middle, paths)) => {
-    ways_out = near.trails(catalog, links, middle, detail.examples)
+    ways_out = near.remembered_trails(catalog, links, middle, detail.examples)
     ways_back = far.trails(catalog, links, middle, detail.examples)
     examples = join_trails(catalog, ways_out, ways_back, detail.examples)
     Connector { node: catalog.node(middle), paths, examples }
@@ -58,6 +65,19 @@ pub fn connectors(
 }
 
 fn Spread.middles(self) -> read Row { @layers[@outward.size] }
+
+fn Spread.remembered_trails(
+  edit self,
+  catalog: Catalog,
+  links: Links,
+  middle: NodeId,
+  limit: Size,
+) -> List<Trail> {
+  if @known_trails.get((middle, limit)) is some(trails) { return trails }
+  trails = @trails(catalog, links, middle, limit)
+  @known_trails[(middle, limit)] = trails
+  trails
+}
 
 // Lists the first paths to a middle node, by the names along them from that node. Each node of a
 // layer can be reached from the start, so no trail is a dead end, and only `limit` are ever needed.
