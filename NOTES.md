@@ -15,3 +15,18 @@
 5. After a link changes, I get what a network built from scratch would give me.
 6. A score is between 0 and 1, and no peer that's left out scores higher than one that's listed.
 7. The evidence is real: each example path follows the pattern along links that exist.
+
+## Other rules
+- A path may revisit a node or a link, as in Ann - p1 - VLDB - p1 - Cy.
+- A node has to be added before it's linked, so that a misspelled name is refused. Nodes and
+  relations can't be removed, only their links.
+- Adding a node or a relation again does nothing, but a relation's name can't be reused for other
+  node types. Removing a link that isn't there does nothing. A negative link count is a panic.
+- A node isn't its own peer, and nor is a node that shares no path with it.
+- Peers are ordered by the floating-point score that they're given, and then by the bytes of their
+  names. Connectors go by their number of paths, and then by name. Examples go by the names along
+  them, read outward from the connector. No order depends on when something was added.
+- A score needs all three of its counts to fit, even where the shared one is 0. A search for peers
+  needs that of every candidate, by every pattern of the blend, and not just of those that it lists.
+- A pattern whose weight is 0 is left out of its blend, so it gives no peers, evidence or overflow.
+- A pattern belongs to no network, and works in any that has its relations.
