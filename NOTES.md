@@ -25,8 +25,10 @@
 - A node isn't its own peer, and nor is a node that shares no path with it.
 - Peers are ordered by the floating-point score that they're given, and then by the bytes of their
   names. Connectors go by their number of paths, and then by name. Examples go by the names along
-  them, read outward from the connector. No order depends on when something was added.
+  them, read outward from the connector: first toward the node that was asked about, and then toward
+  its peer. No order depends on when something was added.
 - A score needs all three of its counts to fit, even where the shared one is 0. A search for peers
   needs that of every candidate, by every pattern of the blend, and not just of those that it lists.
+  It needs the node's own count even if there are no candidates.
 - A pattern whose weight is 0 is left out of its blend, so it gives no peers, evidence or overflow.
 - A pattern belongs to no network, and works in any that has its relations.

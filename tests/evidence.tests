@@ -1,5 +1,5 @@
 import alike { Blend, Connector, Detail, Pattern }
-import ./samples { appears_in, by_paper, by_venue, library, writes }
+import ./samples { appears_in, by_output, by_paper, by_venue, library, outputs, writes }
 
 fn describe(connectors: [Connector]) -> List<Text> {
   connectors.map(
@@ -19,6 +19,32 @@ test "the detail says how many connectors and examples are listed" {
   evidence = network.explain(by_venue(), "Ann", "Bo", Detail { connectors: 1, examples: 9 })
   expect describe(evidence.connectors)
     == ["venue VLDB x2: Ann - p1 - VLDB - p4 - Bo, Ann - p2 - VLDB - p4 - Bo"]
+}
+
+test "peers get the detail that was asked for" {
+  var network = library()
+  detail = Detail { connectors: 1, examples: 9 }
+  bo = network.peers(by_venue(), "Ann", detail: detail)[0]
+  expect describe(bo.evidence[0].connectors)
+    == ["venue VLDB x2: Ann - p1 - VLDB - p4 - Bo, Ann - p2 - VLDB - p4 - Bo"]
+  expect network.blended_peers(Blend.of([(by_venue(), 1.0)]), "Ann", detail: detail)[0] == bo
+}
+
+test "three connectors are listed unless a detail is given, and ties go by their names' bytes" {
+  venues = ["a", "Z", "é", "B"]
+  var network = outputs(venues.flat_map(venue => [("Ann", venue, 1), ("Bo", venue, 1)]))
+  evidence = network.explain(by_output(), "Ann", "Bo")
+  expect evidence.connectors.map(connector => connector.node.name) == ["B", "Z", "a"]
+  expect network.peers(by_output(), "Ann")[0].evidence == [evidence]
+  expect network.blended_peers(Blend.of([(by_output(), 1.0)]), "Ann")[0].evidence == [evidence]
+}
+
+test "examples go by their first halves, and then by their second" {
+  var network = library()
+  network.set_link(appears_in, "p5", "VLDB")
+  evidence = network.explain(by_venue(), "Ann", "Bo", Detail { connectors: 1, examples: 3 })
+  expect evidence.connectors[0].examples.map(path => "{path}")
+    == ["Ann - p1 - VLDB - p4 - Bo", "Ann - p1 - VLDB - p5 - Bo", "Ann - p2 - VLDB - p4 - Bo"]
 }
 
 test "a blend's peer has evidence for each pattern, even one that doesn't connect it" {
