@@ -2,20 +2,21 @@
 
 import alike { Blend, Connector, Detail, Network, Overflow, Pattern, Peer }
 import random
-import ./model { Counts, blend_of, change_link, is_close, names, pathsim, pick }
-import ./model { random_model, random_outward, random_type, random_weighted }
+import ./model { Counts, Names, blend_of, change_link, is_close, pathsim, pick }
+import ./model { random_detail, random_model, random_outward, random_type, random_weighted }
 
 test "counts are exact in both directions, and overflow only when they must" (
   seed: u64,
+  names: Names,
   counts: Counts,
 ) {
-  var rng = random.new(seed), model = random_model(edit rng, counts)
+  var rng = random.new(seed), model = random_model(edit rng, names, counts)
   var network = model.network(edit rng)
   outwards = List.filled_by(2, _ => random_outward(edit rng, random_type(edit rng)))
   for _ in 0..12 {
     outward = pick(edit rng, outwards)
     pattern = Pattern.round_trip(outward)
-    (a, b) = (pick(edit rng, names), pick(edit rng, names))
+    (a, b) = (pick(edit rng, model.names), pick(edit rng, model.names))
     if model.count_paths(outward, a, b) is some(count) {
       expect network.count_paths(pattern, a, b) == count
       expect network.count_paths(pattern, b, a) == count
@@ -28,13 +29,17 @@ test "counts are exact in both directions, and overflow only when they must" (
   }
 }
 
-test "likeness is PathSim, and is the same in both directions" (seed: u64, counts: Counts) {
-  var rng = random.new(seed), model = random_model(edit rng, counts)
+test "likeness is PathSim, and is the same in both directions" (
+  seed: u64,
+  names: Names,
+  counts: Counts,
+) {
+  var rng = random.new(seed), model = random_model(edit rng, names, counts)
   var network = model.network(edit rng)
   outward = random_outward(edit rng, random_type(edit rng))
   pattern = Pattern.round_trip(outward)
   for _ in 0..8 {
-    (a, b) = (pick(edit rng, names), pick(edit rng, names))
+    (a, b) = (pick(edit rng, model.names), pick(edit rng, model.names))
     if model.overlap(outward, a, b) is some(overlap) {
       expect network.overlap(pattern, a, b) == overlap
       score = network.likeness(pattern, a, b)
@@ -49,26 +54,33 @@ test "likeness is PathSim, and is the same in both directions" (seed: u64, count
   }
 }
 
-test "peers are the nodes that share a path, best first" (seed: u64, counts: Counts) {
-  var rng = random.new(seed), model = random_model(edit rng, counts)
+test "peers are the nodes that share a path, best first" (seed: u64, names: Names, counts: Counts) {
+  var rng = random.new(seed), model = random_model(edit rng, names, counts)
   var network = model.network(edit rng)
   weighted = random_weighted(edit rng)
   blend = blend_of(weighted)
   for _ in 0..4 {
-    name = pick(edit rng, names)
+    name = pick(edit rng, model.names)
     if model.peer_scores(weighted, name) is some(scores) {
-      peers = network.blended_peers(blend, name)
+      detail = random_detail(edit rng)
+      peers = network.blended_peers(blend, name, 1 << 56, detail)
       expect peers.map(peer => peer.name).sorted() == scores.keys().sorted()
       expect peers == peers.sorted_by(peer => (-peer.score, peer.name[..]))
       for peer in peers {
         expect is_close(peer.score, scores[peer.name])
         expect peer.score == network.blended_likeness(blend, peer.name, name)
         expect peer.evidence
-          == blend.parts.map(part => network.explain(part.pattern, name, peer.name))
+          == blend.parts.map(part => network.explain(part.pattern, name, peer.name, detail))
+        expect peer.evidence.map(each => each.connectors)
+          == weighted.map(((outward, _)) => model.connectors(outward, name, peer.name, detail))
       }
 
       for limit in 0..peers.size {
-        expect network.blended_peers(blend, name, limit) == peers[..limit]
+        expect network.blended_peers(blend, name, limit, detail) == peers[..limit]
+      }
+
+      if blend.parts is [part] {
+        expect network.peers(part.pattern, name, 1 << 56, detail) == peers
       }
     } else {
       expect network.blended_peers(blend, name) fails Overflow { .. }
@@ -78,14 +90,18 @@ test "peers are the nodes that share a path, best first" (seed: u64, counts: Cou
   }
 }
 
-test "full evidence is every path once, and less is the start of it" (seed: u64, counts: Counts) {
-  var rng = random.new(seed), model = random_model(edit rng, counts)
+test "full evidence is every path once, and less is the start of it" (
+  seed: u64,
+  names: Names,
+  counts: Counts,
+) {
+  var rng = random.new(seed), model = random_model(edit rng, names, counts)
   var network = model.network(edit rng)
   outward = random_outward(edit rng, random_type(edit rng))
   pattern = Pattern.round_trip(outward)
   for _ in 0..6 {
     change_link(edit model, edit network, edit rng, counts)
-    (a, b) = (pick(edit rng, names), pick(edit rng, names))
+    (a, b) = (pick(edit rng, model.names), pick(edit rng, model.names))
     overlap = model.overlap(outward, a, b) else {
       expect network.explain(pattern, a, b) fails Overflow { .. }
       continue
@@ -109,12 +125,13 @@ test "full evidence is every path once, and less is the start of it" (seed: u64,
     expected = walks.map(walk => (walk.names, walk.ways.to_integer().to_int()))
     expect listed.sorted_by(path => path.0) == expected.sorted_by(path => path.0)
 
-    detail = Detail { connectors: rng.below(4), examples: rng.below(6) }
+    detail = random_detail(edit rng)
     start = full.connectors.first_items(detail.connectors).map(each => {
       Connector { ..each, examples: each.examples.first_items(detail.examples) }
     })
 
     expect network.explain(pattern, a, b, detail).connectors == start
+    expect start == model.connectors(outward, a, b, detail)
   }
 }
 
@@ -124,13 +141,17 @@ fn ask(edit network: Network, blend: Blend, name: Str) -> Answer {
   :peers(network.blended_peers(blend, name) catch Overflow(overflow) { return :overflow(overflow) })
 }
 
-test "after links change, every answer is a fresh network's" (seed: u64, counts: Counts) {
-  var rng = random.new(seed), model = random_model(edit rng, counts)
+test "after links change, every answer is a fresh network's" (
+  seed: u64,
+  names: Names,
+  counts: Counts,
+) {
+  var rng = random.new(seed), model = random_model(edit rng, names, counts)
   var network = model.network(edit rng)
   blends = List.filled_by(3, _ => blend_of(random_weighted(edit rng)))
   for _ in 0..20 {
     blend = pick(edit rng, blends)
-    name = pick(edit rng, names)
+    name = pick(edit rng, model.names)
     var fresh = model.network(edit rng)
     expect ask(edit network, blend, name) == ask(edit fresh, blend, name)
 

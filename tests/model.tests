@@ -1,12 +1,19 @@
 // A slow, plain model of a network, which lists every path and counts with unlimited integers. It
 // uses the package's types for names, and none of its logic.
 
-import alike { Blend, Network, Overlap, Pattern, Relation, Step }
+import alike { Blend, Connector, Detail, Example, Network, Node, Overlap, Pattern, Relation, Step }
 import big { Nat }
 import random
 
-// There are few enough of each that random links and queries often meet.
-pub const names: List<Text> = ["a", "b", "c", "d"]
+// With few names, random links and queries often meet. With many, a node has more peers than the
+// default limit, and the names' bytes are in another order than their letters, numbers or lengths.
+pub type Names = few | many
+
+const few_names: List<Text> = ["a", "b", "c", "d"]
+
+const many_names: List<Text> = [
+  "", " ", "a", "A", "aa", "ab", "B", "b", "Z", "9", "10", "é", "É", "名",
+]
 
 pub const relations: List<Relation> = [
   Relation { name: "writes", from: "author", to: "paper" },
@@ -17,7 +24,7 @@ pub const relations: List<Relation> = [
 
 pub data Link { relation: Relation, from: Text, to: Text }
 
-pub data Model { links: Map<Link, Int> = Map() }
+pub data Model { names: List<Text>, links: Map<Link, Int> = Map() }
 
 // The nodes along a path, and the number of ways to choose among parallel links.
 pub data Walk { names: List<Text>, ways: Nat }
@@ -78,7 +85,7 @@ pub fn blend_of(weighted: Weighted) -> Blend {
 // needed is too large for an Int.
 pub fn Model.peer_scores(self, weighted: Weighted, name: Str) -> Map<Text, F64>? {
   var scores = Map<Text, F64>()
-  for peer in names {
+  for peer in @names {
     shares = weighted.any(((outward, _)) => @count_paths(outward, name, peer) != 0)
     if not shares { continue }
 
@@ -94,13 +101,40 @@ pub fn Model.peer_scores(self, weighted: Weighted, name: Str) -> Map<Text, F64>?
   scores
 }
 
+// The evidence for two nodes whose counts fit, in the order that NOTES.md gives.
+pub fn Model.connectors(self, outward: [Step], a: Str, b: Str, detail: Detail) -> List<Connector> {
+  middle = outward.size
+  types_out = outward.map(step => Text(step.start_type()))
+  types = types_out + [Text(outward[middle - 1].end_type())] + types_out.reversed()
+
+  var walks = @walks(outward, a).filter(walk => walk.names.last() == b)
+  walks.sort_by(walk => walk.names[..middle].reversed() + walk.names[middle..])
+  var connectors = List<Connector>()
+  for name in @names {
+    examples = walks.filter(walk => walk.names[middle] == name).map(walk => {
+      nodes = List.filled_by(types.size, at => Node { node_type: types[at], name: walk.names[at] })
+      Example { nodes, paths: walk.ways.to_integer().to_int() else panic("the counts fit") }
+    })
+
+    if examples.is_empty() { continue }
+    connectors.push(Connector {
+      node: Node { node_type: types[middle], name },
+      paths: examples.sum(example => example.paths),
+      examples: examples.first_items(detail.examples),
+    })
+  }
+
+  connectors.sort_by(connector => (-connector.paths, connector.node.name[..]))
+  connectors.first_items(detail.connectors)
+}
+
 // The model and the package may round their last bits differently.
 pub fn is_close(a: F64, b: F64) -> Bool { (a - b).abs() <= 1e-14 * b }
 
 // Builds a network from scratch. The order and the cache's size are random, and mustn't matter.
 pub fn Model.network(self, edit rng: random.Rng) -> Network {
   var network = Network(cache_limit: pick(edit rng, [0, 8, 1000, 1000]))
-  var shuffled_names = copy names, links = @links.keys()
+  var shuffled_names = copy @names, links = @links.keys()
   for node_type in ["author", "paper", "venue"] {
     rng.shuffle(edit shuffled_names)
     for name in shuffled_names { network.add_node(node_type, name) }
@@ -121,10 +155,10 @@ pub fn Model.network(self, edit rng: random.Rng) -> Network {
 // With huge counts, some paths overflow and others don't.
 pub type Counts = small | some_huge
 
-pub fn random_model(edit rng: random.Rng, counts: Counts) -> Model {
-  var model = Model {}
-  for _ in 0..10 + rng.below(30) {
-    link = random_link(edit rng)
+pub fn random_model(edit rng: random.Rng, names: Names, counts: Counts) -> Model {
+  var model = Model { names: if names is :few { few_names } else { many_names } }
+  for _ in 0..if names is :few { 10 + rng.below(30) } else { 80 + rng.below(140) } {
+    link = random_link(edit rng, model.names)
     model.links[link] = random_count(edit rng, counts)
   }
 
@@ -133,7 +167,7 @@ pub fn random_model(edit rng: random.Rng, counts: Counts) -> Model {
 
 // Makes the same random change to a model and a network.
 pub fn change_link(edit model: Model, edit network: Network, edit rng: random.Rng, counts: Counts) {
-  link = random_link(edit rng)
+  link = random_link(edit rng, model.names)
   count = random_count(edit rng, counts)
   model.links[link] = count
   network.set_link(link.relation, link.from, link.to, count)
@@ -160,11 +194,15 @@ pub fn random_weighted(edit rng: random.Rng) -> Weighted {
   })
 }
 
+pub fn random_detail(edit rng: random.Rng) -> Detail {
+  Detail { connectors: rng.below(6), examples: rng.below(6) }
+}
+
 pub fn random_type(edit rng: random.Rng) -> Text { pick(edit rng, ["author", "paper", "venue"]) }
 
 pub fn pick<T: Copy>(edit rng: random.Rng, choices: [T]) -> T { choices[rng.below(choices.size)] }
 
-fn random_link(edit rng: random.Rng) -> Link {
+fn random_link(edit rng: random.Rng, names: [Text]) -> Link {
   relation = pick(edit rng, relations)
   from = pick(edit rng, names)
   Link { relation, from, to: pick(edit rng, names) }
