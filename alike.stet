@@ -144,6 +144,11 @@ pub fn Network.likeness(edit self, pattern: Pattern, name: Str, peer: Str) -> F6
     identical(result, @true_overlap(pattern, name, peer).score())
   }
 
+  claim if succeeds { 0.0 <= result <= 1.0 }
+  claim if succeeds { (result > 0.0) == (@true_count(pattern, name, peer) > 0) }
+
+  proof @count_laws(pattern, name, peer)
+
   @overlap(pattern, name, peer).score()
 }
 

@@ -26,11 +26,20 @@ pub data Overlap { shared: PathCount, own: PathCount, peer_own: PathCount }
 // PathSim, which is twice the shared paths over the sum of each node's own, or 0 if none are
 // shared.
 pub fn Overlap.score(self) -> F64 {
+  claim if @shared == 0 { result == 0.0 }
+
   // A network's counts are proved to meet this condition.
-  tested claim if 2 * @shared <= @own + @peer_own { 0.0 <= result <= 1.0 }
+  claim if 0 < 2 * @shared <= @own + @peer_own {
+    pathsim = 2.0 * F64(@shared) / (F64(@own) + F64(@peer_own))
+    0.0 < result <= 1.0 and (result - pathsim).abs() <= 2e-15 * pathsim
+  }
+
+  claim if 0 < 2 * @shared == @own + @peer_own { result == 1.0 }
 
   if @shared == 0 { return 0.0 }
 
-  // Adding before rounding to floats keeps the score from passing 1.
-  F64(2 * u64(@shared)) / F64(u64(@own) + u64(@peer_own))
+  // Adding before rounding to floats keeps the score from passing 1. Half of the sum fits in an
+  // Int, and the prover can follow an Int into a float, but not a u64.
+  total = u64(@own) + u64(@peer_own)
+  F64(@shared) / (F64(Int(total / 2)) + if total % 2 == 1 { 0.5 } else { 0.0 })
 }
