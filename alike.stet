@@ -39,6 +39,10 @@ pub data Evidence { pattern: Pattern, overlap: Overlap, connectors: List<Connect
 
 // Queries edit a network, because they fill its cache. The cache never changes an answer.
 pub type Network { catalog: Catalog, counter: Counter }
+  // No query changes a name or a link, even if it fails.
+  claim every pub method except [add_node, add_relation, set_link, remove_link] {
+    @has_same_graph(old self)
+  }
 
 // `cache_limit` is the most counts that cached rows of products may hold. They start over when
 // they're full.
@@ -86,19 +90,20 @@ pub fn Network.pattern(self, node_types: [Str]) -> Pattern fails PatternError {
 // A path that could take any of n links counts as n paths.
 pub fn Network.set_link(edit self, relation: Relation, from: Str, to: Str, count: LinkCount = 1)
     fails NameError {
-  spec hop_set = (old @catalog).hop_of(relation, false)
-  spec from_id = (old @catalog).id_of(relation.from, from)
-  spec to_id = (old @catalog).id_of(relation.to, to)
-
-  claim succeeds
-    == (@catalog.has_relation(relation)
-      and @catalog.has_node(relation.from, from)
-      and @catalog.has_node(relation.to, to))
-  claim identical(@catalog, old @catalog)
+  claim succeeds == @can_link(relation, from, to)
   claim if succeeds {
-    is_set(@counter.links, old @counter.links, hop_set, from_id, to_id, count)
+    @has_set_only(old self, relation, from, to, count)
   } else {
     identical(self, old self)
+  }
+
+  // The same holds by the names that a caller uses.
+  claim every other: Relation, start: Text, end: Text {
+    is_this_link = succeeds and other == relation and start == from and end == to
+    if @can_link(other, start, end) {
+      @true_links(other, start, end)
+        == if is_this_link { count } else { (old self).true_links(other, start, end) }
+    }
   }
 
   (hop, start, end) = @find_link(relation, from, to)
@@ -107,10 +112,20 @@ pub fn Network.set_link(edit self, relation: Relation, from: Str, to: Str, count
 
 // Removes all the links of a relation from one node to another, if there are any.
 pub fn Network.remove_link(edit self, relation: Relation, from: Str, to: Str) fails NameError {
+  claim succeeds == @can_link(relation, from, to)
+  claim if succeeds {
+    @has_set_only(old self, relation, from, to, 0)
+  } else {
+    identical(self, old self)
+  }
+
   @set_link(relation, from, to, 0)
 }
 
 pub fn Network.link_count(self, relation: Relation, from: Str, to: Str) -> Int fails NameError {
+  claim succeeds == @can_link(relation, from, to)
+  claim if succeeds { result == @true_links(relation, from, to) }
+
   (hop, start, end) = @find_link(relation, from, to)
   Int(@counter.links.count(hop, start, end))
 }
@@ -255,6 +270,34 @@ fn Network.find_link(self, relation: Relation, from: Str, to: Str) -> (Hop, Node
 }
 
 // Claims use the definitions below, none of which reads the cache.
+
+pub spec fn Network.can_link(self, relation: Relation, from: Str, to: Str) -> Bool {
+  @catalog.has_relation(relation)
+    and @catalog.has_node(relation.from, from)
+    and @catalog.has_node(relation.to, to)
+}
+
+// The number of links of a relation from one node to another.
+pub spec fn Network.true_links(self, relation: Relation, from: Str, to: Str) -> Int {
+  start = @catalog.id_of(relation.from, from)
+  @counter.links.count(@catalog.hop_of(relation, false), start, @catalog.id_of(relation.to, to))
+}
+
+// This link has the count, and every name and every other link is as it was.
+pub spec fn Network.has_set_only(
+  self,
+  earlier: Network,
+  relation: Relation,
+  from: Str,
+  to: Str,
+  count: Int,
+) -> Bool {
+  hop = @catalog.hop_of(relation, false)
+  start = @catalog.id_of(relation.from, from)
+  end = @catalog.id_of(relation.to, to)
+  identical(@catalog, earlier.catalog)
+    and is_set(@counter.links, earlier.counter.links, hop, start, end, count)
+}
 
 // The number of paths that follow the pattern along today's links, however large it is.
 pub spec fn Network.true_count(self, pattern: Pattern, from: Str, to: Str) -> Int {
