@@ -7,7 +7,7 @@ part counter_proofs
 
 import ./links { Hop, Links, is_product_row, is_set, way_back }
 import ./paths { joined, meeting, paths, pattern_paths, retraced }
-import ./rows { Count, NodeId, Row, add_scaled, count_at, dot }
+import ./rows { Count, NodeId, Row, add_scaled, count_at, dot, has_no_zeros }
 import ./sums { all_nodes, capped, capped_dot, sparse_sum }
 
 // The parts of a product of matrices that have been needed so far.
@@ -98,6 +98,7 @@ pub fn Counter.count_to_all(edit self, outward: [Hop], from: NodeId) -> Row {
     count_at(result, to) == capped(pattern_paths(@links, outward, from, to))
   }
 
+  claim has_no_zeros(result)
   claim identical(@links, old @links)
 
   spec links = @links
@@ -105,6 +106,7 @@ pub fn Counter.count_to_all(edit self, outward: [Hop], from: NodeId) -> Row {
   middles = @row(outward, from)
   var total: Row = Map()
   for at in 0..middles.value.size {
+    invariant has_no_zeros(total)
     invariant every to: NodeId {
       so_far = middles.value.entry_list()[..at]
         .sum(entry => entry.value * capped(paths(links, back, entry.key, to)))

@@ -1,7 +1,7 @@
 // A network's links, as a sparse matrix for each relation and direction.
 
 import ./paths { one_more_hop, paths, retraced }
-import ./rows { Count, NodeId, Row, add_scaled, count_at }
+import ./rows { Count, NodeId, Row, add_scaled, count_at, has_no_zeros }
 import ./sums { all_nodes, capped, capped_dot, sparse_sum }
 
 // A step of a pattern, with its relation's number in place of its names.
@@ -22,6 +22,8 @@ pub type Links { rows: Map<(Hop, NodeId), Row> }
     stored(@rows, hop, from, to) == stored(@rows, hop.reversed(), to, from)
   }
 
+  claim every _, row in @rows { has_no_zeros(row) }
+
 spec fn stored(rows: Map<(Hop, NodeId), Row>, hop: Hop, from: NodeId, to: NodeId) -> Count {
   if rows.get((hop, from)) is some(row) { count_at(row, to) } else { 0 }
 }
@@ -31,7 +33,11 @@ const no_links: Row = Map()
 pub fn Links.new() -> Links { Links { rows: Map() } }
 
 // The nodes that one hop leads to, with the number of links to each.
-pub fn Links.row(self, hop: Hop, from: NodeId) -> read Row { @rows.get((hop, from)) else no_links }
+pub fn Links.row(self, hop: Hop, from: NodeId) -> read Row {
+  claim has_no_zeros(result)
+
+  @rows.get((hop, from)) else no_links
+}
 
 pub fn Links.count(self, hop: Hop, from: NodeId, to: NodeId) -> Count {
   count_at(@row(hop, from), to)
@@ -58,6 +64,10 @@ fn set_one_way(
       } else {
         stored(old rows, other, start, end)
       }
+  }
+
+  claim if every _, row in old rows { has_no_zeros(row) } {
+    every _, row in rows { has_no_zeros(row) }
   }
 
   edit row = rows.get_or_insert((hop, from), Map())
@@ -92,8 +102,11 @@ pub fn Links.advance(self, row: Row, hop: Hop) -> Row {
       == capped(all_nodes().sum(node => count_at(row, node) * @count(hop, node, to)))
   }
 
+  claim if has_no_zeros(row) { has_no_zeros(result) }
+
   var next: Row = Map()
   for at in 0..row.size {
+    invariant if has_no_zeros(row) { has_no_zeros(next) }
     invariant every to: NodeId {
       so_far = row.entry_list()[..at].sum(entry => entry.value * @count(hop, entry.key, to))
       so_far >= 0 and count_at(next, to) == capped(so_far)
@@ -143,9 +156,11 @@ pub fn Links.product_row(self, hops: [Hop], from: NodeId) -> Row {
   row
 }
 
-// The row has the number of paths to each node, exactly unless that's above the cap.
+// The row has the number of paths to each node, exactly unless that's above the cap, and has no
+// entry for a node that no path reaches.
 pub spec fn is_product_row(row: Row, links: Links, hops: [Hop], from: NodeId) -> Bool {
-  every to: NodeId { count_at(row, to) == capped(paths(links, hops, from, to)) }
+  has_no_zeros(row)
+    and every to: NodeId { count_at(row, to) == capped(paths(links, hops, from, to)) }
 }
 
 // One link has this count, whichever way it's followed, and no other link has changed.

@@ -11,8 +11,14 @@ pub const too_many: u64 = 1 << 63
 
 pub type Count = u64 where it <= too_many
 
-// The number of paths that end at each node. A node that no path reaches is left out.
+// The number of paths that end at each node.
 pub type Row = Map<NodeId, Count>
+
+// A node that no path reaches is left out. Peers and evidence take a row's keys to be the nodes
+// that are reached.
+pub spec fn has_no_zeros(row: Row) -> Bool {
+  every _, count in row { count > 0 }
+}
 
 pub fn count_at(row: Row, node: NodeId) -> Count { row.get(node) else 0 }
 
@@ -21,6 +27,8 @@ pub fn add_scaled(edit total: Row, row: Row, factor: Count) {
   claim every node: NodeId {
     count_at(total, node) == capped(count_at(old total, node) + factor * count_at(row, node))
   }
+
+  claim if has_no_zeros(old total) and has_no_zeros(row) and factor > 0 { has_no_zeros(total) }
 
   for node, count in row {
     edit sum = total.get_or_insert(node, 0)
