@@ -44,10 +44,15 @@ pub type Network { catalog: Catalog, counter: Counter }
     @has_same_graph(old self)
   }
 
+  // The cached rows stay within the limit that the network was made with.
+  claim @counter.cached_counts() <= @counter.cache_limit
+  claim every method { @counter.cache_limit == old @counter.cache_limit }
+
 // `cache_limit` is the most counts that cached rows of products may hold. They start over when
 // they're full.
 pub fn Network.new(cache_limit: Size = 20_000_000) -> Network {
   claim every hop: Hop, from: NodeId, to: NodeId { result.counter.links.count(hop, from, to) == 0 }
+  claim result.counter.cache_limit == cache_limit
 
   Network { catalog: Catalog.new(), counter: Counter(cache_limit) }
 }

@@ -28,13 +28,31 @@ pub type Counter {
   links_then: ProofOnly<Links>,
 
   // The most counts that the cached rows may hold, and how many more can be added to them.
-  cache_limit: Size,
+  pub readonly cache_limit: Size,
   room: Size,
 }
   // The cache is right for the links as they were, and every change since then has been noted.
   claim every hops, product in @products { is_right(product, @links_then, hops) }
   claim differ_only_at(@links, @links_then, @changed)
   claim if @changed.is_empty() { identical(@links, @links_then) }
+
+  // The cached rows and the room that's left add up to the limit, which never changes.
+  claim @products.values().sum(room_taken) + @room == @cache_limit
+  claim every method { @cache_limit == old @cache_limit }
+
+// A row takes room for each of its counts, and one more for itself.
+spec fn room_taken(product: Product) -> Int {
+  claim result >= 0
+
+  product.rows.values().sum(row => row.value.size + 1)
+}
+
+// The counts in all the cached rows.
+pub spec fn Counter.cached_counts(self) -> Int {
+  claim result <= @cache_limit
+
+  @products.values().sum(product => product.rows.values().sum(row => row.value.size))
+}
 
 spec fn is_right(product: Product, links: Links, hops: [Hop]) -> Bool {
   (every node, row in product.rows { is_product_row(row.value, links, hops, node) })
@@ -157,8 +175,19 @@ pub fn Counter.row(edit self, hops: [Hop], from: NodeId) -> Frozen<Row> {
   if size > @cache_limit { return row }
   if size > @room { @forget_rows() }
   @room -= size
-  @products.get_or_insert(hops, Product {}).rows[from] = row
+  keep_row(edit @products, hops, from, row)
   row
+}
+
+fn keep_row(edit products: Map<List<Hop>, Product>, hops: [Hop], from: NodeId, row: Frozen<Row>) {
+  proved require not (products.get(hops) is some(product) and product.rows.has(from))
+  claim products.values().sum(room_taken)
+    == (old products).values().sum(room_taken) + row.value.size + 1
+
+  edit product = products.get_or_insert(hops, Product {})
+  spec before = room_taken(product)
+  product.rows[from] = row
+  prove room_taken(product) == before + row.value.size + 1
 }
 
 pub fn Counter.clear_cache(edit self) {
@@ -172,6 +201,7 @@ pub fn Counter.clear_cache(edit self) {
 
 fn Counter.forget_rows(edit self) {
   claim identical(@links, old @links) and identical(@changed, old @changed)
+  claim every _, product in @products { product.rows.is_empty() }
 
   for _, edit product in @products { product.rows = Map() }
   @room = @cache_limit
@@ -182,6 +212,7 @@ fn Counter.forget_stale(edit self) {
 
   if @changed.is_empty() { return }
   for at in 0..@products.size {
+    invariant @products.values().sum(room_taken) + @room == @cache_limit
     invariant every i, entry in @products.entry_list() {
       if i < at {
         is_right(entry.value, @links, entry.key)
@@ -211,8 +242,12 @@ fn forget(edit product: Product, nodes: Set<NodeId>) -> Int {
     not nodes.has(node) and (old product).round_trips.get(node) == count
   }
 
+  claim result == room_taken(old product) - room_taken(product)
+
   var freed = 0
   for node in nodes {
+    invariant freed == room_taken(old product) - room_taken(product)
+
     product.round_trips.swap_remove(node)
     if product.rows.swap_remove(node) is some(row) { freed += row.value.size + 1 }
   }
