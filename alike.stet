@@ -175,7 +175,26 @@ pub fn Network.likeness(edit self, pattern: Pattern, name: Str, peer: Str) -> F6
 // The weighted mean of two nodes' likeness by each of a blend's patterns.
 pub fn Network.blended_likeness(edit self, blend: Blend, name: Str, peer: Str) -> F64
     fails NameError | Overflow {
-  blends.mean(blend, blend.parts.map(part => @likeness(part.pattern, name, peer)))
+  claim @has_same_graph(old self)
+  claim succeeds == @can_score(blend, name, peer)
+  claim if succeeds {
+    identical(result, @true_score(blend, name, peer)) and 0.0 <= result <= 1.0
+  }
+
+  spec expected = @part_scores(blend, name, peer)
+  var scores = List<F64>()
+  for at, part in blend.parts {
+    invariant @has_same_graph(old self) and @counter.cache_limit == old @counter.cache_limit
+    invariant identical(scores, expected[..at])
+    invariant every score in scores { 0.0 <= score <= 1.0 }
+    invariant every done in blend.parts[..at] {
+      @knows(done.pattern, name, peer) and @counts_fit(done.pattern, name, peer)
+    }
+
+    scores.push(@likeness(part.pattern, name, peer))
+  }
+
+  blends.mean(blend, scores)
 }
 
 // The exact counts that two nodes' likeness comes from.
@@ -333,6 +352,20 @@ pub spec fn Network.true_overlap(self, pattern: Pattern, name: Str, peer: Str) -
   }
 }
 
+pub spec fn Network.can_score(self, blend: Blend, name: Str, peer: Str) -> Bool {
+  every part in blend.parts {
+    @knows(part.pattern, name, peer) and @counts_fit(part.pattern, name, peer)
+  }
+}
+
+pub spec fn Network.true_score(self, blend: Blend, name: Str, peer: Str) -> F64 {
+  blends.weighted_mean(blend, @part_scores(blend, name, peer))
+}
+
+pub spec fn Network.part_scores(self, blend: Blend, name: Str, peer: Str) -> [F64] {
+  blend.parts.map(part => @true_overlap(part.pattern, name, peer).score())
+}
+
 pub spec fn Network.has_same_graph(self, other: Network) -> Bool {
   identical(@catalog, other.catalog) and identical(@counter.links, other.counter.links)
 }
@@ -346,4 +379,18 @@ pub proof fn Network.count_laws(self, pattern: Pattern, a: Str, b: Str) {
   spec b_id = @catalog.id_of(pattern.node_type(), b)
   same_both_ways(@counter.links, @catalog.hops_of(pattern), a_id, b_id)
   at_most_own(@counter.links, @catalog.hops_of(pattern), a_id, b_id)
+}
+
+// A blend can score two nodes in both directions or in neither, and their scores are the same.
+pub proof fn Network.blend_laws(self, blend: Blend, a: Str, b: Str) {
+  claim @can_score(blend, a, b) == @can_score(blend, b, a)
+  claim identical(@true_score(blend, a, b), @true_score(blend, b, a))
+
+  prove every part in blend.parts {
+    @true_count(part.pattern, a, b) == @true_count(part.pattern, b, a)
+  } by {
+    @count_laws(part.pattern, a, b)
+  }
+
+  prove identical(@part_scores(blend, a, b), @part_scores(blend, b, a))
 }
