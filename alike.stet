@@ -39,6 +39,9 @@ pub data Evidence { pattern: Pattern, overlap: Overlap, connectors: List<Connect
 
 // Queries edit a network, because they fill its cache. The cache never changes an answer.
 pub type Network { catalog: Catalog, counter: Counter }
+  // Every link joins nodes that were added, of the types that its relation asks for.
+  claim @catalog.covers(@counter.links)
+
   // No query changes a name or a link, even if it fails.
   claim every pub method except [add_node, add_relation, set_link, remove_link] {
     @has_same_graph(old self)

@@ -1,6 +1,6 @@
 // Gives numbers to a network's nodes and relations, and refuses names that it doesn't know.
 
-import ./links { Hop }
+import ./links { Hop, Links }
 import ./patterns { Pattern, Relation }
 import ./rows { NodeId }
 
@@ -103,6 +103,28 @@ pub spec fn Catalog.hop_of(self, relation: Relation, is_backward: Bool) -> Hop {
 
 pub spec fn Catalog.hops_of(self, pattern: Pattern) -> [Hop] {
   pattern.outward.map(step => @hop_of(step.relation, step.is_backward))
+}
+
+pub spec fn Catalog.node_of(self, id: NodeId) -> Node {
+  @nodes.keys().get(id) else Node { node_type: "", name: "" }
+}
+
+// The number is that of a node of this type.
+pub spec fn Catalog.has_id(self, id: NodeId, node_type: Str) -> Bool {
+  id < @nodes.size and @node_of(id).node_type == node_type
+}
+
+// Each link belongs to a known relation, and joins known nodes of that relation's types. A link
+// starts at both of its ends, one for each direction.
+pub spec fn Catalog.covers(self, links: Links) -> Bool {
+  every hop: Hop, from: NodeId, to: NodeId {
+    if links.count(hop, from, to) > 0 { @can_start(hop, from) }
+  }
+}
+
+pub spec fn Catalog.can_start(self, hop: Hop, from: NodeId) -> Bool {
+  relation = @relations.values().get(hop.relation) else return false
+  @has_id(from, if hop.is_backward { relation.to } else { relation.from })
 }
 
 // Every name that the earlier catalog had still has the same number, and so keeps its links.
