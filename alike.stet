@@ -9,7 +9,7 @@ import ./src/evidence { Spread }
 import ./src/links { Hop, is_set }
 import ./src/paths { at_most_own, pattern_paths, same_both_ways }
 import ./src/patterns
-import ./src/ranking
+import ./src/ranking { Search }
 import ./src/rows { NodeId }
 import ./src/scores { exact }
 
@@ -185,19 +185,19 @@ pub fn Network.blended_likeness(edit self, blend: Blend, name: Str, peer: Str) -
   }
 
   spec expected = @part_scores(blend, name, peer)
-  var scores = List<F64>()
+  var found = List<F64>()
   for at, part in blend.parts {
     invariant @has_same_graph(old self) and @counter.cache_limit == old @counter.cache_limit
-    invariant identical(scores, expected[..at])
-    invariant every score in scores { 0.0 <= score <= 1.0 }
+    invariant identical(found, expected[..at])
+    invariant every score in found { 0.0 <= score <= 1.0 }
     invariant every done in blend.parts[..at] {
       @knows(done.pattern, name, peer) and @counts_fit(done.pattern, name, peer)
     }
 
-    scores.push(@likeness(part.pattern, name, peer))
+    found.push(@likeness(part.pattern, name, peer))
   }
 
-  blends.mean(blend, scores)
+  blends.mean(blend, found)
 }
 
 // The exact counts that two nodes' likeness comes from.
@@ -230,6 +230,17 @@ pub fn Network.peers(
   limit: Size = 10,
   detail: Detail = Detail {},
 ) -> List<Peer> fails NameError | Overflow {
+  spec blend = blends.single(pattern)
+
+  claim @has_same_graph(old self)
+  claim if not @knows(pattern, name, name) {
+    fails
+  } else if not @can_score_all(blend, name) {
+    fails Overflow
+  } else {
+    succeeds and @are_best(result, blend, name, limit)
+  }
+
   @blended_peers(blends.single(pattern), name, limit, detail)
 }
 
@@ -241,18 +252,70 @@ pub fn Network.blended_peers(
   limit: Size = 10,
   detail: Detail = Detail {},
 ) -> List<Peer> fails NameError | Overflow {
-  node = @catalog.node_id(blend.node_type(), name)
-  best = ranking.best_peers(@catalog, edit @counter, blend, node, limit)
-  var peers =
-    best.map(peer => Peer { name: @catalog.name(peer.node), score: peer.score, evidence: [] })
+  claim @has_same_graph(old self)
+  claim if not blend.parts.all(part => @knows(part.pattern, name, name)) {
+    fails
+  } else if not @can_score_all(blend, name) {
+    fails Overflow
+  } else {
+    succeeds and @are_best(result, blend, name, limit)
+  }
+
+  var peers = @rank(blend, name, limit)
+  spec ranked = peers
   for part in blend.parts {
-    var near = @spread(part.pattern, name)
-    for edit peer in peers {
-      peer.evidence.push(@explain_from(edit near, part.pattern, name, peer.name, detail))
-    }
+    invariant @has_same_graph(old self) and @counter.cache_limit == old @counter.cache_limit
+    invariant have_same_ranks(peers, ranked)
+
+    @add_evidence(edit peers, part.pattern, name, detail)
   }
 
   peers
+}
+
+// Lists the peers without their evidence.
+fn Network.rank(edit self, blend: Blend, name: Str, limit: Size) -> List<Peer>
+    fails NameError | Overflow {
+  claim @has_same_graph(old self)
+  claim if not blend.parts.all(part => @knows(part.pattern, name, name)) {
+    fails
+  } else if not @can_score_all(blend, name) {
+    fails Overflow
+  } else {
+    succeeds and @are_best(result, blend, name, limit)
+  }
+
+  claim if succeeds {
+    every peer in result { peer.evidence.is_empty() }
+  }
+
+  node = @catalog.node_id(blend.node_type(), name)
+  proof @catalog.numbering(blend.node_type())
+  proof @search_by_names(blend, name)
+  best = ranking.best_peers(@catalog, edit @counter, blend, node, limit)
+  best.map(peer => Peer { name: @catalog.name(peer.node), score: peer.score, evidence: [] })
+}
+
+fn Network.add_evidence(
+  edit self,
+  edit peers: List<Peer>,
+  pattern: Pattern,
+  name: Str,
+  detail: Detail,
+) fails NameError | Overflow {
+  proved require @knows(pattern, name, name)
+  proved require every peer in peers {
+    @knows(pattern, name, peer.name) and @counts_fit(pattern, name, peer.name)
+  }
+
+  claim succeeds and @has_same_graph(old self) and have_same_ranks(peers, old peers)
+
+  var near = @spread(pattern, name)
+  for edit peer in peers {
+    invariant @has_same_graph(old self) and @counter.cache_limit == old @counter.cache_limit
+
+    peer.evidence.push(@explain_from(edit near, pattern, name, peer.name, detail))
+  }
 }
 
 // Gives the evidence for any two nodes, as `peers` does for those that it finds.
@@ -276,6 +339,9 @@ fn Network.explain_from(
   peer: Str,
   detail: Detail,
 ) -> Evidence fails NameError | Overflow {
+  claim @has_same_graph(old self)
+  claim succeeds == (@knows(pattern, name, peer) and @counts_fit(pattern, name, peer))
+
   overlap = @overlap(pattern, name, peer)
   connectors =
     evidence.connectors(@catalog, @counter.links, edit near, @spread(pattern, peer), detail)
@@ -347,12 +413,9 @@ pub spec fn Network.counts_fit(self, pattern: Pattern, name: Str, peer: Str) -> 
 
 // This means nothing unless the counts fit.
 pub spec fn Network.true_overlap(self, pattern: Pattern, name: Str, peer: Str) -> Overlap {
-  if not @counts_fit(pattern, name, peer) { return Overlap { shared: 0, own: 0, peer_own: 0 } }
-  Overlap {
-    shared: @true_count(pattern, name, peer),
-    own: @true_count(pattern, name, name),
-    peer_own: @true_count(pattern, peer, peer),
-  }
+  start = @catalog.id_of(pattern.node_type(), name)
+  end = @catalog.id_of(pattern.node_type(), peer)
+  scores.true_overlap(@counter.links, @catalog.hops_of(pattern), start, end)
 }
 
 pub spec fn Network.can_score(self, blend: Blend, name: Str, peer: Str) -> Bool {
@@ -367,6 +430,51 @@ pub spec fn Network.true_score(self, blend: Blend, name: Str, peer: Str) -> F64 
 
 pub spec fn Network.part_scores(self, blend: Blend, name: Str, peer: Str) -> [F64] {
   blend.parts.map(part => @true_overlap(part.pattern, name, peer).score())
+}
+
+// Another node of the blend's type, which shares a path with the named one.
+pub spec fn Network.is_candidate(self, blend: Blend, name: Str, peer: Str) -> Bool {
+  peer != name
+    and @catalog.has_node(blend.node_type(), peer)
+    and any part in blend.parts { @true_count(part.pattern, name, peer) > 0 }
+}
+
+pub spec fn Network.can_score_all(self, blend: Blend, name: Str) -> Bool {
+  @can_score(blend, name, name) and every peer: Text {
+    if @is_candidate(blend, name, peer) { @can_score(blend, name, peer) }
+  }
+}
+
+pub spec fn Network.are_best(self, peers: [Peer], blend: Blend, name: Str, limit: Size) -> Bool {
+  are_right = every peer in peers {
+    @is_candidate(blend, name, peer.name)
+      and identical(peer.score, @true_score(blend, name, peer.name))
+      and 0.0 <= peer.score <= 1.0
+  }
+
+  are_in_order = every later, peer in peers {
+    every earlier in 0..later { outranks(peers[earlier], peer.score, peer.name) }
+  }
+
+  none_is_missed = every other: Text {
+    if @is_candidate(blend, name, other) and not peers.any(peer => peer.name == other) {
+      peers.size == limit
+        and every peer in peers { outranks(peer, @true_score(blend, name, other), other) }
+    }
+  }
+
+  peers.size <= limit and are_right and are_in_order and none_is_missed
+}
+
+pub spec fn outranks(peer: Peer, score: F64, name: Str) -> Bool {
+  peer.score > score or (peer.score == score and peer.name < name)
+}
+
+// The lists differ at most in their evidence.
+pub spec fn have_same_ranks(a: [Peer], b: [Peer]) -> Bool {
+  a.size == b.size and every at in 0..a.size {
+    a[at].name == b[at].name and identical(a[at].score, b[at].score)
+  }
 }
 
 pub spec fn Network.has_same_graph(self, other: Network) -> Bool {
@@ -396,4 +504,41 @@ pub proof fn Network.blend_laws(self, blend: Blend, a: Str, b: Str) {
   }
 
   prove identical(@part_scores(blend, a, b), @part_scores(blend, b, a))
+}
+
+// What's true of a search by the nodes' numbers is true by their names.
+proof fn Network.search_by_names(self, blend: Blend, name: Str) {
+  spec node_type = blend.node_type()
+  spec search = Search {
+    catalog: @catalog,
+    links: @counter.links,
+    blend,
+    node: @catalog.id_of(node_type, name),
+  }
+
+  require @catalog.has_node(node_type, name)
+
+  claim every peer: Text {
+    id = @catalog.id_of(node_type, peer)
+    if @catalog.has_node(node_type, peer) {
+      search.is_candidate(id) == @is_candidate(blend, name, peer)
+        and identical(search.score(id), @true_score(blend, name, peer))
+        and if search.knows_relations() { search.can_score(id) == @can_score(blend, name, peer) }
+    }
+  } by {
+    @catalog.numbering(node_type)
+    prove identical(
+      search.part_scores(@catalog.id_of(node_type, peer)),
+      @part_scores(blend, name, peer),
+    )
+  }
+
+  claim if search.knows_relations() { search.can_score_all() == @can_score_all(blend, name) } by {
+    @catalog.numbering(node_type)
+    prove every id: NodeId {
+      if search.is_candidate(id) { @catalog.has_id(id, node_type) }
+    } by {
+      search.candidate_type(id)
+    }
+  }
 }

@@ -1,6 +1,7 @@
 // Gives numbers to a network's nodes and relations, and refuses names that it doesn't know.
 
 import ./links { Hop, Links }
+import ./paths { first_link, pattern_paths, retraced, same_both_ways }
 import ./patterns { Pattern, Relation }
 import ./rows { NodeId }
 
@@ -46,7 +47,11 @@ pub fn Catalog.add_relation(edit self, relation: Relation) fails NameError {
   if known != relation { fail :name_taken(known) }
 }
 
-pub fn Catalog.node(self, id: NodeId) -> read Node { @nodes.key_at(id) }
+pub fn Catalog.node(self, id: NodeId) -> read Node {
+  claim result == @node_of(id)
+
+  @nodes.key_at(id)
+}
 
 pub fn Catalog.name(self, id: NodeId) -> Str { @node(id).name }
 
@@ -131,4 +136,29 @@ pub spec fn Catalog.can_start(self, hop: Hop, from: NodeId) -> Bool {
 pub spec fn Catalog.extends(self, earlier: Catalog) -> Bool {
   earlier.nodes.keys().is_prefix_of(@nodes.keys())
     and earlier.relations.entry_list().is_prefix_of(@relations.entry_list())
+}
+
+// A node has one number, and a number has one node.
+pub proof fn Catalog.numbering(self, node_type: Str) {
+  claim every name: Text {
+    id = @id_of(node_type, name)
+    if @has_node(node_type, name) { @has_id(id, node_type) and @node_of(id).name == name }
+  }
+
+  claim every id: NodeId {
+    name = @node_of(id).name
+    if @has_id(id, node_type) { @has_node(node_type, name) and @id_of(node_type, name) == id }
+  }
+}
+
+// A pattern's paths only end at known nodes of the type that it compares.
+pub proof fn Catalog.path_ends(self, links: Links, pattern: Pattern, from: NodeId, to: NodeId) {
+  require @covers(links), @has_relations(pattern)
+  claim if pattern_paths(links, @hops_of(pattern), from, to) > 0 {
+    @has_id(to, pattern.node_type())
+  }
+
+  spec outward = @hops_of(pattern)
+  same_both_ways(links, outward, from, to)
+  first_link(links, outward + retraced(outward), to, from)
 }

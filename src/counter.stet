@@ -47,6 +47,11 @@ spec fn room_taken(product: Product) -> Int {
   product.rows.values().sum(row => row.value.size + 1)
 }
 
+// At most the cache has changed.
+pub spec fn Counter.has_same_setup(self, earlier: Counter) -> Bool {
+  identical(@links, earlier.links) and @cache_limit == earlier.cache_limit
+}
+
 // The counts in all the cached rows.
 pub spec fn Counter.cached_counts(self) -> Int {
   claim result <= @cache_limit

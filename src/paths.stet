@@ -38,6 +38,13 @@ pub proof fn one_hop(links: Links, hop: Hop, from: NodeId, to: NodeId) {
   sum_of_one_term(to, next => links.count(hop, from, next) * paths(links, [hop][1..], next, to))
 }
 
+pub proof fn first_link(links: Links, hops: [Hop], from: NodeId, to: NodeId) {
+  require hops.size > 0
+  claim if paths(links, hops, from, to) > 0 {
+    any next: NodeId { links.count(hops[0], from, next) > 0 }
+  }
+}
+
 // A path along two lists of hops is a path along each, and they meet at some node.
 pub proof fn joined(links: Links, first: [Hop], second: [Hop], from: NodeId, to: NodeId) {
   decreases first.size

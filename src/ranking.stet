@@ -1,13 +1,15 @@
 // Finds the nodes that are most like a given one.
 
-import sorted
-import ./blends { Blend }
+import ./blends { Blend, weighted_mean }
 import ./catalog { Catalog, NameError }
 import ./counter { Counter }
-import ./links { Hop }
+import ./links { Hop, Links }
+import ./paths { at_most_own, pattern_paths }
 import ./patterns { Pattern }
-import ./rows { NodeId, Row, count_at, too_many }
-import ./scores { Overflow, Overlap, exact }
+import ./rows { NodeId, Row, count_at, has_no_zeros, too_many }
+import ./scores { Overflow, Overlap, counts_fit, exact, true_overlap }
+import ./selection { has_no_ties, keep_first }
+import ./sums { capped }
 
 pub data Scored { node: NodeId, score: F64 }
 
@@ -22,29 +24,120 @@ pub fn best_peers(
   node: NodeId,
   limit: Size,
 ) -> List<Scored> fails NameError | Overflow {
+  spec search = Search { catalog, links: old counter.links, blend, node }
+
+  proved require catalog.covers(counter.links), catalog.has_id(node, blend.node_type())
+  claim counter.has_same_setup(old counter)
+  claim if not search.knows_relations() {
+    fails
+  } else if not search.can_score_all() {
+    fails Overflow
+  } else {
+    succeeds and search.are_best(result, limit)
+  }
+
+  (reaches, peers) = find_candidates(catalog, edit counter, blend, node)
+  prove every peer in peers { catalog.has_id(peer, blend.node_type()) } by {
+    search.candidate_type(peer)
+  }
+
+  var by_part = List<List<F64>>()
+  for at, reach in reaches {
+    invariant counter.has_same_setup(old counter) and by_part.size == at
+    invariant every part in 0..at {
+      are_scores(by_part[part], search.links, reaches[part].outward, node, peers)
+    }
+
+    by_part.push(score_peers(catalog, edit counter, reach, node, peers))
+  }
+
+  prove every peer in peers { search.can_score(peer) }
+  prove search.can_score(node)
+  var scored = blend_scores(blend, peers, by_part)
+  prove every at, peer in peers { identical(scored[at].score, search.score(peer)) } by {
+    prove identical(by_part.map(scores => scores[at]), search.part_scores(peer))
+  }
+
+  keep_best(catalog, edit scored, limit, proof_only(search))
+  scored
+}
+
+fn keep_best(catalog: Catalog, edit scored: List<Scored>, limit: Size, search: ProofOnly<Search>) {
+  proved require identical(catalog, search.catalog)
+  proved require scored.all_distinct(each => each.node)
+  proved require every each in scored { search.is_right(each) }
+  proved require every peer: NodeId {
+    if search.is_candidate(peer) {
+      any each in scored { each.node == peer }
+    }
+  }
+
+  claim search.are_best(scored, limit)
+
+  proof catalog.numbering(search.blend.node_type())
+  keep_first(edit scored, limit, (a, b) => {
+    a.score > b.score or (a.score == b.score and catalog.name(a.node) < catalog.name(b.node))
+  })
+}
+
+// Returns each pattern's reach, and the other nodes that any of them gets to.
+fn find_candidates(
+  catalog: Catalog,
+  edit counter: Counter,
+  blend: Blend,
+  node: NodeId,
+) -> (List<Reach>, List<NodeId>) fails NameError | Overflow {
+  spec search = Search { catalog, links: old counter.links, blend, node }
+
+  claim counter.has_same_setup(old counter)
+  claim if not search.knows_relations() {
+    fails
+  } else if not search.can_score(node) {
+    fails Overflow
+  } else {
+    succeeds
+  }
+
+  claim if succeeds {
+    (reaches, peers) = result
+    reaches.size == blend.parts.size
+      and (every at, reach in reaches {
+        is_reach(reach, search.links, node)
+          and reach.outward == catalog.hops_of(blend.parts[at].pattern)
+      })
+      and peers.all_distinct(peer => peer)
+      and every peer: NodeId { peers.has(peer) == search.is_candidate(peer) }
+  }
+
   name = catalog.name(node)
   var reaches = List<Reach>(), candidates = Set<NodeId>()
-  for part in blend.parts {
+  for at, part in blend.parts {
+    invariant counter.has_same_setup(old counter) and reaches.size == at
+    invariant every i in 0..at { catalog.has_relations(blend.parts[i].pattern) }
+    invariant every i, reach in reaches {
+      is_reach(reach, search.links, node)
+        and reach.outward == catalog.hops_of(blend.parts[i].pattern)
+    }
+
+    invariant every peer: NodeId {
+      candidates.has(peer) == any i in 0..at { search.shares(blend.parts[i].pattern, peer) }
+    }
+
     outward = catalog.outward_hops(part.pattern)
     own = exact(counter.round_trips(outward, node), part.pattern, name, name)
     shared = counter.count_to_all(outward, node)
-    for peer, _ in shared { candidates.add(peer) }
+    add_reached(edit candidates, shared)
     reaches.push(Reach { pattern: part.pattern, outward, own, shared })
   }
 
   candidates.swap_remove(node)
-  peers = candidates.into_list()
-  by_part = reaches.map(reach => score_peers(catalog, edit counter, reach, name, peers))
+  (reaches, candidates.into_list())
+}
 
-  var scored = List<Scored>(), part_scores = List.filled(by_part.size, 0.0)
-  for at, peer in peers {
-    for part, scores in by_part { part_scores[part] = scores[at] }
-    scored.push(Scored { node: peer, score: blends.mean(blend, part_scores) })
-  }
+fn add_reached(edit nodes: Set<NodeId>, row: Row) {
+  claim every node: NodeId { nodes.has(node) == ((old nodes).has(node) or row.has(node)) }
 
-  sorted.smallest(scored, limit, (a, b) => {
-    a.score > b.score or (a.score == b.score and catalog.name(a.node) < catalog.name(b.node))
-  })
+  for node, _ in row { nodes.add(node) }
 }
 
 // Returns each peer's PathSim by one pattern.
@@ -52,11 +145,27 @@ fn score_peers(
   catalog: Catalog,
   edit counter: Counter,
   reach: Reach,
-  name: Str,
+  node: NodeId,
   peers: [NodeId],
 ) -> List<F64> fails Overflow {
+  spec links = old counter.links
+
+  proved require is_reach(reach, counter.links, node)
+  claim counter.has_same_setup(old counter)
+  claim succeeds == every peer in peers { counts_fit(links, reach.outward, node, peer) }
+  claim if succeeds { are_scores(result, links, reach.outward, node, peers) }
+
+  name = catalog.name(node)
   var scores = List<F64>(), overflowed = List<Str>()
-  for peer in peers {
+  for at, peer in peers {
+    invariant counter.has_same_setup(old counter)
+    invariant overflowed.is_empty()
+      == every i in 0..at { counts_fit(links, reach.outward, node, peers[i]) }
+    invariant if overflowed.is_empty() {
+      are_scores(scores, links, reach.outward, node, peers[..at])
+    }
+
+    proof at_most_own(links, reach.outward, node, peer)
     peer_own = counter.round_trips(reach.outward, peer)
     if peer_own == too_many {
       overflowed.push(catalog.name(peer))
@@ -73,4 +182,129 @@ fn score_peers(
   }
 
   scores
+}
+
+// `by_part` has a list for each of the blend's parts, with a score for each peer.
+fn blend_scores(blend: Blend, peers: [NodeId], by_part: [List<F64>]) -> List<Scored> {
+  proved require every scores in by_part {
+    scores.size == peers.size and every score in scores { 0.0 <= score <= 1.0 }
+  }
+
+  claim result.size == peers.size
+  claim every at, each in result {
+    each.node == peers[at]
+      and 0.0 <= each.score <= 1.0
+      and identical(each.score, weighted_mean(blend, by_part.map(scores => scores[at])))
+  }
+
+  var scored = List<Scored>(), part_scores = List.filled(by_part.size, 0.0)
+  for at, peer in peers {
+    invariant scored.size == at and part_scores.size == by_part.size
+    invariant every i, each in scored {
+      each.node == peers[i]
+        and 0.0 <= each.score <= 1.0
+        and identical(each.score, weighted_mean(blend, by_part.map(scores => scores[i])))
+    }
+
+    for part, scores in by_part { part_scores[part] = scores[at] }
+    prove identical(part_scores, by_part.map(scores => scores[at]))
+    scored.push(Scored { node: peer, score: blends.mean(blend, part_scores) })
+  }
+
+  scored
+}
+
+// Claims use the definitions below, none of which reads the cache.
+
+spec fn is_reach(reach: Reach, links: Links, node: NodeId) -> Bool {
+  reach.own == pattern_paths(links, reach.outward, node, node)
+    and reach.own <= Int.max_value()
+    and every to: NodeId {
+      count_at(reach.shared, to) == capped(pattern_paths(links, reach.outward, node, to))
+    }
+}
+
+spec fn are_scores(
+  scores: [F64],
+  links: Links,
+  outward: [Hop],
+  node: NodeId,
+  peers: [NodeId],
+) -> Bool {
+  scores.size == peers.size and every at, peer in peers {
+    counts_fit(links, outward, node, peer)
+      and 0.0 <= scores[at] <= 1.0
+      and identical(scores[at], true_overlap(links, outward, node, peer).score())
+  }
+}
+
+// A search for one node's peers.
+pub data Search { catalog: Catalog, links: Links, blend: Blend, node: NodeId }
+
+pub spec fn Search.knows_relations(self) -> Bool {
+  every part in @blend.parts { @catalog.has_relations(part.pattern) }
+}
+
+spec fn Search.shares(self, pattern: Pattern, peer: NodeId) -> Bool {
+  pattern_paths(@links, @catalog.hops_of(pattern), @node, peer) > 0
+}
+
+pub spec fn Search.is_candidate(self, peer: NodeId) -> Bool {
+  peer != @node and any part in @blend.parts { @shares(part.pattern, peer) }
+}
+
+pub spec fn Search.can_score(self, peer: NodeId) -> Bool {
+  every part in @blend.parts {
+    counts_fit(@links, @catalog.hops_of(part.pattern), @node, peer)
+  }
+}
+
+pub spec fn Search.can_score_all(self) -> Bool {
+  @can_score(@node) and every peer: NodeId {
+    if @is_candidate(peer) { @can_score(peer) }
+  }
+}
+
+pub spec fn Search.part_scores(self, peer: NodeId) -> [F64] {
+  @blend.parts.map(
+    part => true_overlap(@links, @catalog.hops_of(part.pattern), @node, peer).score()
+  )
+}
+
+pub spec fn Search.score(self, peer: NodeId) -> F64 { weighted_mean(@blend, @part_scores(peer)) }
+
+pub spec fn Search.is_right(self, peer: Scored) -> Bool {
+  @is_candidate(peer.node)
+    and @catalog.has_id(peer.node, @blend.node_type())
+    and identical(peer.score, @score(peer.node))
+    and 0.0 <= peer.score <= 1.0
+}
+
+pub spec fn Search.outranks(self, a: NodeId, b: NodeId) -> Bool {
+  @score(a) > @score(b)
+    or (@score(a) == @score(b) and @catalog.node_of(a).name < @catalog.node_of(b).name)
+}
+
+pub spec fn Search.are_best(self, best: [Scored], limit: Size) -> Bool {
+  best.size <= limit
+    and (every peer in best { @is_right(peer) })
+    and (every j in 0..best.size {
+      every i in 0..j { @outranks(best[i].node, best[j].node) }
+    })
+    and every other: NodeId {
+      if @is_candidate(other) and not best.any(peer => peer.node == other) {
+        best.size == limit and every peer in best { @outranks(peer.node, other) }
+      }
+    }
+}
+
+pub proof fn Search.candidate_type(self, peer: NodeId) {
+  require @catalog.covers(@links), @knows_relations()
+  claim if @is_candidate(peer) { @catalog.has_id(peer, @blend.node_type()) }
+
+  prove every part in @blend.parts {
+    if @shares(part.pattern, peer) { @catalog.has_id(peer, @blend.node_type()) }
+  } by {
+    @catalog.path_ends(@links, part.pattern, @node, peer)
+  }
 }

@@ -1,7 +1,9 @@
 // Turns path counts into scores.
 
+import ./links { Hop, Links }
+import ./paths { pattern_paths }
 import ./patterns { Pattern }
-import ./rows { Count, too_many }
+import ./rows { Count, NodeId, too_many }
 
 pub type PathCount = Int where it >= 0
 
@@ -42,4 +44,24 @@ pub fn Overlap.score(self) -> F64 {
   // Int, and the prover can follow an Int into a float, but not a u64.
   total = u64(@own) + u64(@peer_own)
   F64(@shared) / (F64(Int(total / 2)) + if total % 2 == 1 { 0.5 } else { 0.0 })
+}
+
+// All three of the counts that PathSim compares fit in an Int.
+pub spec fn counts_fit(links: Links, outward: [Hop], node: NodeId, peer: NodeId) -> Bool {
+  pattern_paths(links, outward, node, peer) <= Int.max_value()
+    and pattern_paths(links, outward, node, node) <= Int.max_value()
+    and pattern_paths(links, outward, peer, peer) <= Int.max_value()
+}
+
+// This means nothing unless the counts fit.
+pub spec fn true_overlap(links: Links, outward: [Hop], node: NodeId, peer: NodeId) -> Overlap {
+  if not counts_fit(links, outward, node, peer) {
+    return Overlap { shared: 0, own: 0, peer_own: 0 }
+  }
+
+  Overlap {
+    shared: pattern_paths(links, outward, node, peer),
+    own: pattern_paths(links, outward, node, node),
+    peer_own: pattern_paths(links, outward, peer, peer),
+  }
 }
