@@ -5,7 +5,7 @@ pub module
 import ./src/blends
 import ./src/catalog { Catalog }
 import ./src/counter { Counter }
-import ./src/evidence { Spread }
+import ./src/evidence { Pair, Spread }
 import ./src/links { Hop, is_set }
 import ./src/paths { at_most_own, pattern_paths, same_both_ways }
 import ./src/patterns
@@ -241,6 +241,8 @@ pub fn Network.peers(
     succeeds and @are_best(result, blend, name, limit)
   }
 
+  claim if succeeds { @have_evidence(result, blend.parts, name, detail) }
+
   @blended_peers(blends.single(pattern), name, limit, detail)
 }
 
@@ -261,9 +263,12 @@ pub fn Network.blended_peers(
     succeeds and @are_best(result, blend, name, limit)
   }
 
+  claim if succeeds { @have_evidence(result, blend.parts, name, detail) }
+
   var peers = @rank(blend, name, limit)
   spec ranked = peers
-  for part in blend.parts {
+  for at, part in blend.parts {
+    invariant @have_evidence(peers, blend.parts[..at], name, detail)
     invariant @has_same_graph(old self) and @counter.cache_limit == old @counter.cache_limit
     invariant have_same_ranks(peers, ranked)
 
@@ -310,8 +315,24 @@ fn Network.add_evidence(
 
   claim succeeds and @has_same_graph(old self) and have_same_ranks(peers, old peers)
 
+  claim every at, peer in peers {
+    before = (old peers)[at].evidence
+    peer.evidence.size == before.size + 1
+      and peer.evidence[..before.size] == before
+      and @is_evidence(peer.evidence[before.size], pattern, name, peer.name, detail)
+  }
+
   var near = @spread(pattern, name)
-  for edit peer in peers {
+  for at, edit peer in peers {
+    invariant @is_spread(near, pattern, name) and have_same_ranks(peers, old peers)
+    invariant every i in at..peers.size { peers[i].evidence == (old peers)[i].evidence }
+    invariant every i in 0..at {
+      before = (old peers)[i].evidence
+      peers[i].evidence.size == before.size + 1
+        and peers[i].evidence[..before.size] == before
+        and @is_evidence(peers[i].evidence[before.size], pattern, name, peers[i].name, detail)
+    }
+
     invariant @has_same_graph(old self) and @counter.cache_limit == old @counter.cache_limit
 
     peer.evidence.push(@explain_from(edit near, pattern, name, peer.name, detail))
@@ -326,6 +347,15 @@ pub fn Network.explain(
   peer: Str,
   detail: Detail = Detail {},
 ) -> Evidence fails NameError | Overflow {
+  claim @has_same_graph(old self)
+  claim if not @knows(pattern, name, peer) {
+    fails NameError
+  } else if not @counts_fit(pattern, name, peer) {
+    fails Overflow
+  } else {
+    succeeds and @is_evidence(result, pattern, name, peer, detail)
+  }
+
   var near = @spread(pattern, name)
   @explain_from(edit near, pattern, name, peer, detail)
 }
@@ -339,16 +369,28 @@ fn Network.explain_from(
   peer: Str,
   detail: Detail,
 ) -> Evidence fails NameError | Overflow {
-  claim @has_same_graph(old self)
-  claim succeeds == (@knows(pattern, name, peer) and @counts_fit(pattern, name, peer))
+  proved require @is_spread(near, pattern, name)
+  claim @has_same_graph(old self) and @is_spread(near, pattern, name)
+  claim if not @knows(pattern, name, peer) {
+    fails NameError
+  } else if not @counts_fit(pattern, name, peer) {
+    fails Overflow
+  } else {
+    succeeds and @is_evidence(result, pattern, name, peer, detail)
+  }
 
   overlap = @overlap(pattern, name, peer)
+  far = @spread(pattern, peer)
+  spec pair = @pair(pattern, name, peer)
   connectors =
-    evidence.connectors(@catalog, @counter.links, edit near, @spread(pattern, peer), detail)
+    evidence.connectors(@catalog, @counter.links, edit near, far, detail, proof_only(pair))
   Evidence { pattern, overlap, connectors }
 }
 
 fn Network.spread(self, pattern: Pattern, name: Str) -> Spread fails NameError {
+  claim succeeds == @knows(pattern, name, name)
+  claim if succeeds { @is_spread(result, pattern, name) }
+
   Spread(
     @counter.links,
     @catalog.outward_hops(pattern),
@@ -475,6 +517,53 @@ pub spec fn have_same_ranks(a: [Peer], b: [Peer]) -> Bool {
   a.size == b.size and every at in 0..a.size {
     a[at].name == b[at].name and identical(a[at].score, b[at].score)
   }
+}
+
+pub spec fn Network.have_evidence(
+  self,
+  peers: [Peer],
+  parts: [Part],
+  name: Str,
+  detail: Detail,
+) -> Bool {
+  every peer in peers {
+    peer.evidence.size == parts.size and every at, part in parts {
+      @is_evidence(peer.evidence[at], part.pattern, name, peer.name, detail)
+    }
+  }
+}
+
+pub spec fn Network.is_evidence(
+  self,
+  given: Evidence,
+  pattern: Pattern,
+  name: Str,
+  peer: Str,
+  detail: Detail,
+) -> Bool {
+  pair = @pair(pattern, name, peer)
+  given.pattern == pattern
+    and given.overlap == @true_overlap(pattern, name, peer)
+    and pair.are_busiest(given.connectors, detail.connectors)
+    and every connector in given.connectors { pair.has_real_examples(connector, detail.examples) }
+}
+
+spec fn Network.pair(self, pattern: Pattern, name: Str, peer: Str) -> Pair {
+  Pair {
+    catalog: @catalog,
+    links: @counter.links,
+    outward: pattern.outward.map(step => @catalog.hop_of(step.relation, step.is_backward)),
+    from: @catalog.id_of(pattern.node_type(), name),
+    to: @catalog.id_of(pattern.node_type(), peer),
+  }
+}
+
+spec fn Network.is_spread(self, spread: Spread, pattern: Pattern, name: Str) -> Bool {
+  spread.is_from(
+    @counter.links,
+    @catalog.hops_of(pattern),
+    @catalog.id_of(pattern.node_type(), name),
+  )
 }
 
 pub spec fn Network.has_same_graph(self, other: Network) -> Bool {

@@ -1,7 +1,7 @@
 // Gives numbers to a network's nodes and relations, and refuses names that it doesn't know.
 
 import ./links { Hop, Links }
-import ./paths { first_link, pattern_paths, retraced, same_both_ways }
+import ./paths { first_link, last_link, paths, pattern_paths, retraced, same_both_ways }
 import ./patterns { Pattern, Relation }
 import ./rows { NodeId }
 
@@ -114,6 +114,8 @@ pub spec fn Catalog.node_of(self, id: NodeId) -> Node {
   @nodes.keys().get(id) else Node { node_type: "", name: "" }
 }
 
+pub spec fn Catalog.is_known(self, id: NodeId) -> Bool { id < @nodes.size }
+
 // The number is that of a node of this type.
 pub spec fn Catalog.has_id(self, id: NodeId, node_type: Str) -> Bool {
   id < @nodes.size and @node_of(id).node_type == node_type
@@ -127,6 +129,11 @@ pub spec fn Catalog.covers(self, links: Links) -> Bool {
   }
 }
 
+pub spec fn Catalog.end_type(self, hop: Hop) -> Text {
+  relation = @relations.values().get(hop.relation) else return ""
+  if hop.is_backward { relation.from } else { relation.to }
+}
+
 pub spec fn Catalog.can_start(self, hop: Hop, from: NodeId) -> Bool {
   relation = @relations.values().get(hop.relation) else return false
   @has_id(from, if hop.is_backward { relation.to } else { relation.from })
@@ -136,6 +143,15 @@ pub spec fn Catalog.can_start(self, hop: Hop, from: NodeId) -> Bool {
 pub spec fn Catalog.extends(self, earlier: Catalog) -> Bool {
   earlier.nodes.keys().is_prefix_of(@nodes.keys())
     and earlier.relations.entry_list().is_prefix_of(@relations.entry_list())
+}
+
+pub proof fn Catalog.ids_are_unique(self) {
+  claim every id: NodeId {
+    node = @node_of(id)
+    if @is_known(id) {
+      @has_node(node.node_type, node.name) and @id_of(node.node_type, node.name) == id
+    }
+  }
 }
 
 // A node has one number, and a number has one node.
@@ -161,4 +177,19 @@ pub proof fn Catalog.path_ends(self, links: Links, pattern: Pattern, from: NodeI
   spec outward = @hops_of(pattern)
   same_both_ways(links, outward, from, to)
   first_link(links, outward + retraced(outward), to, from)
+}
+
+// Paths along some hops only end at known nodes of the last hop's type.
+pub proof fn Catalog.middle_type(self, links: Links, hops: [Hop], from: NodeId, to: NodeId) {
+  require @covers(links), hops.size > 0, paths(links, hops, from, to) > 0
+  claim @has_id(to, @end_type(hops[hops.size - 1]))
+
+  spec hop = hops[hops.size - 1]
+  prove hops == hops[..hops.size - 1] + [hop]
+  last_link(links, hops[..hops.size - 1], hop, from, to)
+  prove every last: NodeId {
+    links.count(hop, last, to) == links.count(hop.reversed(), to, last)
+  }
+
+  prove @can_start(hop.reversed(), to)
 }

@@ -1,9 +1,10 @@
 // Finds the middle nodes that connect two others, and examples of the paths through them.
 
-import sorted
 import ./catalog { Catalog, Node }
-import ./links { Hop, Links }
+import ./links { Hop, Links, is_product_row }
+import ./paths { last_link, paths }
 import ./rows { NodeId, Row }
+import ./selection { keep_first }
 
 // How many connectors to list for each pattern, and how many examples for each connector.
 pub data Detail { connectors: Size = 3, examples: Size = 1 }
@@ -32,8 +33,19 @@ pub type Spread {
 type Trail { nodes: List<NodeId>, paths: Int }
 
 pub fn Spread.new(links: Links, outward: [Hop], start: NodeId) -> Spread {
+  claim result.is_from(links, outward, start)
+
   var layers: List<Row> = [links.product_row([], start)]
-  for at, hop in outward { layers.push(links.advance(layers[at], hop)) }
+  for at, hop in outward {
+    invariant layers.size == at + 1
+    invariant every i, layer in layers { is_product_row(layer, links, outward[..i], start) }
+
+    next = links.advance(layers[at], hop)
+    proof links.advanced(layers[at], next, outward[..at], hop, start)
+    prove outward[..at + 1] == outward[..at] + [hop]
+    layers.push(next)
+  }
+
   Spread { outward, layers }
 }
 
@@ -45,23 +57,95 @@ pub fn connectors(
   edit near: Spread,
   far: Spread,
   detail: Detail,
+  pair: ProofOnly<Pair>,
 ) -> List<Connector> {
-  near_middles = near.middles()
-  far_middles = far.middles()
-  counted = common_nodes(near_middles, far_middles).map(middle => {
-    (middle, Int(near_middles[middle]) * Int(far_middles[middle]))
-  })
+  proved require identical(pair.catalog, catalog) and identical(pair.links, links)
+  proved require catalog.covers(links) and pair.outward.size > 0
+  proved require near.is_from(links, pair.outward, pair.from)
+  proved require far.is_from(links, pair.outward, pair.to)
+  claim near.is_from(links, pair.outward, pair.from)
+  claim pair.are_busiest(result, detail.connectors)
+  claim every connector in result { pair.has_real_examples(connector, detail.examples) }
 
-  best = sorted.smallest(counted, detail.connectors, (a, b) => {
+  prove pair.outward[..pair.outward.size] == pair.outward
+  best = busiest(catalog, near.middles(), far.middles(), detail.connectors, pair)
+  var found = List<Connector>()
+  for at, (middle, count) in best {
+    invariant near.is_from(links, pair.outward, pair.from) and found.size == at
+    invariant every i, connector in found {
+      connector.node == catalog.node_of(best[i].0)
+        and connector.paths == best[i].1
+        and pair.has_real_examples(connector, detail.examples)
+    }
+
+    ways_out =
+      near.remembered_trails(catalog, links, middle, detail.examples, proof_only(pair.from))
+    ways_back = far.trails(catalog, links, middle, detail.examples, proof_only(pair.to))
+    examples = join_trails(catalog, ways_out, ways_back, detail.examples, pair, proof_only(middle))
+    found.push(Connector { node: catalog.node(middle), paths: count, examples })
+  }
+
+  proof catalog.ids_are_unique()
+  found
+}
+
+// Returns the middle nodes with the most paths through them, each with that number.
+fn busiest(
+  catalog: Catalog,
+  near: Row,
+  far: Row,
+  limit: Size,
+  pair: ProofOnly<Pair>,
+) -> List<(NodeId, Int)> {
+  proved require identical(pair.catalog, catalog)
+    and catalog.covers(pair.links)
+    and pair.outward.size > 0
+  proved require is_product_row(near, pair.links, pair.outward, pair.from)
+  proved require is_product_row(far, pair.links, pair.outward, pair.to)
+  claim result.size <= limit
+  claim every each in result {
+    catalog.is_known(each.0)
+      and near.has(each.0)
+      and far.has(each.0)
+      and each.1 == pair.through(each.0) > 0
+  }
+
+  claim every j in 0..result.size {
+    every i in 0..j { pair.is_busier(result[i].0, result[j].0) }
+  }
+
+  claim every other: NodeId {
+    if pair.through(other) > 0 and not result.any(each => each.0 == other) {
+      result.size == limit and every each in result { pair.is_busier(each.0, other) }
+    }
+  }
+
+  common = common_nodes(near, far)
+  var counted = common.map(middle => (middle, Int(near[middle]) * Int(far[middle])))
+  prove every each in counted { each.1 == pair.through(each.0) > 0 }
+  prove every other: NodeId {
+    if pair.through(other) > 0 { common.has(other) }
+  }
+
+  spec middle_type = catalog.end_type(pair.outward[pair.outward.size - 1])
+  prove every middle in common { catalog.has_id(middle, middle_type) } by {
+    catalog.middle_type(pair.links, pair.outward, pair.from, middle)
+  }
+
+  prove every a in counted {
+    every b in counted {
+      a.0 == b.0 or catalog.node_of(a.0).name != catalog.node_of(b.0).name
+    }
+  } by {
+    catalog.numbering(middle_type)
+  }
+
+  prove counted.all_distinct(each => each.0)
+  keep_first(edit counted, limit, (a, b) => {
     a.1 > b.1 or (a.1 == b.1 and catalog.name(a.0) < catalog.name(b.0))
   })
 
-  best.map(((middle, paths)) => {
-    ways_out = near.remembered_trails(catalog, links, middle, detail.examples)
-    ways_back = far.trails(catalog, links, middle, detail.examples)
-    examples = join_trails(catalog, ways_out, ways_back, detail.examples)
-    Connector { node: catalog.node(middle), paths, examples }
-  })
+  counted
 }
 
 fn Spread.middles(self) -> read Row { @layers[@outward.size] }
@@ -72,36 +156,112 @@ fn Spread.remembered_trails(
   links: Links,
   middle: NodeId,
   limit: Size,
+  start: ProofOnly<NodeId>,
 ) -> List<Trail> {
+  proved require @is_from(links, @outward, start) and @middles().has(middle)
+  claim @is_from(links, old @outward, start)
+  claim are_trails(result, links, @outward, start, middle, limit)
+
   if @known_trails.get((middle, limit)) is some(trails) { return trails }
-  trails = @trails(catalog, links, middle, limit)
+  trails = @trails(catalog, links, middle, limit, start)
   @known_trails[(middle, limit)] = trails
   trails
 }
 
 // Lists the first paths to a middle node, by the names along them from that node. Each node of a
 // layer can be reached from the start, so no trail is a dead end, and only `limit` are ever needed.
-fn Spread.trails(self, catalog: Catalog, links: Links, middle: NodeId, limit: Size) -> List<Trail> {
+fn Spread.trails(
+  self,
+  catalog: Catalog,
+  links: Links,
+  middle: NodeId,
+  limit: Size,
+  start: ProofOnly<NodeId>,
+) -> List<Trail> {
+  proved require @is_from(links, @outward, start) and @middles().has(middle)
+  claim are_trails(result, links, @outward, start, middle, limit)
+
   var trails: List<Trail> = [Trail { nodes: [middle], paths: 1 }]
   for at, hop in reverse @outward {
-    var longer = List<Trail>()
-    for trail in trails {
-      if longer.size == limit { break }
-      sources = links.row(hop.reversed(), trail.nodes[trail.nodes.size - 1])
-      first = sorted.smallest(common_nodes(sources, @layers[at]), limit - longer.size, (a, b) => {
-        catalog.name(a) < catalog.name(b)
-      })
-
-      for node in first {
-        longer.push(Trail { nodes: trail.nodes + [node], paths: trail.paths * Int(sources[node]) })
-      }
+    invariant limit == 0 or trails.size > 0
+    invariant every trail in trails {
+      leads_to(trail.nodes, links, @outward[at..], middle) and @layers[at].has(trail.end())
     }
 
-    trails = longer
+    prove every node: NodeId {
+      if @layers[at + 1].has(node) {
+        any last: NodeId { @layers[at].has(last) and links.count(hop, last, node) > 0 }
+      }
+    } by {
+      prove @outward[..at + 1] == @outward[..at] + [hop]
+      last_link(links, @outward[..at], hop, start, node)
+    }
+
+    prove @outward[at..] == [hop] + @outward[at + 1..]
+    trails = lengthen(
+      catalog,
+      links,
+      trails,
+      hop,
+      @layers[at],
+      limit,
+      proof_only(@outward[at + 1..]),
+      proof_only(middle),
+    )
   }
 
   trails
 }
+
+// Takes the trails back by one hop, to nodes of the layer before it.
+fn lengthen(
+  catalog: Catalog,
+  links: Links,
+  trails: [Trail],
+  hop: Hop,
+  layer: Row,
+  limit: Size,
+  hops: ProofOnly<List<Hop>>,
+  middle: ProofOnly<NodeId>,
+) -> List<Trail> {
+  proved require every trail in trails { leads_to(trail.nodes, links, hops, middle) }
+  proved require every trail in trails {
+    any last: NodeId { layer.has(last) and links.count(hop, last, trail.end()) > 0 }
+  }
+
+  claim limit == 0 or trails.size == 0 or result.size > 0
+  claim every trail in result {
+    leads_to(trail.nodes, links, [hop] + hops, middle) and layer.has(trail.end())
+  }
+
+  var longer = List<Trail>()
+  for at, trail in trails {
+    invariant longer.size <= limit and (at == 0 or longer.size > 0)
+    invariant every each in longer {
+      leads_to(each.nodes, links, [hop] + hops, middle) and layer.has(each.end())
+    }
+
+    if longer.size == limit { break }
+    sources = links.row(hop.reversed(), trail.end())
+    var first = common_nodes(sources, layer)
+    prove first.size > 0
+    keep_first(edit first, limit - longer.size, (a, b) => catalog.name(a) < catalog.name(b))
+    spec size = longer.size
+    for i, node in first {
+      invariant longer.size == size + i
+      invariant every each in longer {
+        leads_to(each.nodes, links, [hop] + hops, middle) and layer.has(each.end())
+      }
+
+      proof one_more_node(trail.nodes, node, links, hop, hops, middle)
+      longer.push(Trail { nodes: trail.nodes + [node], paths: trail.paths * Int(sources[node]) })
+    }
+  }
+
+  longer
+}
+
+fn Trail.end(self) -> NodeId { @nodes[@nodes.size - 1] }
 
 // Pairs each way to a middle node with each way on from it, until there are `limit` paths.
 fn join_trails(
@@ -109,24 +269,160 @@ fn join_trails(
   ways_out: [Trail],
   ways_back: [Trail],
   limit: Size,
+  pair: ProofOnly<Pair>,
+  middle: ProofOnly<NodeId>,
 ) -> List<Example> {
+  proved require identical(pair.catalog, catalog)
+  proved require are_trails(ways_out, pair.links, pair.outward, pair.from, middle, limit)
+  proved require are_trails(ways_back, pair.links, pair.outward, pair.to, middle, limit)
+  claim result.size <= limit and (limit == 0 or result.size > 0)
+  claim every example in result { pair.is_path(example.nodes, catalog.node_of(middle)) }
+
   var examples = List<Example>()
-  for out in ways_out {
-    for back in ways_back {
+  for at, out in ways_out {
+    invariant examples.size <= limit and (at == 0 or limit == 0 or examples.size > 0)
+    invariant every example in examples { pair.is_path(example.nodes, catalog.node_of(middle)) }
+
+    for i, back in ways_back {
+      invariant examples.size <= limit and (at + i == 0 or limit == 0 or examples.size > 0)
+      invariant every example in examples { pair.is_path(example.nodes, catalog.node_of(middle)) }
+
       if examples.size == limit { return examples }
-      nodes = (out.nodes.reversed() + back.nodes[1..]).map(node => copy catalog.node(node))
-      examples.push(Example { nodes, paths: out.paths * back.paths })
+      examples.push(join(catalog, out, back, pair, middle))
     }
   }
 
   examples
 }
 
+fn join(
+  catalog: Catalog,
+  out: Trail,
+  back: Trail,
+  pair: ProofOnly<Pair>,
+  middle: ProofOnly<NodeId>,
+) -> Example {
+  proved require identical(pair.catalog, catalog)
+  proved require leads_to(out.nodes, pair.links, pair.outward, middle) and out.end() == pair.from
+  proved require leads_to(back.nodes, pair.links, pair.outward, middle) and back.end() == pair.to
+  claim pair.is_path(result.nodes, catalog.node_of(middle))
+
+  proof catalog.ids_are_unique()
+  nodes = (out.nodes.reversed() + back.nodes[1..]).map(node => copy catalog.node(node))
+  Example { nodes, paths: out.paths * back.paths }
+}
+
 // Looks through the smaller row, since the other may be a hub's.
 fn common_nodes(a: Row, b: Row) -> List<NodeId> {
+  claim every node: NodeId { result.has(node) == (a.has(node) and b.has(node)) }
+  claim result.all_distinct(node => node)
+
   if a.size <= b.size {
     a.keys().into_filtered(node => b.has(node))
   } else {
     b.keys().into_filtered(node => a.has(node))
   }
+}
+
+// Claims use the definitions below.
+
+// The spread is this node's, along these links, and so are the trails that it remembers.
+pub spec fn Spread.is_from(self, links: Links, outward: [Hop], start: NodeId) -> Bool {
+  @outward == outward
+    and (every at, layer in @layers { is_product_row(layer, links, outward[..at], start) })
+    and every key, trails in @known_trails {
+      are_trails(trails, links, outward, start, key.0, key.1)
+    }
+}
+
+spec fn are_trails(
+  trails: [Trail],
+  links: Links,
+  outward: [Hop],
+  start: NodeId,
+  middle: NodeId,
+  limit: Size,
+) -> Bool {
+  (limit == 0 or trails.size > 0) and every trail in trails {
+    leads_to(trail.nodes, links, outward, middle) and trail.end() == start
+  }
+}
+
+// Read from their end, the nodes follow the hops along links that exist, to the middle node.
+spec fn leads_to(nodes: [NodeId], links: Links, hops: [Hop], middle: NodeId) -> Bool {
+  nodes.size == hops.size + 1 and nodes[0] == middle and every at in 0..hops.size {
+    links.count(hops[hops.size - 1 - at], nodes[at + 1], nodes[at]) > 0
+  }
+}
+
+// Two nodes whose evidence is wanted, and the way out from each.
+pub data Pair { catalog: Catalog, links: Links, outward: List<Hop>, from: NodeId, to: NodeId }
+
+// The number of their shared paths that have this node in the middle.
+pub spec fn Pair.through(self, middle: NodeId) -> Int {
+  paths(@links, @outward, @from, middle) * paths(@links, @outward, @to, middle)
+}
+
+pub spec fn Pair.is_busier(self, a: NodeId, b: NodeId) -> Bool {
+  @through(a) > @through(b)
+    or (@through(a) == @through(b) and @catalog.node_of(a).name < @catalog.node_of(b).name)
+}
+
+// Each connector has its exact number of paths, they're in order, and none that's busier is missed.
+pub spec fn Pair.are_busiest(self, listed: [Connector], limit: Size) -> Bool {
+  ids = listed.map(connector => @id_of(connector.node))
+  are_right = every at, connector in listed {
+    @has(connector.node) and connector.paths == @through(ids[at]) > 0
+  }
+
+  are_in_order = every j in 0..ids.size {
+    every i in 0..j { @is_busier(ids[i], ids[j]) }
+  }
+
+  none_is_missed = every other: NodeId {
+    if @through(other) > 0 and not ids.has(other) {
+      ids.size == limit and every id in ids { @is_busier(id, other) }
+    }
+  }
+
+  listed.size <= limit and are_right and are_in_order and none_is_missed
+}
+
+// There's an example unless none were asked for, and each is a real path through the connector.
+pub spec fn Pair.has_real_examples(self, connector: Connector, limit: Size) -> Bool {
+  min(1, limit) <= connector.examples.size <= limit
+    and every example in connector.examples { @is_path(example.nodes, connector.node) }
+}
+
+// From each of the pair, the nodes follow the way out along links that exist, and meet at `middle`.
+pub spec fn Pair.is_path(self, nodes: [Node], middle: Node) -> Bool {
+  last = 2 * @outward.size
+  nodes.size == last + 1
+    and nodes[0] == @catalog.node_of(@from)
+    and nodes[@outward.size] == middle
+    and nodes[last] == @catalog.node_of(@to)
+    and every at, hop in @outward {
+      @is_linked(hop, nodes[at], nodes[at + 1])
+        and @is_linked(hop, nodes[last - at], nodes[last - at - 1])
+    }
+}
+
+pub spec fn Pair.is_linked(self, hop: Hop, from: Node, to: Node) -> Bool {
+  @has(from) and @has(to) and @links.count(hop, @id_of(from), @id_of(to)) > 0
+}
+
+pub spec fn Pair.has(self, node: Node) -> Bool { @catalog.has_node(node.node_type, node.name) }
+
+pub spec fn Pair.id_of(self, node: Node) -> NodeId { @catalog.id_of(node.node_type, node.name) }
+
+proof fn one_more_node(
+  nodes: [NodeId],
+  node: NodeId,
+  links: Links,
+  hop: Hop,
+  hops: [Hop],
+  middle: NodeId,
+) {
+  require leads_to(nodes, links, hops, middle), links.count(hop, node, nodes[nodes.size - 1]) > 0
+  claim leads_to(nodes + [node], links, [hop] + hops, middle)
 }

@@ -135,25 +135,37 @@ pub fn Links.product_row(self, hops: [Hop], from: NodeId) -> Row {
     // The row counts the paths along the hops that are done, and each hop extends them.
     invariant is_product_row(row, self, hops[..at], from)
 
-    spec done = hops[..at]
-    prove every to: NodeId {
-      capped(all_nodes().sum(node => count_at(row, node) * @count(hop, node, to)))
-        == capped(paths(self, done + [hop], from, to))
-    } by {
-      one_more_hop(self, done, hop, from, to)
-      capped_dot(
-        node => count_at(row, node),
-        node => @count(hop, node, to),
-        node => paths(self, done, from, node),
-        node => @count(hop, node, to),
-      )
-    }
-
-    prove hops[..at + 1] == done + [hop]
-    row = @advance(row, hop)
+    next = @advance(row, hop)
+    proof @advanced(row, next, hops[..at], hop, from)
+    prove hops[..at + 1] == hops[..at] + [hop]
+    row = next
   }
 
   row
+}
+
+// Advancing a product's row by a hop gives the row of the longer product.
+pub proof fn Links.advanced(self, row: Row, next: Row, done: [Hop], hop: Hop, from: NodeId) {
+  require is_product_row(row, self, done, from), has_no_zeros(next)
+  require every to: NodeId {
+    count_at(next, to)
+      == capped(all_nodes().sum(node => count_at(row, node) * @count(hop, node, to)))
+  }
+
+  claim is_product_row(next, self, done + [hop], from)
+
+  prove every to: NodeId {
+    capped(all_nodes().sum(node => count_at(row, node) * @count(hop, node, to)))
+      == capped(paths(self, done + [hop], from, to))
+  } by {
+    one_more_hop(self, done, hop, from, to)
+    capped_dot(
+      node => count_at(row, node),
+      node => @count(hop, node, to),
+      node => paths(self, done, from, node),
+      node => @count(hop, node, to),
+    )
+  }
 }
 
 // The row has the number of paths to each node, exactly unless that's above the cap, and has no

@@ -113,6 +113,16 @@ pub proof fn one_more_hop(links: Links, hops: [Hop], hop: Hop, from: NodeId, to:
   }
 }
 
+pub proof fn last_link(links: Links, hops: [Hop], hop: Hop, from: NodeId, to: NodeId) {
+  claim if paths(links, hops + [hop], from, to) > 0 {
+    any last: NodeId {
+      paths(links, hops, from, last) > 0 and links.count(hop, last, to) > 0
+    }
+  }
+
+  one_more_hop(links, hops, hop, from, to)
+}
+
 // Each path can be retraced from its end.
 pub proof fn retracing(links: Links, hops: [Hop], from: NodeId, to: NodeId) {
   decreases hops.size
