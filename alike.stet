@@ -10,6 +10,7 @@ import ./src/links { Hop, is_set }
 import ./src/paths { at_most_own, pattern_paths, same_both_ways }
 import ./src/patterns
 import ./src/ranking { Search }
+import ./src/renumbering { Graph, same_counts }
 import ./src/rows { NodeId }
 import ./src/scores { exact }
 
@@ -566,6 +567,25 @@ spec fn Network.is_spread(self, spread: Spread, pattern: Pattern, name: Str) -> 
   )
 }
 
+// The networks have the same nodes, relations and links, whatever order they came in.
+pub spec fn Network.matches(self, other: Network) -> Bool {
+  same_nodes = every node_type: Text, name: Text {
+    @catalog.has_node(node_type, name) == other.catalog.has_node(node_type, name)
+  }
+
+  same_relations = every relation: Relation {
+    @catalog.has_relation(relation) == other.catalog.has_relation(relation)
+  }
+
+  same_links = every relation: Relation, from: Text, to: Text {
+    if @can_link(relation, from, to) {
+      @true_links(relation, from, to) == other.true_links(relation, from, to)
+    }
+  }
+
+  same_nodes and same_relations and same_links
+}
+
 pub spec fn Network.has_same_graph(self, other: Network) -> Bool {
   identical(@catalog, other.catalog) and identical(@counter.links, other.counter.links)
 }
@@ -630,4 +650,118 @@ proof fn Network.search_by_names(self, blend: Blend, name: Str) {
       search.candidate_type(id)
     }
   }
+}
+
+// Networks that match have the same counts.
+pub proof fn Network.matching_counts(self, other: Network, pattern: Pattern, a: Str, b: Str) {
+  require @matches(other)
+  claim @knows(pattern, a, b) == other.knows(pattern, a, b)
+  claim if @knows(pattern, a, b) {
+    @true_count(pattern, a, b) == other.true_count(pattern, a, b)
+      and @counts_fit(pattern, a, b) == other.counts_fit(pattern, a, b)
+      and @true_overlap(pattern, a, b) == other.true_overlap(pattern, a, b)
+  }
+
+  if not @knows(pattern, a, b) { return }
+  spec graph = Graph { catalog: @catalog, links: @counter.links }
+  spec other_graph = Graph { catalog: other.catalog, links: other.counter.links }
+  prove graph.matches(other_graph)
+  same_counts(graph, other_graph, pattern, a, b)
+  same_counts(graph, other_graph, pattern, a, a)
+  same_counts(graph, other_graph, pattern, b, b)
+}
+
+// They have the same candidates and scores too.
+pub proof fn Network.matching_scores(self, other: Network, blend: Blend, name: Str, peer: Str) {
+  require @matches(other)
+  claim @can_score(blend, name, peer) == other.can_score(blend, name, peer)
+  claim if @can_score(blend, name, peer) {
+    identical(@true_score(blend, name, peer), other.true_score(blend, name, peer))
+  }
+
+  claim if @can_score(blend, name, name) {
+    @is_candidate(blend, name, peer) == other.is_candidate(blend, name, peer)
+  }
+
+  prove every part in blend.parts {
+    @knows(part.pattern, name, peer) == other.knows(part.pattern, name, peer)
+      and if @knows(part.pattern, name, peer) {
+        @true_count(part.pattern, name, peer) == other.true_count(part.pattern, name, peer)
+          and @counts_fit(part.pattern, name, peer) == other.counts_fit(part.pattern, name, peer)
+          and @true_overlap(part.pattern, name, peer)
+            == other.true_overlap(part.pattern, name, peer)
+      }
+  } by {
+    @matching_counts(other, part.pattern, name, peer)
+  }
+
+  prove if @can_score(blend, name, peer) {
+    identical(@part_scores(blend, name, peer), other.part_scores(blend, name, peer))
+  }
+}
+
+// So the best peers of one are the best of the other.
+pub proof fn Network.matching_peers(self, other: Network, blend: Blend, name: Str, limit: Size) {
+  require @matches(other)
+  claim @can_score_all(blend, name) == other.can_score_all(blend, name)
+  claim every here: List<Peer>, there: List<Peer> {
+    if @can_score_all(blend, name)
+        and @are_best(here, blend, name, limit)
+        and other.are_best(there, blend, name, limit) {
+      have_same_ranks(here, there)
+    }
+  } by {
+    prove @are_best(there, blend, name, limit)
+    @one_ranking(here, there, blend, name, limit, max(here.size, there.size))
+  }
+
+  prove every peer: Text {
+    @can_score(blend, name, peer) == other.can_score(blend, name, peer)
+      and (if @can_score(blend, name, peer) {
+        identical(@true_score(blend, name, peer), other.true_score(blend, name, peer))
+      })
+      and if @can_score(blend, name, name) {
+        @is_candidate(blend, name, peer) == other.is_candidate(blend, name, peer)
+      }
+  } by {
+    @matching_scores(other, blend, name, peer)
+  }
+}
+
+// Only one list of peers is the best. This compares the first `count` of two such lists.
+proof fn Network.one_ranking(
+  self,
+  a: [Peer],
+  b: [Peer],
+  blend: Blend,
+  name: Str,
+  limit: Size,
+  count: Int,
+) {
+  require @are_best(a, blend, name, limit), @are_best(b, blend, name, limit), count >= 0
+  decreases count
+  claim min(a.size, count) == min(b.size, count)
+  claim every at in 0..min(a.size, count) { a[at].name == b[at].name }
+
+  if count == 0 { return }
+  @one_ranking(a, b, blend, name, limit, count - 1)
+  if a.size >= count { @next_in_rank(a, b, blend, name, limit, count - 1) }
+  if b.size >= count { @next_in_rank(b, a, blend, name, limit, count - 1) }
+}
+
+proof fn Network.next_in_rank(
+  self,
+  a: [Peer],
+  b: [Peer],
+  blend: Blend,
+  name: Str,
+  limit: Size,
+  at: Int,
+) {
+  require @are_best(a, blend, name, limit), @are_best(b, blend, name, limit)
+  require 0 <= at < a.size, at <= b.size, every i in 0..at { a[i].name == b[i].name }
+  claim at < b.size and (b[at].name == a[at].name or outranks(b[at], a[at].score, a[at].name))
+
+  prove @is_candidate(blend, name, a[at].name)
+  prove every i in 0..at { b[i].name != a[at].name }
 }
