@@ -52,6 +52,18 @@ pub fn dot(a: Row, b: Row) -> Count {
   total
 }
 
+// Looks through the smaller row, since the other may be a hub's.
+pub fn common_nodes(a: Row, b: Row) -> List<NodeId> {
+  claim every node: NodeId { result.has(node) == (a.has(node) and b.has(node)) }
+  claim result.all_distinct(node => node)
+
+  if a.size <= b.size {
+    a.keys().into_filtered(node => b.has(node))
+  } else {
+    b.keys().into_filtered(node => a.has(node))
+  }
+}
+
 pub fn add_product(total: Count, a: Count, b: Count) -> Count {
   claim result == capped(total + a * b)
 
