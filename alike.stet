@@ -66,7 +66,7 @@ pub fn Network.new(cache_limit: Size = 20_000_000) -> Network {
 
 // Frees the cache's memory.
 pub fn Network.clear_cache(edit self) {
-  claim @has_same_graph(old self)
+  claim @has_same_graph(old self) and @counter.cached_counts() == 0
 
   @counter.clear_cache()
 }
@@ -81,7 +81,11 @@ pub fn Network.add_node(edit self, node_type: Str, name: Str) {
 
 // Adds a kind of link from one node type to another, unless it's already there, and returns it.
 pub fn Network.add_relation(edit self, name: Str, from: Str, to: Str) -> Relation fails NameError {
-  claim if succeeds { @catalog.has_relation(result) }
+  claim fails == (old @catalog).is_name_taken(Relation { name, from, to })
+  claim if succeeds {
+    result == Relation { name, from, to } and @catalog.has_relation(result)
+  }
+
   claim @catalog.extends(old @catalog) and identical(@counter, old @counter)
 
   relation = Relation { name, from, to }
@@ -95,6 +99,8 @@ pub fn Network.relations(self) -> List<Relation> { @catalog.relation_list() }
 // Makes a pattern from the node types that it visits, out and back, as in
 // ["author", "paper", "author"]. Where several relations would do, use `Pattern.of` instead.
 pub fn Network.pattern(self, node_types: [Str]) -> Pattern fails PatternError {
+  claim if succeeds { patterns.visits(result, node_types) }
+
   patterns.through(@relations(), node_types)
 }
 
@@ -247,7 +253,21 @@ pub fn Network.peers(
 
   claim if succeeds { @have_evidence(result, blend.parts, name, detail) }
 
-  @blended_peers(blends.single(pattern), name, limit, detail)
+  // A blend of one pattern gives that pattern's own scores.
+  claim if succeeds {
+    every peer in result {
+      peer.score == @true_overlap(pattern, name, peer.name).score()
+    }
+  }
+
+  found = @blended_peers(blends.single(pattern), name, limit, detail)
+  prove every peer in found {
+    peer.score == @true_overlap(pattern, name, peer.name).score()
+  } by {
+    @single_score(pattern, name, peer.name)
+  }
+
+  found
 }
 
 // Does what `peers` does, by the scores of `blended_likeness`.

@@ -71,7 +71,14 @@ pub fn Blend.of(weighted: [(Pattern, F64)]) -> Blend fails BlendError {
   Blend { parts }
 }
 
-pub fn single(pattern: Pattern) -> Blend { Blend { parts: [Part { pattern, weight: 1.0 }] } }
+pub fn single(pattern: Pattern) -> Blend {
+  claim result.parts.size == 1 and result.parts[0].pattern == pattern
+  claim every score: F64 {
+    if 0.0 <= score <= 1.0 { weighted_mean(result, [score]) == score }
+  }
+
+  Blend { parts: [Part { pattern, weight: 1.0 }] }
+}
 
 // The type of the nodes that this blend compares.
 pub fn Blend.node_type(self) -> Str { @parts[0].pattern.node_type() }

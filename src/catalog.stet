@@ -41,6 +41,7 @@ pub fn Catalog.add_node(edit self, take node: Node) {
 
 pub fn Catalog.add_relation(edit self, relation: Relation) fails NameError {
   claim @extends(old self)
+  claim fails == (old self).is_name_taken(relation)
   claim if succeeds { @has_relation(relation) }
 
   known = @relations.get_or_insert(relation.name, relation)
@@ -92,6 +93,10 @@ pub spec fn Catalog.has_node(self, node_type: Str, name: Str) -> Bool {
 
 pub spec fn Catalog.has_relation(self, relation: Relation) -> Bool {
   @relations.get(relation.name) == relation
+}
+
+pub spec fn Catalog.is_name_taken(self, relation: Relation) -> Bool {
+  @relations.has(relation.name) and not @has_relation(relation)
 }
 
 pub spec fn Catalog.has_relations(self, pattern: Pattern) -> Bool {

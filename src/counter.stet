@@ -196,7 +196,7 @@ fn keep_row(edit products: Map<List<Hop>, Product>, hops: [Hop], from: NodeId, r
 }
 
 pub fn Counter.clear_cache(edit self) {
-  claim identical(@links, old @links)
+  claim identical(@links, old @links) and @cached_counts() == 0
 
   @products = Map()
   @changed = Set()

@@ -13,6 +13,16 @@ pub proof fn Network.count_laws(self, pattern: Pattern, a: Str, b: Str) {
   at_most_own(@counter.links, @catalog.hops_of(pattern), a_id, b_id)
 }
 
+proof fn Network.single_score(self, pattern: Pattern, name: Str, peer: Str) {
+  spec score = @true_overlap(pattern, name, peer).score()
+
+  claim @true_score(blends.single(pattern), name, peer) == score
+
+  @count_laws(pattern, name, peer)
+  prove 0.0 <= score <= 1.0
+  prove identical(@part_scores(blends.single(pattern), name, peer), [score])
+}
+
 // A blend can score two nodes in both directions or in neither, and their scores are the same.
 pub proof fn Network.blend_laws(self, blend: Blend, a: Str, b: Str) {
   claim @can_score(blend, a, b) == @can_score(blend, b, a)

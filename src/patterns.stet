@@ -78,9 +78,16 @@ pub fn Pattern.round_trip(outward: [Step]) -> Pattern fails PatternError {
 
 // Makes the pattern that visits these node types, if the relations leave no choice about its steps.
 pub fn through(relations: [Relation], node_types: [Str]) -> Pattern fails PatternError {
+  claim if succeeds { visits(result, node_types) }
+
   all_steps = relations.flat_map(relation => [relation.forward(), relation.backward()])
   var steps = List<Step>()
   for at in 1..node_types.size {
+    invariant steps.size == at - 1
+    invariant every i, step in steps {
+      step.start_type() == node_types[i] and step.end_type() == node_types[i + 1]
+    }
+
     from = node_types[at - 1]
     to = node_types[at]
     choices = all_steps.filter(step => step.start_type() == from and step.end_type() == to)
@@ -128,5 +135,14 @@ pub spec fn is_symmetric(steps: [Step]) -> Bool {
   every at, step in steps {
     mirror = steps[steps.size - 1 - at]
     step.relation == mirror.relation and step.is_backward != mirror.is_backward
+  }
+}
+
+// The pattern goes through just these node types, out and back.
+pub spec fn visits(pattern: Pattern, node_types: [Str]) -> Bool {
+  last = 2 * pattern.outward.size
+  node_types.size == last + 1 and every at, step in pattern.outward {
+    step.start_type() == node_types[at] == node_types[last - at]
+      and step.end_type() == node_types[at + 1]
   }
 }
