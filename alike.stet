@@ -197,7 +197,6 @@ pub fn Network.blended_likeness(edit self, blend: Blend, name: Str, peer: Str) -
   spec expected = @part_scores(blend, name, peer)
   var found = List<F64>()
   for at, part in blend.parts {
-    invariant @has_same_graph(old self) and @counter.cache_limit == old @counter.cache_limit
     invariant identical(found, expected[..at])
     invariant every score in found { 0.0 <= score <= 1.0 }
     invariant every done in blend.parts[..at] {
@@ -347,18 +346,7 @@ fn Network.add_evidence(
   }
 
   var near = @spread(pattern, name)
-  for at, edit peer in peers {
-    invariant @is_spread(near, pattern, name) and have_same_ranks(peers, old peers)
-    invariant every i in at..peers.size { peers[i].evidence == (old peers)[i].evidence }
-    invariant every i in 0..at {
-      before = (old peers)[i].evidence
-      peers[i].evidence.size == before.size + 1
-        and peers[i].evidence[..before.size] == before
-        and @is_evidence(peers[i].evidence[before.size], pattern, name, peers[i].name, detail)
-    }
-
-    invariant @has_same_graph(old self) and @counter.cache_limit == old @counter.cache_limit
-
+  for edit peer in peers {
     peer.evidence.push(@explain_from(edit near, pattern, name, peer.name, detail))
   }
 }

@@ -55,14 +55,11 @@ pub fn Blend.of(weighted: [(Pattern, F64)]) -> Blend fails BlendError {
   for at, (pattern, weight) in weighted {
     invariant identical(parts, scaled(weighted[..at], largest))
     invariant every part in parts { 0.0 <= part.weight <= 1.0 }
-    invariant parts.is_empty() == every i in 0..at { weighted[i].1 == 0.0 }
     invariant every i in 0..at {
       if weighted[i].1 == largest and largest > 0.0 {
         any part in parts { part.weight == 1.0 }
       }
     }
-
-    invariant every part in parts { part.pattern.node_type() == weighted[0].0.node_type() }
 
     if weight > 0.0 { parts.push(Part { pattern, weight: weight / largest }) }
   }

@@ -129,7 +129,6 @@ pub fn Counter.count_to_all(edit self, outward: [Hop], from: NodeId) -> Row {
   middles = @row(outward, from)
   var total: Row = Map()
   for at in 0..middles.value.size {
-    invariant has_no_zeros(total)
     invariant every to: NodeId {
       so_far = middles.value.entry_list()[..at]
         .sum(entry => entry.value * capped(paths(links, back, entry.key, to)))
@@ -251,8 +250,6 @@ fn forget(edit product: Product, nodes: Set<NodeId>) -> Int {
 
   var freed = 0
   for node in nodes {
-    invariant freed == room_taken(old product) - room_taken(product)
-
     product.round_trips.swap_remove(node)
     if product.rows.swap_remove(node) is some(row) { freed += row.value.size + 1 }
   }

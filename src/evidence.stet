@@ -38,7 +38,6 @@ pub fn connectors(
   claim pair.are_busiest(result, detail.connectors)
   claim every connector in result { pair.has_real_examples(connector, detail.examples) }
 
-  prove pair.outward[..pair.outward.size] == pair.outward
   best = busiest(catalog, near.middles(), far.middles(), detail.connectors, pair)
   var found = List<Connector>()
   for at, (middle, count) in best {
@@ -137,12 +136,8 @@ fn join_trails(
   var examples = List<Example>()
   for at, out in ways_out {
     invariant examples.size <= limit and (at == 0 or limit == 0 or examples.size > 0)
-    invariant every example in examples { pair.is_path(example.nodes, catalog.node_of(middle)) }
 
-    for i, back in ways_back {
-      invariant examples.size <= limit and (at + i == 0 or limit == 0 or examples.size > 0)
-      invariant every example in examples { pair.is_path(example.nodes, catalog.node_of(middle)) }
-
+    for back in ways_back {
       if examples.size == limit { return examples }
       examples.push(join(catalog, out, back, pair, middle))
     }

@@ -137,7 +137,6 @@ pub fn Links.product_row(self, hops: [Hop], from: NodeId) -> Row {
 
     next = @advance(row, hop)
     proof @advanced(row, next, hops[..at], hop, from)
-    prove hops[..at + 1] == hops[..at] + [hop]
     row = next
   }
 

@@ -19,8 +19,6 @@ proof fn Network.single_score(self, pattern: Pattern, name: Str, peer: Str) {
   claim @true_score(blends.single(pattern), name, peer) == score
 
   @count_laws(pattern, name, peer)
-  prove 0.0 <= score <= 1.0
-  prove identical(@part_scores(blends.single(pattern), name, peer), [score])
 }
 
 // A blend can score two nodes in both directions or in neither, and their scores are the same.
@@ -87,7 +85,6 @@ pub proof fn Network.matching_counts(self, other: Network, pattern: Pattern, a: 
   if not @knows(pattern, a, b) { return }
   spec graph = Graph { catalog: @catalog, links: @counter.links }
   spec other_graph = Graph { catalog: other.catalog, links: other.counter.links }
-  prove graph.matches(other_graph)
   same_counts(graph, other_graph, pattern, a, b)
   same_counts(graph, other_graph, pattern, a, a)
   same_counts(graph, other_graph, pattern, b, b)
@@ -133,7 +130,6 @@ pub proof fn Network.matching_peers(self, other: Network, blend: Blend, name: St
       have_same_ranks(here, there)
     }
   } by {
-    prove @are_best(there, blend, name, limit)
     @one_ranking(here, there, blend, name, limit, max(here.size, there.size))
   }
 
@@ -184,6 +180,5 @@ proof fn Network.next_in_rank(
   require 0 <= at < a.size, at <= b.size, every i in 0..at { a[i].name == b[i].name }
   claim at < b.size and (b[at].name == a[at].name or outranks(b[at], a[at].score, a[at].name))
 
-  prove @is_candidate(blend, name, a[at].name)
   prove every i in 0..at { b[i].name != a[at].name }
 }

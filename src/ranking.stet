@@ -51,8 +51,6 @@ pub fn best_peers(
     by_part.push(score_peers(catalog, edit counter, reach, node, peers))
   }
 
-  prove every peer in peers { search.can_score(peer) }
-  prove search.can_score(node)
   var scored = blend_scores(blend, peers, by_part)
   prove every at, peer in peers { identical(scored[at].score, search.score(peer)) } by {
     prove identical(by_part.map(scores => scores[at]), search.part_scores(peer))
@@ -158,7 +156,7 @@ fn score_peers(
   name = catalog.name(node)
   var scores = List<F64>(), overflowed = List<Str>()
   for at, peer in peers {
-    invariant counter.has_same_setup(old counter)
+    // Shared paths are at most the mean of each node's own, so only a peer's own can overflow here.
     invariant overflowed.is_empty()
       == every i in 0..at { counts_fit(links, reach.outward, node, peers[i]) }
     invariant if overflowed.is_empty() {
@@ -199,15 +197,7 @@ fn blend_scores(blend: Blend, peers: [NodeId], by_part: [List<F64>]) -> List<Sco
 
   var scored = List<Scored>(), part_scores = List.filled(by_part.size, 0.0)
   for at, peer in peers {
-    invariant scored.size == at and part_scores.size == by_part.size
-    invariant every i, each in scored {
-      each.node == peers[i]
-        and 0.0 <= each.score <= 1.0
-        and identical(each.score, weighted_mean(blend, by_part.map(scores => scores[i])))
-    }
-
     for part, scores in by_part { part_scores[part] = scores[at] }
-    prove identical(part_scores, by_part.map(scores => scores[at]))
     scored.push(Scored { node: peer, score: blends.mean(blend, part_scores) })
   }
 

@@ -221,7 +221,4 @@ proof fn one_twin(a: Catalog, b: Catalog, in_a: NodeId) {
   claim every in_b: NodeId {
     is_same(a, b, in_a, in_b) == (a.is_known(in_a) and in_b == twin(a, b, in_a))
   }
-
-  a.ids_are_unique()
-  b.ids_are_unique()
 }

@@ -24,12 +24,12 @@ pub fn Spread.new(links: Links, outward: [Hop], start: NodeId) -> Spread {
 
   var layers: List<Row> = [links.product_row([], start)]
   for at, hop in outward {
+    // Each layer counts the paths along the hops before it.
     invariant layers.size == at + 1
     invariant every i, layer in layers { is_product_row(layer, links, outward[..i], start) }
 
     next = links.advance(layers[at], hop)
     proof links.advanced(layers[at], next, outward[..at], hop, start)
-    prove outward[..at + 1] == outward[..at] + [hop]
     layers.push(next)
   }
 
@@ -85,7 +85,6 @@ pub fn Spread.trails(
       last_link(links, @outward[..at], hop, start, node)
     }
 
-    prove @outward[at..] == [hop] + @outward[at + 1..]
     trails = lengthen(
       catalog,
       links,
