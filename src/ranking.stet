@@ -6,9 +6,9 @@ import ./counter { Counter }
 import ./links { Hop, Links }
 import ./paths { at_most_own, pattern_paths }
 import ./patterns { Pattern }
-import ./rows { NodeId, Row, count_at, has_no_zeros, too_many }
+import ./rows { NodeId, Row, count_at, too_many }
 import ./scores { Overflow, Overlap, counts_fit, exact, true_overlap }
-import ./selection { has_no_ties, keep_first }
+import ./selection { keep_first }
 import ./sums { capped }
 
 pub data Scored { node: NodeId, score: F64 }
@@ -60,6 +60,7 @@ pub fn best_peers(
   scored
 }
 
+// Keeps the highest scores, in order, and goes by name where they tie.
 fn keep_best(catalog: Catalog, edit scored: List<Scored>, limit: Size, search: ProofOnly<Search>) {
   proved require identical(catalog, search.catalog)
   proved require scored.all_distinct(each => each.node)

@@ -22,6 +22,7 @@ pub fn keep_first<T: Copy>(edit items: List<T>, limit: Size, before: fn(T, T) ->
   items.sort_with(before)
 }
 
+// Moves the `count` items that come first to the front.
 fn move_to_front<T: Copy>(edit items: List<T>, count: Size, before: fn(T, T) -> Bool) {
   require 0 < count < items.size
   proved require is_strict_weak_order(items, before)
