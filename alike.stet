@@ -173,6 +173,7 @@ pub fn Network.likeness(edit self, pattern: Pattern, name: Str, peer: Str) -> F6
     fails NameError | Overflow {
   claim @has_same_graph(old self)
   claim succeeds == (@knows(pattern, name, peer) and @counts_fit(pattern, name, peer))
+  claim if fails and @knows(pattern, name, peer) { fails Overflow }
   claim if succeeds {
     identical(result, @true_overlap(pattern, name, peer).score())
   }
@@ -190,6 +191,7 @@ pub fn Network.blended_likeness(edit self, blend: Blend, name: Str, peer: Str) -
     fails NameError | Overflow {
   claim @has_same_graph(old self)
   claim succeeds == @can_score(blend, name, peer)
+  claim if fails and blend.parts.all(part => @knows(part.pattern, name, peer)) { fails Overflow }
   claim if succeeds {
     identical(result, @true_score(blend, name, peer)) and 0.0 <= result <= 1.0
   }
