@@ -15,6 +15,8 @@
 5. After a link changes, I get what a network built from scratch would give me.
 6. A score is between 0 and 1, and no peer that's left out scores higher than one that's listed.
 7. The evidence is real: each example path follows the pattern along links that exist.
+8. Asking a question never changes my nodes or links.
+9. The cached rows never hold more counts than the limit that I gave.
 
 ## Other rules
 - A path may revisit a node or a link, as in Ann - p1 - VLDB - p1 - Cy.

@@ -69,19 +69,49 @@ is warm, even after a new paper. The first query of a pattern counts each candid
 it's slow if the way out already reaches most of a large network.
 
 ## What's proved
-- `count_paths` and `overlap` give the exact number of paths along the links as they are now,
-  whatever was cached or changed before. They report an overflow exactly when a count that they'd
-  return is too large.
-- `count_paths` and `likeness` give the same in both directions, to the last bit, or fail in both.
-  `likeness` is the score of those exact counts, and twice the shared paths never exceed the sum of
-  the two nodes' own.
-- `set_link` changes that link and no other, and changes nothing if it fails. Adding a node or a
-  relation, or clearing the cache, changes no link.
-- Every pattern's node types connect. `Pattern.of` accepts exactly the lists of steps that connect,
-  are symmetric and aren't empty. A blend's patterns all compare one type of node.
+These hold for every network, whatever was cached or changed before.
+
+- **Counts.** `count_paths` and `overlap` give the exact number of paths along the links as they are
+  now. Any query whose names are all known fails just when a count that it needs is too large, and
+  then reports an overflow.
+- **Scores.** `likeness` is PathSim of those exact counts, to within 2 parts in 10^15, and is 0 just
+  when no path is shared. `blended_likeness` is the weighted mean of its patterns' scores, as floats
+  work it out, with each weight first divided by the largest. Every score is from 0 to 1.
+- **Both directions.** `count_paths`, `likeness` and `blended_likeness` give the same in both
+  directions, to the last bit, or fail in both.
+- **Peers.** `peers` and `blended_peers` list only other nodes that share a path, each once, with
+  the score that the pair would get by itself. They're in order of score, and then of their names'
+  bytes. Such a node is left out only if the list is full, and every listed peer comes before it.
+- **Evidence.** From `explain`, and for each pattern of each peer, the counts are exact. The
+  connectors are the busiest, in order and as many as were asked for, each with its exact number of
+  paths. Each example goes from the one node through its connector to the other, and follows the
+  pattern along links that exist. A connector has no more examples than were asked for, and at least
+  one if any were.
+- **A fresh network.** Two networks with the same nodes, relations and links give the same from
+  `count_paths` and `blended_likeness`, and the same names and scores from `blended_peers`, or both
+  fail. The order in which they were built doesn't matter.
+- **Links.** `set_link` and `remove_link` change that link and no other, and `link_count` reads it.
+  They fail just when a name is unknown, and then change nothing. No other call changes a link, even
+  if it fails. Every link joins known nodes of its relation's types.
+- **The cache.** The cached rows never hold more counts than `cache_limit`. That doesn't bound each
+  node's own count, the notes of changed links, or what a query uses while it runs.
+- **Patterns and blends.** Every pattern's node types connect. `Pattern.of` accepts exactly the
+  lists of steps that connect, are symmetric and aren't empty. A pattern made from node types visits
+  just those. `Blend.of` accepts exactly the patterns that compare one type of node, with finite
+  weights that aren't negative and aren't all 0.
+
+The claims are in alike.stet, and those that compare two calls are in proved.stet.
 
 ## What's only tested
-The score's floating-point formula and its range, blended scores, the choice and order of peers, and
-the evidence are compared with a model that lists every path, on random networks whose links change.
-A changed network's peers are also compared with a fresh one's. Making a pattern from node
-types is tested by examples. Indexes and sums that aren't proved are checked at run time.
+- Which examples are listed, their order, that there are as many as were asked for, and each one's
+  own `paths`. These are compared with a model that lists every path, on random networks of 4 and of
+  14 names for each type, whose links change. So is all that's proved about counts, scores and
+  peers.
+- That a changed network lists a fresh one's evidence, and names the same nodes in an overflow.
+- The default limit and detail, when `pattern(node_types)` is accepted, which `NameError`,
+  `PatternError` or `BlendError` a refusal gives, and the messages. These have example tests.
+- That a change drops no more of the cache than it has to. Speed is only measured.
+
+## What's checked at run time
+The proofs are about calls that return, and don't rule out a panic. Indexes, sums and conversions
+that aren't proved safe are checked as they run, and so is a link count's being at least 0.
