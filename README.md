@@ -100,13 +100,12 @@ These hold for every network, whatever was cached or changed before.
   just those. `Blend.of` accepts exactly the patterns that compare one type of node, with finite
   weights that aren't negative and aren't all 0.
 
-The claims are in alike.stet, and those that compare two calls are in proved.stet.
+The network's claims are in alike.stet, and those that compare two calls are in proved.stet.
 
 ## What's only tested
 - Which examples are listed, their order, that there are as many as were asked for, and each one's
   own `paths`. These are compared with a model that lists every path, on random networks of 4 and of
-  14 names for each type, whose links change. So is all that's proved about counts, scores and
-  peers.
+  14 names for each type, whose links change.
 - That a changed network lists a fresh one's evidence, and names the same nodes in an overflow.
 - The default limit and detail, when `pattern(node_types)` is accepted, which `NameError`,
   `PatternError` or `BlendError` a refusal gives, and the messages. These have example tests.
