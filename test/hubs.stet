@@ -1,6 +1,6 @@
 // Checks that a hub doesn't make a query's work grow with the square of its links.
 
-import alike { Network, Pattern }
+import alike { Network, Pattern, Relation }
 import tasks
 
 // Each case takes a tenth of this or less, and many times more if its work is quadratic. It's CPU
@@ -46,7 +46,70 @@ fn find_a_peer_through_every_paper() {
   if found != [("1", paper_count.pow(3) / 4)] { panic("the venue's peers are wrong") }
 }
 
+const wide = 30_000
+
+// A network with one layer of nodes for each type along a pattern's way out.
+type Layered { network: Network, relations: List<Relation>, pattern: Pattern }
+
+// Every way out of up to four steps whose layers are each a lone hub or wide.
+fn every_shape() -> List<List<Int>> {
+  var shapes = List<List<Int>>()
+  for layers in 2..=5 {
+    for bits in 0..1 << layers {
+      shapes.push(List.filled_by(layers, at => if (bits >> at) & 1 == 1 { wide } else { 1 }))
+    }
+  }
+
+  shapes
+}
+
+// Links a hub to every node of the layers beside it, and two wide layers node by node. The first
+// layer also has a twin of its node 0.
+fn Layered.new(sizes: [Int]) -> Layered {
+  var network = Network(), relations = List<Relation>()
+  for at, size in sizes {
+    for node in 0..size { network.add_node("{at}", "{node}") }
+  }
+
+  for at in 1..sizes.size {
+    relation = network.add_relation("to {at}", "{at - 1}", "{at}")
+    for link in 0..max(sizes[at - 1], sizes[at]) {
+      network.set_link(relation, "{link % sizes[at - 1]}", "{link % sizes[at]}")
+    }
+
+    relations.push(relation)
+  }
+
+  network.add_node("0", "twin")
+  for node in 0..sizes[1] {
+    network.set_link(
+      relations[0],
+      "twin",
+      "{node}",
+      network.link_count(relations[0], "0", "{node}"),
+    )
+  }
+
+  pattern = Pattern.round_trip(relations.map(relation => relation.forward()))
+  Layered { network, relations, pattern }
+}
+
+fn Layered.search(take self) {
+  found = @network.peers(@pattern, "0").map(peer => (peer.name, peer.score))
+  if found != [("twin", 1.0)] { panic("a node's only peer should be its twin") }
+}
+
 fn main() -> u8 {
-  results = [is_quick("a peer through every paper", () => find_a_peer_through_every_paper())]
+  var results = List<Bool>()
+  results.push(is_quick("a peer through every paper", () => find_a_peer_through_every_paper()))
+  for sizes in every_shape() {
+    layered = Layered(sizes)
+
+    // A search counts each candidate's own paths, so it's only linear if they're few (README.md).
+    if sizes[0] == 1 {
+      results.push(is_quick("a search in {sizes}", () => (copy layered).search()))
+    }
+  }
+
   if results.has(false) { 1 } else { 0 }
 }
