@@ -115,6 +115,11 @@ pub fn Counter.count(edit self, outward: [Hop], from: NodeId, to: NodeId) -> Cou
   }
 }
 
+// The way back from a middle node is worth caching, since many searches pass through it. But the
+// ways back from several can cross the same links again and again, so more than this many are
+// followed together.
+const few_middles = 32
+
 // Does what `count` does, for all the nodes that the paths can end at.
 pub fn Counter.count_to_all(edit self, outward: [Hop], from: NodeId) -> Row {
   claim every to: NodeId {
@@ -127,6 +132,10 @@ pub fn Counter.count_to_all(edit self, outward: [Hop], from: NodeId) -> Row {
   spec links = @links
   back = way_back(outward)
   middles = @row(outward, from)
+  if middles.value.size > few_middles {
+    return @links.extend_row(middles.value, back, proof_only(outward), proof_only(from))
+  }
+
   var total: Row = Map()
   for at in 0..middles.value.size {
     invariant every to: NodeId {

@@ -129,14 +129,27 @@ pub fn Links.advance(self, row: Row, hop: Hop) -> Row {
 pub fn Links.product_row(self, hops: [Hop], from: NodeId) -> Row {
   claim is_product_row(result, self, hops, from)
 
-  var row: Row = Map()
-  row[from] = 1
+  var start: Row = Map()
+  start[from] = 1
+  @extend_row(start, hops, proof_only([]), proof_only(from))
+}
+
+// Takes a node's row for the hops that are done along some more.
+pub fn Links.extend_row(
+  self,
+  take row: Row,
+  hops: [Hop],
+  done: ProofOnly<List<Hop>>,
+  from: ProofOnly<NodeId>,
+) -> Row {
+  proved require is_product_row(row, self, done, from)
+  claim is_product_row(result, self, done + hops, from)
+
   for at, hop in hops {
-    // The row counts the paths along the hops that are done, and each hop extends them.
-    invariant is_product_row(row, self, hops[..at], from)
+    invariant is_product_row(row, self, done + hops[..at], from)
 
     next = @advance(row, hop)
-    proof @advanced(row, next, hops[..at], hop, from)
+    proof @advanced(row, next, done + hops[..at], hop, from)
     row = next
   }
 
