@@ -1,9 +1,9 @@
-// Checks that a hub doesn't make a query's work grow with the square of its links.
+// Checks that a hub's links aren't followed again for each middle node or each change.
 
 import alike { Network, Pattern, Relation }
 import tasks
 
-// Each case takes a tenth of this or less, and many times more if its work is quadratic. It's CPU
+// Each case takes a tenth of this or less, and many times more if it repeats its work. It's CPU
 // time, so a busy machine doesn't use it up.
 const time_limit = 4s
 
@@ -44,6 +44,19 @@ fn find_a_peer_through_every_paper() {
   var (network, pattern) = one_topic()
   found = network.peers(pattern, "0").map(peer => (peer.name, peer.evidence[0].overlap.shared))
   if found != [("1", paper_count.pow(3) / 4)] { panic("the venue's peers are wrong") }
+}
+
+// Each paper has one path to the publisher, so a count between two takes no time, but a change to
+// the publisher's link affects them all.
+fn count_two_papers_after_each_change() {
+  var (network, _) = one_topic()
+  publishes = network.add_relation("publishes", "publisher", "venue")
+  network.add_node("publisher", "ACM")
+  pattern = network.pattern(["paper", "venue", "publisher", "venue", "paper"])
+  for count in 1..=50_000 {
+    network.set_link(publishes, "ACM", "0", count)
+    if network.count_paths(pattern, "0", "2") != count * count { panic("a count is wrong") }
+  }
 }
 
 const wide = 30_000
@@ -102,6 +115,7 @@ fn Layered.search(take self) {
 fn main() -> u8 {
   var results = List<Bool>()
   results.push(is_quick("a peer through every paper", () => find_a_peer_through_every_paper()))
+  results.push(is_quick("a count after each change", () => count_two_papers_after_each_change()))
   for sizes in every_shape() {
     layered = Layered(sizes)
 
