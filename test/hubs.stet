@@ -77,7 +77,7 @@ fn every_shape() -> List<List<Int>> {
 }
 
 // Links a hub to every node of the layers beside it, and two wide layers node by node. The first
-// layer also has a twin of its node 0.
+// layer also has a twin of its node 0, and a loner without links.
 fn Layered.new(sizes: [Int]) -> Layered {
   var network = Network(), relations = List<Relation>()
   for at, size in sizes {
@@ -93,7 +93,7 @@ fn Layered.new(sizes: [Int]) -> Layered {
     relations.push(relation)
   }
 
-  network.add_node("0", "twin")
+  for name in ["twin", "loner"] { network.add_node("0", name) }
   for node in 0..sizes[1] {
     network.set_link(
       relations[0],
@@ -112,12 +112,29 @@ fn Layered.search(take self) {
   if found != [("twin", 1.0)] { panic("a node's only peer should be its twin") }
 }
 
+// Queries that have nothing to count stay quick, whatever is cached and whichever link changes.
+fn Layered.change_links(take self) {
+  _ = @network.likeness(@pattern, "0", "twin")
+  one_step = Pattern.round_trip([@relations[0].forward()])
+  for pattern in [one_step, @pattern] {
+    for relation in @relations {
+      for change in 0..5_000 {
+        @network.set_link(relation, "0", "0", change % 2)
+        if @network.count_paths(pattern, "loner", "loner") != 0 { panic("a loner has no paths") }
+      }
+    }
+  }
+
+  if @network.likeness(@pattern, "0", "twin") != 1.0 { panic("the links are as they were") }
+}
+
 fn main() -> u8 {
   var results = List<Bool>()
   results.push(is_quick("a peer through every paper", () => find_a_peer_through_every_paper()))
   results.push(is_quick("a count after each change", () => count_two_papers_after_each_change()))
   for sizes in every_shape() {
     layered = Layered(sizes)
+    results.push(is_quick("changes in {sizes}", () => (copy layered).change_links()))
 
     // A search counts each candidate's own paths, so it's only linear if they're few (README.md).
     if sizes[0] == 1 {
