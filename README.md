@@ -59,9 +59,10 @@ pattern or blend that's refused, and `Overflow` if a count that it needs is abov
 
 ## Speed
 Rows of the sparse products are worked out when they're first needed, and cached, so queries need a
-`var` network. A change to a link drops only the rows that can reach it. `Network(cache_limit: n)`
-bounds the counts in cached rows (20 million by default). Each node's own count is kept as well, for
-each pattern, until `clear_cache()`.
+`var` network. A change to a link drops only the rows that can reach it. But once finding those
+would have cost more than working out a pattern's rows did, it drops them all.
+`Network(cache_limit: n)` bounds the counts in cached rows (20 million by default). Each node's own
+count is kept as well, for each pattern, and that limit doesn't cover it. `clear_cache()` frees both.
 
 test/large.stet loads a million papers, 300,000 authors and four million links in about 6 s and
 1.1 GB. Finding an author's peers by venue then takes about 25 ms at first, and 8 ms once the cache
@@ -109,7 +110,8 @@ The network's claims are in alike.stet, and those that compare two calls are in 
 - That a changed network lists a fresh one's evidence, and names the same nodes in an overflow.
 - The default limit and detail, when `pattern(node_types)` is accepted, which `NameError`,
   `PatternError` or `BlendError` a refusal gives, and the messages. These have example tests.
-- That a change drops no more of the cache than it has to. Speed is only measured.
+- Which rows a change drops from the cache, and speed. test/hubs.stet puts a limit on the time for
+  networks with hubs in every position.
 
 ## What's checked at run time
 The proofs are about calls that return, and don't rule out a panic. Indexes, sums and conversions

@@ -2,10 +2,12 @@
 //
 // A change to a link only makes a note. The next query then drops just the rows whose paths could
 // reach a changed link, so a batch of changes costs one sweep of the network and not one for each.
+// The sweeps for a product never follow more links than working it out did. One that would drops
+// the whole product instead.
 
 part counter_proofs
 
-import ./links { Hop, Links, is_product_row, is_set, way_back }
+import ./links { Hop, Links, Worked, is_product_row, is_set, way_back }
 import ./paths { joined, meeting, paths, pattern_paths, retraced }
 import ./rows { Count, NodeId, Row, add_scaled, count_at, dot, has_no_zeros }
 import ./sums { all_nodes, capped, capped_dot, sparse_sum }
@@ -17,6 +19,17 @@ type Product {
   // The diagonal of the product times its transpose. Ranking a node's peers needs this of every
   // candidate, and it's far smaller than their rows.
   round_trips: Map<NodeId, Count> = Map(),
+
+  // The links that were followed to work these out, less those that sweeps have followed since.
+  budget: Int = 0,
+}
+
+fn Product.nodes(self) -> Set<NodeId> {
+  claim every node: NodeId {
+    result.has(node) == (@rows.has(node) or @round_trips.has(node))
+  }
+
+  Set.of(@rows.keys() + @round_trips.keys())
 }
 
 pub type Counter {
@@ -133,7 +146,7 @@ pub fn Counter.count_to_all(edit self, outward: [Hop], from: NodeId) -> Row {
   back = way_back(outward)
   middles = @row(outward, from)
   if middles.value.size > few_middles {
-    return @links.extend_row(middles.value, back, proof_only(outward), proof_only(from))
+    return @links.extend_row(middles.value, back, proof_only(outward), proof_only(from)).row
   }
 
   var total: Row = Map()
@@ -166,10 +179,11 @@ pub fn Counter.round_trips(edit self, outward: [Hop], node: NodeId) -> Count {
   edit product = @products.get_or_insert(outward, Product {})
   if product.round_trips.get(node) is some(count) { return count }
 
-  row = @links.product_row(outward, node)
+  Worked { row, effort } = @links.product_row(outward, node)
   proof rows_meet(@links, outward, node, node, row, row)
   count = dot(row, row)
   product.round_trips[node] = count
+  product.budget += effort
   count
 }
 
@@ -181,18 +195,25 @@ pub fn Counter.row(edit self, hops: [Hop], from: NodeId) -> Frozen<Row> {
   @forget_stale()
   if @products.get(hops) is some(product) and product.rows.get(from) is some(row) { return row }
 
-  row = Frozen.of(@links.product_row(hops, from))
+  worked = @links.product_row(hops, from)
+  row = Frozen.of(worked.row)
 
   // An empty row takes memory too.
   size = row.value.size + 1
   if size > @cache_limit { return row }
   if size > @room { @forget_rows() }
   @room -= size
-  keep_row(edit @products, hops, from, row)
+  keep_row(edit @products, hops, from, row, worked.effort)
   row
 }
 
-fn keep_row(edit products: Map<List<Hop>, Product>, hops: [Hop], from: NodeId, row: Frozen<Row>) {
+fn keep_row(
+  edit products: Map<List<Hop>, Product>,
+  hops: [Hop],
+  from: NodeId,
+  row: Frozen<Row>,
+  effort: Int,
+) {
   proved require not (products.get(hops) is some(product) and product.rows.has(from))
   claim products.values().sum(room_taken)
     == (old products).values().sum(room_taken) + row.value.size + 1
@@ -200,6 +221,7 @@ fn keep_row(edit products: Map<List<Hop>, Product>, hops: [Hop], from: NodeId, r
   edit product = products.get_or_insert(hops, Product {})
   spec before = room_taken(product)
   product.rows[from] = row
+  product.budget += effort
   prove room_taken(product) == before + row.value.size + 1
 }
 
@@ -235,7 +257,8 @@ fn Counter.forget_stale(edit self) {
     }
 
     hops = copy @products.key_at(at)
-    affected = affected_starts(@links, @changed, hops)
+    affected = affected_starts(@links, @changed, hops, edit @products.value_at(at).budget)
+      else @products.value_at(at).nodes()
     spec before = @products.value_at(at)
     @room += forget(edit @products.value_at(at), affected)
     proof still_right(before, @products.value_at(at), @links, @links_then, @changed, hops)
@@ -267,10 +290,18 @@ fn forget(edit product: Product, nodes: Set<NodeId>) -> Int {
 }
 
 // The nodes from which the hops can lead to a changed link. Today's links are enough to find them:
-// up to the first changed link on a path, they're the same as the ones that the cache saw.
-fn affected_starts(links: Links, changed: Set<(Hop, NodeId)>, hops: [Hop]) -> Set<NodeId> {
-  claim every node: NodeId {
-    result.has(node) or not meets_change(links, changed, hops, node)
+// up to the first changed link on a path, they're the same as the ones that the cache saw. Each
+// link that's followed comes out of the budget, and the result is none if that isn't enough.
+fn affected_starts(
+  links: Links,
+  changed: Set<(Hop, NodeId)>,
+  hops: [Hop],
+  edit budget: Int,
+) -> Set<NodeId>? {
+  claim if result is some(starts) {
+    every node: NodeId {
+      starts.has(node) or not meets_change(links, changed, hops, node)
+    }
   }
 
   var affected = Set<NodeId>()
@@ -279,6 +310,10 @@ fn affected_starts(links: Links, changed: Set<(Hop, NodeId)>, hops: [Hop]) -> Se
     invariant every node: NodeId {
       affected.has(node) or not meets_change(links, changed, hops[at..], node)
     }
+
+    effort = links.links_into(hop, affected)
+    if effort > budget { return none }
+    budget -= effort
 
     var earlier = links.sources(hop, affected)
     add_changed(edit earlier, changed, hop)

@@ -42,6 +42,16 @@ test "a row is dropped even if the way to a changed link is then removed too" {
   expect counter.count(to_venue, 0, 1) == 0
 }
 
+test "a change drops a whole product if finding its rows would cost more than they did" {
+  // The three rows took six links to work out, and paper 11 gets another five or six authors.
+  (last_author, kept) = each((104, [0, 2][..]), (105, []))
+  var counter = three_authors()
+  for author in 100..=last_author { counter.set_link(writes, author, 11, 1) }
+  counter.set_link(appears_in, 11, 20, 5)
+  expect counter.cached_authors() == kept
+  expect counter.count(to_venue, 0, 1) == 5
+}
+
 test "a full cache starts over, and a row that's too large isn't kept" {
   var counter = three_authors(cache_limit: 4)
   expect counter.cached_authors() == [2]

@@ -95,16 +95,26 @@ pub fn Links.sources(self, hop: Hop, targets: Set<NodeId>) -> Set<NodeId> {
   sources
 }
 
+// The number of links that `sources` would follow.
+pub fn Links.links_into(self, hop: Hop, targets: Set<NodeId>) -> Int {
+  var total = 0
+  for target in targets { total += @row(hop.reversed(), target).size }
+  total
+}
+
+// A row, and the number of links that were followed to work it out.
+pub data Worked { row: Row, effort: Int }
+
 // Extends the paths that `row` counts by one hop, which multiplies it by that hop's matrix.
-pub fn Links.advance(self, row: Row, hop: Hop) -> Row {
+pub fn Links.advance(self, row: Row, hop: Hop) -> Worked {
   claim every to: NodeId {
-    count_at(result, to)
+    count_at(result.row, to)
       == capped(all_nodes().sum(node => count_at(row, node) * @count(hop, node, to)))
   }
 
-  claim if has_no_zeros(row) { has_no_zeros(result) }
+  claim if has_no_zeros(row) { has_no_zeros(result.row) }
 
-  var next: Row = Map()
+  var next: Row = Map(), effort = 0
   for at in 0..row.size {
     invariant if has_no_zeros(row) { has_no_zeros(next) }
     invariant every to: NodeId {
@@ -112,7 +122,9 @@ pub fn Links.advance(self, row: Row, hop: Hop) -> Row {
       so_far >= 0 and count_at(next, to) == capped(so_far)
     }
 
-    add_scaled(edit next, @row(hop, row.key_at(at)), row.value_at(at))
+    ends = @row(hop, row.key_at(at))
+    add_scaled(edit next, ends, row.value_at(at))
+    effort += ends.size
   }
 
   prove every to: NodeId {
@@ -122,12 +134,12 @@ pub fn Links.advance(self, row: Row, hop: Hop) -> Row {
     sparse_sum(row, node => @count(hop, node, to))
   }
 
-  next
+  Worked { row: next, effort }
 }
 
 // Counts the paths that follow all the hops from one node. That's its row in their product.
-pub fn Links.product_row(self, hops: [Hop], from: NodeId) -> Row {
-  claim is_product_row(result, self, hops, from)
+pub fn Links.product_row(self, hops: [Hop], from: NodeId) -> Worked {
+  claim is_product_row(result.row, self, hops, from)
 
   var start: Row = Map()
   start[from] = 1
@@ -141,19 +153,21 @@ pub fn Links.extend_row(
   hops: [Hop],
   done: ProofOnly<List<Hop>>,
   from: ProofOnly<NodeId>,
-) -> Row {
+) -> Worked {
   proved require is_product_row(row, self, done, from)
-  claim is_product_row(result, self, done + hops, from)
+  claim is_product_row(result.row, self, done + hops, from)
 
+  var effort = 0
   for at, hop in hops {
     invariant is_product_row(row, self, done + hops[..at], from)
 
     next = @advance(row, hop)
-    proof @advanced(row, next, done + hops[..at], hop, from)
-    row = next
+    proof @advanced(row, next.row, done + hops[..at], hop, from)
+    effort += next.effort
+    row = next.row
   }
 
-  row
+  Worked { row, effort }
 }
 
 // Advancing a product's row by a hop gives the row of the longer product.

@@ -22,7 +22,8 @@ test "counts multiply along a route, and add up across routes" {
   links.set(first, 0, 2, 1)
   links.set(second, 1, 3, 5)
   links.set(second, 2, 3, 1)
-  expect links.product_row([first, second], 0) == Map.of_pairs([(3, 11)])
-  expect links.product_row([second.reversed(), first.reversed()], 3) == Map.of_pairs([(0, 11)])
-  expect links.product_row([second, first], 0).is_empty()
+  expect links.product_row([first, second], 0).row == Map.of_pairs([(3, 11)])
+  expect links.product_row([second.reversed(), first.reversed()], 3).row == Map.of_pairs([(0, 11)])
+  expect links.product_row([first, second], 0).effort == 4
+  expect links.product_row([second, first], 0).row.is_empty()
 }

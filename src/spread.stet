@@ -22,13 +22,13 @@ pub data Trail { nodes: List<NodeId>, paths: Int }
 pub fn Spread.new(links: Links, outward: [Hop], start: NodeId) -> Spread {
   claim result.is_from(links, outward, start)
 
-  var layers: List<Row> = [links.product_row([], start)]
+  var layers: List<Row> = [links.product_row([], start).row]
   for at, hop in outward {
     // Each layer counts the paths along the hops before it.
     invariant layers.size == at + 1
     invariant every i, layer in layers { is_product_row(layer, links, outward[..i], start) }
 
-    next = links.advance(layers[at], hop)
+    next = links.advance(layers[at], hop).row
     proof links.advanced(layers[at], next, outward[..at], hop, start)
     layers.push(next)
   }
