@@ -1,6 +1,6 @@
 // Checks that a hub's links aren't followed again for each middle node or each change.
 
-import alike { Network, Pattern, Relation }
+import alike { Detail, Network, Pattern, Relation }
 import tasks
 
 // Each case takes a tenth of this or less, and many times more if it repeats its work. It's CPU
@@ -44,6 +44,13 @@ fn find_a_peer_through_every_paper() {
   var (network, pattern) = one_topic()
   found = network.peers(pattern, "0").map(peer => (peer.name, peer.evidence[0].overlap.shared))
   if found != [("1", paper_count.pow(3) / 4)] { panic("the venue's peers are wrong") }
+}
+
+fn list_every_paper_as_a_connector() {
+  var (network, pattern) = one_topic()
+  connectors = network.explain(pattern, "0", "1", Detail { connectors: paper_count }).connectors
+  last = "{connectors[paper_count - 1].examples[0]}"
+  if last != "0 - 0 - graphs - 9999 - graphs - 1 - 1" { panic("the last example is {last}") }
 }
 
 // Each paper has one path to the publisher, so a count between two takes no time, but a change to
@@ -131,6 +138,7 @@ fn Layered.change_links(take self) {
 fn main() -> u8 {
   var results = List<Bool>()
   results.push(is_quick("a peer through every paper", () => find_a_peer_through_every_paper()))
+  results.push(is_quick("every paper as a connector", () => list_every_paper_as_a_connector()))
   results.push(is_quick("a count after each change", () => count_two_papers_after_each_change()))
   for sizes in every_shape() {
     layered = Layered(sizes)
