@@ -119,6 +119,12 @@ fn Layered.search(take self) {
   if found != [("twin", 1.0)] { panic("a node's only peer should be its twin") }
 }
 
+fn Layered.list_connectors(take self) {
+  evidence = @network.explain(@pattern, "0", "twin", Detail { connectors: wide, examples: 2 })
+  paths = evidence.connectors.sum(connector => connector.paths)
+  if paths != evidence.overlap.shared { panic("the connectors should carry every shared path") }
+}
+
 // Queries that have nothing to count stay quick, whatever is cached and whichever link changes.
 fn Layered.change_links(take self) {
   _ = @network.likeness(@pattern, "0", "twin")
@@ -142,6 +148,7 @@ fn main() -> u8 {
   results.push(is_quick("a count after each change", () => count_two_papers_after_each_change()))
   for sizes in every_shape() {
     layered = Layered(sizes)
+    results.push(is_quick("evidence in {sizes}", () => (copy layered).list_connectors()))
     results.push(is_quick("changes in {sizes}", () => (copy layered).change_links()))
 
     // A search counts each candidate's own paths, so it's only linear if they're few (README.md).
