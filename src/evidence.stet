@@ -26,7 +26,7 @@ pub fn connectors(
   catalog: Catalog,
   links: Links,
   edit near: Spread,
-  far: Spread,
+  take far: Spread,
   detail: Detail,
   pair: ProofOnly<Pair>,
 ) -> List<Connector> {
@@ -42,14 +42,14 @@ pub fn connectors(
   var found = List<Connector>()
   for at, (middle, count) in best {
     invariant near.is_from(links, pair.outward, pair.from) and found.size == at
+    invariant far.is_from(links, pair.outward, pair.to)
     invariant every i, connector in found {
       connector.node == catalog.node_of(best[i].0)
         and connector.paths == best[i].1
         and pair.has_real_examples(connector, detail.examples)
     }
 
-    ways_out =
-      near.remembered_trails(catalog, links, middle, detail.examples, proof_only(pair.from))
+    ways_out = near.trails(catalog, links, middle, detail.examples, proof_only(pair.from))
     ways_back = far.trails(catalog, links, middle, detail.examples, proof_only(pair.to))
     examples = join_trails(catalog, ways_out, ways_back, detail.examples, pair, proof_only(middle))
     found.push(Connector { node: catalog.node(middle), paths: count, examples })

@@ -11,10 +11,13 @@ pub type Spread {
   outward: List<Hop>,
   layers: List<Row>,
 
-  // The trails that have been listed, by middle node and limit. A hub's are slow to find, and its
-  // peers mostly meet it at the same few nodes.
-  known_trails: Map<(NodeId, Size), List<Trail>> = Map(),
-} where layers.size == outward.size + 1
+  // What has been traced back along each hop.
+  traced: List<Traced>,
+} where layers.size == outward.size + 1 and traced.size == outward.size
+
+// For a node and a limit, the first nodes of the layer before it that lead to it. A hub's are slow
+// to find, and the trails of many connectors and peers go through it.
+type Traced = Map<(NodeId, Size), List<NodeId>>
 
 // The end of an outward path, written from its middle node back toward its start.
 pub data Trail { nodes: List<NodeId>, paths: Int }
@@ -33,12 +36,14 @@ pub fn Spread.new(links: Links, outward: [Hop], start: NodeId) -> Spread {
     layers.push(next)
   }
 
-  Spread { outward, layers }
+  Spread { outward, layers, traced: List.filled(outward.size, Traced()) }
 }
 
 pub fn Spread.middles(self) -> read Row { @layers[@outward.size] }
 
-pub fn Spread.remembered_trails(
+// Lists the first paths to a middle node, by the names along them from that node. Each node of a
+// layer can be reached from the start, so no trail is a dead end, and only `limit` are ever needed.
+pub fn Spread.trails(
   edit self,
   catalog: Catalog,
   links: Links,
@@ -47,30 +52,12 @@ pub fn Spread.remembered_trails(
   start: ProofOnly<NodeId>,
 ) -> List<Trail> {
   proved require @is_from(links, @outward, start) and @middles().has(middle)
-  claim @is_from(links, old @outward, start)
-  claim are_trails(result, links, @outward, start, middle, limit)
-
-  if @known_trails.get((middle, limit)) is some(trails) { return trails }
-  trails = @trails(catalog, links, middle, limit, start)
-  @known_trails[(middle, limit)] = trails
-  trails
-}
-
-// Lists the first paths to a middle node, by the names along them from that node. Each node of a
-// layer can be reached from the start, so no trail is a dead end, and only `limit` are ever needed.
-pub fn Spread.trails(
-  self,
-  catalog: Catalog,
-  links: Links,
-  middle: NodeId,
-  limit: Size,
-  start: ProofOnly<NodeId>,
-) -> List<Trail> {
-  proved require @is_from(links, @outward, start) and @middles().has(middle)
+  claim @is_from(links, old @outward, start) and identical(@layers, old @layers)
   claim are_trails(result, links, @outward, start, middle, limit)
 
   var trails: List<Trail> = [Trail { nodes: [middle], paths: 1 }]
   for at, hop in reverse @outward {
+    invariant @is_from(links, @outward, start)
     invariant limit == 0 or trails.size > 0
     invariant every trail in trails {
       leads_to(trail.nodes, links, @outward[at..], middle) and @layers[at].has(trail.end())
@@ -91,6 +78,7 @@ pub fn Spread.trails(
       trails,
       hop,
       @layers[at],
+      edit @traced[at],
       limit,
       proof_only(@outward[at + 1..]),
       proof_only(middle),
@@ -107,15 +95,18 @@ fn lengthen(
   trails: [Trail],
   hop: Hop,
   layer: Row,
+  edit traced: Traced,
   limit: Size,
   hops: ProofOnly<List<Hop>>,
   middle: ProofOnly<NodeId>,
 ) -> List<Trail> {
+  proved require is_traced(traced, links, hop, layer)
   proved require every trail in trails { leads_to(trail.nodes, links, hops, middle) }
   proved require every trail in trails {
     any last: NodeId { layer.has(last) and links.count(hop, last, trail.end()) > 0 }
   }
 
+  claim is_traced(traced, links, hop, layer)
   claim limit == 0 or trails.size == 0 or result.size > 0
   claim every trail in result {
     leads_to(trail.nodes, links, [hop] + hops, middle) and layer.has(trail.end())
@@ -123,6 +114,7 @@ fn lengthen(
 
   var longer = List<Trail>()
   for at, trail in trails {
+    invariant is_traced(traced, links, hop, layer)
     invariant longer.size <= limit and (at == 0 or longer.size > 0)
     invariant every each in longer {
       leads_to(each.nodes, links, [hop] + hops, middle) and layer.has(each.end())
@@ -130,11 +122,9 @@ fn lengthen(
 
     if longer.size == limit { break }
     sources = links.row(hop.reversed(), trail.end())
-    var first = common_nodes(sources, layer)
-    prove first.size > 0
-    keep_first(edit first, limit - longer.size, (a, b) => catalog.name(a) < catalog.name(b))
+    first = first_sources(catalog, links, hop, layer, edit traced, trail.end(), limit)
     spec size = longer.size
-    for i, node in first {
+    for i, node in first.first_items(limit - longer.size) {
       invariant longer.size == size + i
       invariant every each in longer {
         leads_to(each.nodes, links, [hop] + hops, middle) and layer.has(each.end())
@@ -148,17 +138,45 @@ fn lengthen(
   longer
 }
 
+// The first nodes of the layer, by name, from which the hop leads to the target.
+fn first_sources(
+  catalog: Catalog,
+  links: Links,
+  hop: Hop,
+  layer: Row,
+  edit traced: Traced,
+  target: NodeId,
+  limit: Size,
+) -> List<NodeId> {
+  proved require is_traced(traced, links, hop, layer) and limit > 0
+  proved require any last: NodeId { layer.has(last) and links.count(hop, last, target) > 0 }
+  claim is_traced(traced, links, hop, layer) and are_sources(result, links, hop, layer, target)
+
+  if traced.get((target, limit)) is some(first) { return first }
+  var first = common_nodes(links.row(hop.reversed(), target), layer)
+  prove are_sources(first, links, hop, layer, target)
+  keep_first(edit first, limit, (a, b) => catalog.name(a) < catalog.name(b))
+  traced[(target, limit)] = first
+  first
+}
+
 pub fn Trail.end(self) -> NodeId { @nodes[@nodes.size - 1] }
 
 // Claims use the definitions below.
 
-// The spread is this node's, along these links, and so are the trails that it remembers.
+// The spread is this node's, along these links, and so is what it has traced.
 pub spec fn Spread.is_from(self, links: Links, outward: [Hop], start: NodeId) -> Bool {
   @outward == outward
     and (every at, layer in @layers { is_product_row(layer, links, outward[..at], start) })
-    and every key, trails in @known_trails {
-      are_trails(trails, links, outward, start, key.0, key.1)
-    }
+    and every at, traced in @traced { is_traced(traced, links, outward[at], @layers[at]) }
+}
+
+spec fn is_traced(traced: Traced, links: Links, hop: Hop, layer: Row) -> Bool {
+  every key, nodes in traced { are_sources(nodes, links, hop, layer, key.0) }
+}
+
+spec fn are_sources(nodes: [NodeId], links: Links, hop: Hop, layer: Row, target: NodeId) -> Bool {
+  nodes.size > 0 and every node in nodes { layer.has(node) and links.count(hop, node, target) > 0 }
 }
 
 pub spec fn are_trails(
