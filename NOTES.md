@@ -6,6 +6,12 @@
   direction, and a pattern goes out and comes back the same way.
 - **How alike are two nodes that have no paths at all?** PathSim gives 0/0. Here it's 0, even for a
   node and itself, so that nodes without links don't look like perfect matches.
+- **Should one candidate's overflow fail a whole search?** It does, even if that candidate could
+  never make the list, so one huge hub fails the search of every node that shares a path with it.
+  The alternative is to list the others, and say who couldn't be scored.
+- **May a search skip candidates that can't make the list?** It scores them all, which is quadratic
+  on some long patterns (README.md, Speed). Skipping those that a bound rules out could be faster,
+  but their overflows would then go unreported.
 
 ## Rules that must always hold
 1. A path count that I'm given is exact.
@@ -33,4 +39,5 @@
   needs that of every candidate, by every pattern of the blend, and not just of those that it lists.
   It needs the node's own count even if there are no candidates.
 - A pattern whose weight is 0 is left out of its blend, so it gives no peers, evidence or overflow.
+  Any weight above 0 stays in, even one so much smaller than another that its peers score 0.
 - A pattern belongs to no network, and works in any that has its relations.

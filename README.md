@@ -66,8 +66,12 @@ count is kept as well, for each pattern, and that limit doesn't cover it. `clear
 
 test/large.stet loads a million papers, 300,000 authors and four million links in about 6 s and
 1.1 GB. Finding an author's peers by venue then takes about 25 ms at first, and 8 ms once the cache
-is warm, even after a new paper. The first query of a pattern counts each candidate's own paths, so
-it's slow if the way out already reaches most of a large network.
+is warm, even after a new paper.
+
+A search counts each candidate's own paths the first time that it meets them, and again after a
+change that they can reach. That's quadratic if many candidates each reach much of the network on
+the way out. With 60,000 papers in 20 venues, a search that goes out by author, paper, venue and
+paper takes 24 s at first, and 9 s after one new paper.
 
 ## What's proved
 These hold for every network, whatever was cached or changed before.
@@ -77,7 +81,8 @@ These hold for every network, whatever was cached or changed before.
   then reports an overflow.
 - **Scores.** `likeness` is PathSim of those exact counts, to within 2 parts in 10^15, and is 0 just
   when no path is shared. `blended_likeness` is the weighted mean of its patterns' scores, as floats
-  work it out, with each weight first divided by the largest. Every score is from 0 to 1.
+  work it out, with each weight first divided by the largest. Every score that a network
+  gives is from 0 to 1.
 - **Both directions.** `count_paths`, `likeness` and `blended_likeness` give the same in both
   directions, to the last bit, or fail in both.
 - **Peers.** `peers` and `blended_peers` list only other nodes that share a path, each once, with
@@ -107,7 +112,8 @@ The network's claims are in alike.stet, and those that compare two calls are in 
 - Which examples are listed, their order, that there are as many as were asked for, and each one's
   own `paths`. These are compared with a model that lists every path, on random networks of 4 and of
   14 names for each type, whose links change.
-- That a changed network lists a fresh one's evidence, and names the same nodes in an overflow.
+- Which nodes an overflow names. That a changed network names the same ones as a fresh network, and
+  lists the same evidence.
 - The default limit and detail, when `pattern(node_types)` is accepted, which `NameError`,
   `PatternError` or `BlendError` a refusal gives, and the messages. These have example tests.
 - Which rows a change drops from the cache, and speed. test/hubs.stet puts a limit on the time for

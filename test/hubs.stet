@@ -3,7 +3,7 @@
 import alike { Detail, Network, Pattern, Relation }
 import tasks
 
-// Each case takes a tenth of this or less, and many times more if it repeats its work. It's CPU
+// The slowest case takes about half a second, and many times that if it repeats its work. It's CPU
 // time, so a busy machine doesn't use it up.
 const time_limit = 4s
 
