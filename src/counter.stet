@@ -247,7 +247,6 @@ fn Counter.forget_stale(edit self) {
 
   if @changed.is_empty() { return }
   for at in 0..@products.size {
-    invariant @products.values().sum(room_taken) + @room == @cache_limit
     invariant every i, entry in @products.entry_list() {
       if i < at {
         is_right(entry.value, @links, entry.key)

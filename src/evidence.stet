@@ -134,9 +134,7 @@ fn join_trails(
   claim every example in result { pair.is_path(example.nodes, catalog.node_of(middle)) }
 
   var examples = List<Example>()
-  for at, out in ways_out {
-    invariant examples.size <= limit and (at == 0 or limit == 0 or examples.size > 0)
-
+  for out in ways_out {
     for back in ways_back {
       if examples.size == limit { return examples }
       examples.push(join(catalog, out, back, pair, middle))

@@ -159,6 +159,7 @@ pub fn Links.extend_row(
 
   var effort = 0
   for at, hop in hops {
+    // The row counts the paths along the hops so far, and each hop extends them.
     invariant is_product_row(row, self, done + hops[..at], from)
 
     next = @advance(row, hop)

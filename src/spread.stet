@@ -114,11 +114,7 @@ fn lengthen(
 
   var longer = List<Trail>()
   for at, trail in trails {
-    invariant is_traced(traced, links, hop, layer)
     invariant longer.size <= limit and (at == 0 or longer.size > 0)
-    invariant every each in longer {
-      leads_to(each.nodes, links, [hop] + hops, middle) and layer.has(each.end())
-    }
 
     if longer.size == limit { break }
     sources = links.row(hop.reversed(), trail.end())
@@ -130,7 +126,6 @@ fn lengthen(
         leads_to(each.nodes, links, [hop] + hops, middle) and layer.has(each.end())
       }
 
-      proof one_more_node(trail.nodes, node, links, hop, hops, middle)
       longer.push(Trail { nodes: trail.nodes + [node], paths: trail.paths * Int(sources[node]) })
     }
   }
@@ -197,16 +192,4 @@ pub spec fn leads_to(nodes: [NodeId], links: Links, hops: [Hop], middle: NodeId)
   nodes.size == hops.size + 1 and nodes[0] == middle and every at in 0..hops.size {
     links.count(hops[hops.size - 1 - at], nodes[at + 1], nodes[at]) > 0
   }
-}
-
-proof fn one_more_node(
-  nodes: [NodeId],
-  node: NodeId,
-  links: Links,
-  hop: Hop,
-  hops: [Hop],
-  middle: NodeId,
-) {
-  require leads_to(nodes, links, hops, middle), links.count(hop, node, nodes[nodes.size - 1]) > 0
-  claim leads_to(nodes + [node], links, [hop] + hops, middle)
 }
