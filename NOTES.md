@@ -12,6 +12,8 @@
 - **May a search skip candidates that can't make the list?** It scores them all, which is quadratic
   on some long patterns (README.md, Speed). Skipping those that a bound rules out could be faster,
   but their overflows would then go unreported.
+- **Should `cache_limit` cover the nodes' own counts?** It doesn't, so searches by 50 patterns over
+  300,000 nodes keep 600 MB even at a limit of 0. Covering them would make later searches slower.
 
 ## Rules that must always hold
 1. A path count that I'm given is exact.

@@ -62,7 +62,8 @@ Rows of the sparse products are worked out when they're first needed, and cached
 `var` network. A change to a link drops only the rows that can reach it. But once finding those
 would have cost more than working out a pattern's rows did, it drops them all.
 `Network(cache_limit: n)` bounds the counts in cached rows (20 million by default). Each node's own
-count is kept as well, for each pattern, and that limit doesn't cover it. `clear_cache()` frees both.
+count is kept as well, at about 40 bytes for each pattern, and that limit doesn't cover it.
+`clear_cache()` frees both.
 
 test/large.stet loads a million papers, 300,000 authors and four million links in about 6 s and
 1.1 GB. Finding an author's peers by venue then takes about 25 ms at first, and 8 ms once the cache
