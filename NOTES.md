@@ -1,20 +1,5 @@
 # Notes
 
-## Open questions
-- **Should a pattern with an odd number of steps count as symmetric?** That needs a relation without
-  a direction in its middle, and PathSim can then pass 1 or divide by 0. So every relation has a
-  direction, and a pattern goes out and comes back the same way.
-- **How alike are two nodes that have no paths at all?** PathSim gives 0/0. Here it's 0, even for a
-  node and itself, so that nodes without links don't look like perfect matches.
-- **Should one candidate's overflow fail a whole search?** It does, even if that candidate could
-  never make the list, so one huge hub fails the search of every node that shares a path with it.
-  The alternative is to list the others, and say who couldn't be scored.
-- **May a search skip candidates that can't make the list?** It scores them all, which is quadratic
-  on some long patterns (README.md, Speed). Skipping those that a bound rules out could be faster,
-  but their overflows would then go unreported.
-- **Should `cache_limit` cover the nodes' own counts?** It doesn't, so searches by 50 patterns over
-  300,000 nodes keep 600 MB even at a limit of 0. Covering them would make later searches slower.
-
 ## Rules that must always hold
 1. A path count that I'm given is exact.
 2. I'm told of an overflow when a count that I need is too large, and only then.
@@ -24,9 +9,14 @@
 6. A score is between 0 and 1, and no peer that's left out scores higher than one that's listed.
 7. The evidence is real: each example path follows the pattern along links that exist.
 8. Asking a question never changes my nodes or links.
-9. The cached rows never hold more counts than the limit that I gave.
+9. The cache never holds more counts than the limit that I gave. That leaves out each node's own
+   count, and covers any other count that's kept from one query to the next.
+10. The limit never changes an answer.
 
 ## Other rules
+- A pattern with an odd number of steps is refused. Every relation has a direction, and a pattern
+  goes out and comes back the same way.
+- A node without paths scores 0, even with itself.
 - A path may revisit a node or a link, as in Ann - p1 - VLDB - p1 - Cy.
 - A node has to be added before it's linked, so that a misspelled name is refused. Nodes and
   relations can't be removed, only their links.
@@ -38,8 +28,11 @@
   them, read outward from the connector: first toward the node that was asked about, and then toward
   its peer. No order depends on when something was added.
 - A score needs all three of its counts to fit, even where the shared one is 0. A search for peers
-  needs that of every candidate, by every pattern of the blend, and not just of those that it lists.
-  It needs the node's own count even if there are no candidates.
+  needs that of every candidate, by every pattern of the blend, so one candidate's overflow fails
+  the whole search, even if it couldn't make the list. It needs the node's own count even if there
+  are no candidates.
+- A search may skip any work, so long as it gives the same list as one that scores every candidate,
+  and fails just when that one does.
 - A pattern whose weight is 0 is left out of its blend, so it gives no peers, evidence or overflow.
   Any weight above 0 stays in, even one so much smaller than another that its peers score 0.
 - A pattern belongs to no network, and works in any that has its relations.
