@@ -74,3 +74,30 @@ test "changes aren't noted while nothing is cached" {
   counter.set_link(writes, 0, 10, 2)
   expect counter.changed.is_empty() and counter.count(to_venue, 0, 1) == 2
 }
+
+type Venues = Int where 1 <= it <= 150
+type Papers = Int where 5 <= it <= 20
+
+// Author 0 wrote the first paper of each venue, and each other paper has an author of its own.
+fn prolific_author(venues: Venues, papers: Papers, cache_limit: Size = 100_000) -> Counter {
+  var counter = Counter(cache_limit)
+  for paper in 0..venues * papers {
+    counter.set_link(writes, if paper % papers == 0 { 0 } else { paper }, paper, 1)
+    counter.set_link(appears_in, paper, paper / papers, 1)
+  }
+
+  counter
+}
+
+fn Counter.cached_ways_back(self, outward: [Hop]) -> Int {
+  @products.get(way_back(outward))?.rows.size else 0
+}
+
+test "a search keeps the ways back that don't cross, however many there are" (
+  venues: Venues,
+  papers: Papers,
+) {
+  var counter = prolific_author(venues, papers)
+  expect counter.count_to_all(to_venue, 0).size == 1 + venues * (papers - 1)
+  expect counter.cached_ways_back(to_venue) == venues
+}

@@ -11,16 +11,19 @@ fn time_search(edit network: Network, pattern: Pattern, name: Str) -> Int {
   (Clock.monotonic() - start).micros()
 }
 
-// Searches for the first hundred nodes twice over. Returns false, and says why, if either round
-// takes more than this percentage of the time that it takes without a cache.
-fn is_within(edit cached: Network, edit uncached: Network, way_out: Str, percent: Int) -> Bool {
-  pattern = round_trip(cached, way_out)
+// A bibliography with the default cache, and the same one with none.
+type Rivals { cached: Network, uncached: Network }
+
+// Searches twice over for this many nodes. Returns false if either round takes more than this
+// percentage of the time that it takes without a cache.
+fn Rivals.is_within(edit self, way_out: Str, searches: Int, percent: Int) -> Bool {
+  pattern = round_trip(@cached, way_out)
   for round in ["first", "second"] {
     var with_cache = 0, without = 0
-    for number in 0..100 {
+    for number in 0..searches {
       name = "{way_out[..1]}{number}"
-      with_cache += time_search(edit cached, pattern, name)
-      without += time_search(edit uncached, pattern, name)
+      with_cache += time_search(edit @cached, pattern, name)
+      without += time_search(edit @uncached, pattern, name)
     }
 
     share = 100 * with_cache / without
@@ -32,15 +35,29 @@ fn is_within(edit cached: Network, edit uncached: Network, way_out: Str, percent
 }
 
 fn main() -> u8 {
-  var cached = bibliography(), uncached = bibliography(Network(cache_limit: 0))
+  var rivals = Rivals { cached: bibliography(), uncached: bibliography(Network(cache_limit: 0)) }
   var results = List<Bool>()
   for (way_out, peers) in [
     ("author-paper-term", "a2 0.913083, a3 0.909472, a6 0.899377"),
     ("author-paper-venue", "a3 0.636580, a82 0.593060, a2 0.591160"),
   ] {
-    check_first(cached.peers(round_trip(cached, way_out), "a0"), peers)
-    results.push(is_within(edit cached, edit uncached, way_out, 60))
-    check_first(cached.peers(round_trip(cached, way_out), "a0"), peers)
+    pattern = round_trip(rivals.cached, way_out)
+    check_first(rivals.cached.peers(pattern, "a0"), peers)
+    results.push(rivals.is_within(way_out, searches: 100, percent: 60))
+    check_first(rivals.cached.peers(pattern, "a0"), peers)
+  }
+
+  // These searches have well-linked middle nodes in common too, from dozens to thousands of them.
+  for way_out in ["term-paper-venue", "venue-paper-term", "paper-author-paper-term"] {
+    results.push(rivals.is_within(way_out, searches: 30, percent: 60))
+  }
+
+  // Here the ways back from the middle nodes are short, or soon run together. The cache can't save
+  // much, and filling it mustn't cost much.
+  for way_out in [
+    "venue-paper", "paper-term-paper", "paper-venue-paper", "paper-venue-paper-author",
+  ] {
+    results.push(rivals.is_within(way_out, searches: 20, percent: 200))
   }
 
   if results.has(false) { 1 } else { 0 }
