@@ -128,11 +128,6 @@ pub fn Counter.count(edit self, outward: [Hop], from: NodeId, to: NodeId) -> Cou
   }
 }
 
-// The way back from a middle node is worth caching, since many searches pass through it. But the
-// ways back from several can cross the same links again and again, so more than this many are
-// followed together.
-const few_middles = 32
-
 // Does what `count` does, for all the nodes that the paths can end at.
 pub fn Counter.count_to_all(edit self, outward: [Hop], from: NodeId) -> Row {
   claim every to: NodeId {
@@ -145,19 +140,17 @@ pub fn Counter.count_to_all(edit self, outward: [Hop], from: NodeId) -> Row {
   spec links = @links
   back = way_back(outward)
   middles = @row(outward, from)
-  if middles.value.size > few_middles {
-    return @links.extend_row(middles.value, back, proof_only(outward), proof_only(from)).row
-  }
+  rows = @ways_back(back, middles.value)
+    else return @links.extend_row(middles.value, back, proof_only(outward), proof_only(from)).row
 
   var total: Row = Map()
-  for at in 0..middles.value.size {
+  for at, ends in rows {
     invariant every to: NodeId {
       so_far = middles.value.entry_list()[..at]
         .sum(entry => entry.value * capped(paths(links, back, entry.key, to)))
       so_far >= 0 and count_at(total, to) == capped(so_far)
     }
 
-    ends = @row(back, middles.value.key_at(at))
     add_scaled(edit total, ends.value, middles.value.value_at(at))
   }
 
@@ -168,6 +161,48 @@ pub fn Counter.count_to_all(edit self, outward: [Hop], from: NodeId) -> Row {
   }
 
   total
+}
+
+// The way back from a middle node is worth caching, since many searches pass through it. But the
+// ways back from several can cross the same links again and again, and following them together
+// crosses each once. Either way their first links are followed. So with more than `few_middles`,
+// the rows get `max_growth` for each of those, to spend on their counts and on further links.
+const few_middles = 32
+const max_growth = 8
+
+// A row saves nothing if its node has fewer links than this.
+const few_links = 4
+
+// Returns the way back from each middle node, or none if they're better followed together.
+fn Counter.ways_back(edit self, back: [Hop], middles: Row) -> List<Frozen<Row>>? {
+  claim identical(@links, old @links)
+  claim if result is some(rows) {
+    rows.size == middles.size
+      and every at, row in rows { is_product_row(row.value, @links, back, middles.key_at(at)) }
+  }
+
+  // A few costly rows at the start mustn't rule out the rest, so there's an allowance for them.
+  var allowance = 0
+  are_many = middles.size > few_middles
+  if are_many {
+    // One hop's rows are just the links, and rows that could overfill the cache may not last.
+    if back.size < 2 { return none }
+    allowance = @links.links_from(back[0], middles)
+    if allowance < few_links * middles.size or max_growth * allowance > @cache_limit { return none }
+  }
+
+  var rows = List<Frozen<Row>>()
+  for middle, _ in middles {
+    (row, effort) = @row_and_effort(back, middle)
+    if are_many {
+      allowance += max_growth * @links.row(back[0], middle).size - row.value.size - effort
+      if allowance < 0 { return none }
+    }
+
+    rows.push(row)
+  }
+
+  rows
 }
 
 // Counts the paths that follow `outward` from a node, and then come back to that node.
@@ -192,19 +227,29 @@ pub fn Counter.row(edit self, hops: [Hop], from: NodeId) -> Frozen<Row> {
   claim is_product_row(result.value, @links, hops, from)
   claim identical(@links, old @links)
 
+  @row_and_effort(hops, from).0
+}
+
+// The effort is the number of links that were followed, so it's 0 if the row was cached.
+fn Counter.row_and_effort(edit self, hops: [Hop], from: NodeId) -> (Frozen<Row>, Int) {
+  claim is_product_row(result.0.value, @links, hops, from)
+  claim identical(@links, old @links)
+
   @forget_stale()
-  if @products.get(hops) is some(product) and product.rows.get(from) is some(row) { return row }
+  if @products.get(hops) is some(product) and product.rows.get(from) is some(row) {
+    return (row, 0)
+  }
 
   worked = @links.product_row(hops, from)
   row = Frozen.of(worked.row)
 
   // An empty row takes memory too.
   size = row.value.size + 1
-  if size > @cache_limit { return row }
+  if size > @cache_limit { return (row, worked.effort) }
   if size > @room { @forget_rows() }
   @room -= size
   keep_row(edit @products, hops, from, row, worked.effort)
-  row
+  (row, worked.effort)
 }
 
 fn keep_row(

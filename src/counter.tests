@@ -79,7 +79,7 @@ type Venues = Int where 1 <= it <= 150
 type Papers = Int where 5 <= it <= 20
 
 // Author 0 wrote the first paper of each venue, and each other paper has an author of its own.
-fn prolific_author(venues: Venues, papers: Papers, cache_limit: Size = 100_000) -> Counter {
+fn prolific_author(venues: Size, papers: Size, cache_limit: Size = 100_000) -> Counter {
   var counter = Counter(cache_limit)
   for paper in 0..venues * papers {
     counter.set_link(writes, if paper % papers == 0 { 0 } else { paper }, paper, 1)
@@ -100,4 +100,20 @@ test "a search keeps the ways back that don't cross, however many there are" (
   var counter = prolific_author(venues, papers)
   expect counter.count_to_all(to_venue, 0).size == 1 + venues * (papers - 1)
   expect counter.cached_ways_back(to_venue) == venues
+}
+
+test "many ways back are followed together if they're short, or wouldn't fit in the cache" {
+  (papers, cache_limit) = each((3, 100_000), (5, 500))
+  var counter = prolific_author(40, papers, cache_limit)
+  expect counter.count_to_all(to_venue, 0).size == 1 + 40 * (papers - 1)
+  expect counter.cached_ways_back(to_venue) == 0
+}
+
+test "a search soon gives up on ways back that all cross one hub" {
+  // Each venue gets the same extra paper, which has a thousand authors.
+  var counter = prolific_author(40, 5)
+  for venue in 0..40 { counter.set_link(appears_in, 1000, venue, 1) }
+  for author in 1000..2000 { counter.set_link(writes, author, 1000, 1) }
+  expect count_at(counter.count_to_all(to_venue, 0), 1000) == 40
+  expect counter.cached_ways_back(to_venue) == 1
 }

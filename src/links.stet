@@ -102,6 +102,13 @@ pub fn Links.links_into(self, hop: Hop, targets: Set<NodeId>) -> Int {
   total
 }
 
+// The number of links that `advance` would follow.
+pub fn Links.links_from(self, hop: Hop, row: Row) -> Int {
+  var total = 0
+  for node, _ in row { total += @row(hop, node).size }
+  total
+}
+
 // A row, and the number of links that were followed to work it out.
 pub data Worked { row: Row, effort: Int }
 

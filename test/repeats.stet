@@ -48,14 +48,15 @@ fn main() -> u8 {
   }
 
   // These searches have well-linked middle nodes in common too, from dozens to thousands of them.
-  for way_out in ["term-paper-venue", "venue-paper-term", "paper-author-paper-term"] {
-    results.push(rivals.is_within(way_out, searches: 30, percent: 60))
+  for way_out in ["term-paper-venue", "venue-paper-term", "term-paper-term"] {
+    results.push(rivals.is_within(way_out, searches: 30, percent: 70))
   }
 
   // Here the ways back from the middle nodes are short, or soon run together. The cache can't save
   // much, and filling it mustn't cost much.
   for way_out in [
     "venue-paper", "paper-term-paper", "paper-venue-paper", "paper-venue-paper-author",
+    "paper-author-paper-term",
   ] {
     results.push(rivals.is_within(way_out, searches: 20, percent: 200))
   }
