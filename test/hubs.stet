@@ -1,23 +1,14 @@
 // Checks that a hub's links aren't followed again for each middle node or each change.
 
 import alike { Detail, Network, Pattern, Relation }
-import tasks
+import ./timing
 
 // The slowest case takes about half a second, and many times that if it repeats its work. It's CPU
 // time, so a busy machine doesn't use it up.
 const time_limit = 4s
 
-// Runs a case, and prints its title if it takes too long.
 fn is_quick<E: Copy>(title: Str, work: fn() fails E) -> Bool fails E {
-  tasks.isolated(
-    limits: tasks.Limits { cpu: :total(time_limit) },
-    () => work(),
-  ) catch tasks.StopReport(report) {
-    Console.print("{title}: {report}")
-    return false
-  }
-
-  true
+  timing.is_within(time_limit, title, () => work())
 }
 
 const paper_count = 60_000

@@ -1,5 +1,7 @@
-import alike { Blend, Overflow, Peer }
-import ./samples { by_output, by_paper, by_venue, library, outputs, pathsim_example, writes }
+import alike { Blend, Network, Overflow, Pattern, Peer }
+import ./samples {
+  appears_in, by_output, by_paper, by_venue, library, outputs, pathsim_example, writes,
+}
 
 fn names(peers: [Peer]) -> List<Text> { peers.map(peer => peer.name) }
 
@@ -78,4 +80,51 @@ test "a node's own overflow is reported, even if it has no candidates" {
 test "the peers of an unknown node are refused" {
   var network = library()
   expect network.peers(by_venue(), "KDD") fails :unknown_node(_)
+}
+
+// Each author has one paper, of the same name, and they're all in one venue.
+fn one_venue(authors: [Text]) -> Network {
+  var network = Network()
+  for relation in [writes, appears_in] {
+    _ = network.add_relation(relation.name, relation.from, relation.to)
+  }
+
+  network.add_node("venue", "VLDB")
+  for name in authors {
+    for node_type in ["author", "paper"] { network.add_node(node_type, name) }
+    network.set_link(writes, name, name)
+    network.set_link(appears_in, name, "VLDB")
+  }
+
+  network
+}
+
+fn long_pattern() -> Pattern {
+  Pattern.round_trip([
+    writes.forward(),
+    appears_in.forward(),
+    appears_in.backward(),
+    writes.backward(),
+  ])
+}
+
+test "a long pattern's search fails just when a candidate overflows, even one that isn't listed" {
+  // With the others, the venue is a hub, and Cy is the last to come to it.
+  others = List.filled_by(each(0, 40), number => "other {number}")
+  var network = one_venue(["Ann", "Bo"] + others + ["Cy"])
+  network.set_link(writes, "Cy", "Cy", 55_108)
+  expect network.peers(long_pattern(), "Ann", limit: 1).map(peer => (peer.name, peer.score))
+    == [("Bo", 1.0)]
+
+  network.set_link(writes, "Cy", "Cy", 55_109)
+  expect network.peers(long_pattern(), "Ann", limit: 1) fails Overflow { from: "Cy", to: "Cy", .. }
+  expect network.likeness(long_pattern(), "Ann", "Bo") == 1.0
+}
+
+test "ties by a long pattern go by name" {
+  count = each(12, 40)
+  var network = one_venue(List.filled_by(count, number => "a{number}"))
+  peers = network.peers(long_pattern(), "a0", limit: 3)
+  expect names(peers) == ["a1", "a10", "a11"]
+  expect peers.all(peer => peer.score == 1.0 and peer.evidence[0].overlap.shared == count)
 }

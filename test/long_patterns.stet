@@ -1,0 +1,68 @@
+// Checks that a search is quick when its way out passes through a few well-linked nodes, and then
+// spreads again.
+
+import alike { Blend, Network, Overlap }
+import ./papers { appears_in, bibliography, check_first, mentions, round_trip, writes }
+import ./timing { is_within }
+
+const long_way = "author-paper-venue-paper-author"
+
+fn add_new_paper(edit network: Network) {
+  network.add_node("paper", "new")
+  network.set_link(writes, "a1000", "new")
+  network.set_link(appears_in, "new", "v0")
+  network.set_link(mentions, "new", "t0")
+}
+
+fn check_overlap(found: Overlap, expected: Overlap) {
+  if found != expected { panic("the counts are {found}, and not {expected}") }
+}
+
+fn search_before_and_after_a_change(take network: Network) {
+  pattern = round_trip(network, long_way)
+  before = network.peers(pattern, "a1000")
+  check_first(before, "a1816 0.892966, a1955 0.892086, a3991 0.891967")
+  check_overlap(before[0].evidence[0].overlap, Overlap {
+    shared: 214_653,
+    own: 222_889,
+    peer_own: 257_875,
+  })
+
+  add_new_paper(edit network)
+  after = network.peers(pattern, "a1000")
+  check_first(after, "a2716 0.925018, a1699 0.918672, a1724 0.915130")
+  check_overlap(after[0].evidence[0].overlap, Overlap {
+    shared: 288_873,
+    own: 287_517,
+    peer_own: 337_061,
+  })
+}
+
+fn search_through_terms_to_venues(take network: Network) {
+  peers = network.peers(round_trip(network, "paper-term-paper-venue"), "p1000")
+  check_first(peers, "p13724 0.999587, p27751 0.999560, p843 0.999452")
+  evidence = peers[0].evidence[0]
+  check_overlap(evidence.overlap, Overlap {
+    shared: 3_062_298,
+    own: 3_109_139,
+    peer_own: 3_017_990,
+  })
+
+  connector = evidence.connectors[0]
+  if connector.node.name != "v0" or connector.paths != 335_216 { panic("a connector is wrong") }
+}
+
+fn search_by_a_blend(take network: Network) {
+  blend = Blend.of([long_way, "author-paper-venue"].map(way => (round_trip(network, way), 1.0)))
+  peers = network.blended_peers(blend, "a1000")
+  check_first(peers, "a1955 0.679376, a2290 0.668114, a1816 0.662169")
+}
+
+fn main() -> u8 {
+  network = bibliography()
+  var results = List<Bool>()
+  results.push(is_within(6s, "two long searches", () => search_before_and_after_a_change(network)))
+  results.push(is_within(3s, "terms to venues", () => search_through_terms_to_venues(network)))
+  results.push(is_within(3s, "a blend", () => search_by_a_blend(network)))
+  if results.has(false) { 1 } else { 0 }
+}
