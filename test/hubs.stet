@@ -1,4 +1,4 @@
-// Checks that a hub's links aren't followed again for each middle node or each change.
+// Checks that a hub's links aren't followed again for each middle node, candidate or change.
 
 import alike { Detail, Network, Pattern, Relation }
 import ./timing
@@ -57,6 +57,23 @@ fn count_two_papers_after_each_change() {
   }
 }
 
+// Paths go by reading list and topic to every paper, but they don't all meet the same hubs, or meet
+// them at the same step. `lists_of` gives each paper's lists.
+fn search_by_lists(lists_of: fn(Int) -> List<Text>) {
+  var (network, _) = one_topic()
+  listed_in = network.add_relation("listed in", "paper", "list")
+  for paper in 0..paper_count {
+    for list in lists_of(paper) {
+      network.add_node("list", list)
+      network.set_link(listed_in, "{paper}", list)
+    }
+  }
+
+  pattern =
+    network.pattern(["paper", "list", "paper", "topic", "paper", "topic", "paper", "list", "paper"])
+  if network.peers(pattern, "0")[0].score != 1.0 { panic("some paper is just like the first") }
+}
+
 const wide = 30_000
 
 // A network with one layer of nodes for each type along a pattern's way out.
@@ -105,9 +122,17 @@ fn Layered.new(sizes: [Int]) -> Layered {
   Layered { network, relations, pattern }
 }
 
-fn Layered.search(take self) {
-  found = @network.peers(@pattern, "0").map(peer => (peer.name, peer.score))
-  if found != [("twin", 1.0)] { panic("a node's only peer should be its twin") }
+// A hub makes all of a wide first layer alike. Otherwise a node's only peer is its twin.
+fn Layered.search(take self, sizes: [Int]) {
+  expected = if sizes[0] == wide and sizes.has(1) {
+    "1 10 100 1000 10000 10001 10002 10003 10004 10005"
+  } else {
+    "twin"
+  }
+
+  peers = @network.peers(@pattern, "0")
+  found = peers.map(peer => peer.name).join(" ")
+  if found != expected or peers.any(peer => peer.score != 1.0) { panic("{found} are wrong") }
 }
 
 fn Layered.list_connectors(take self) {
@@ -137,15 +162,23 @@ fn main() -> u8 {
   results.push(is_quick("a peer through every paper", () => find_a_peer_through_every_paper()))
   results.push(is_quick("every paper as a connector", () => list_every_paper_as_a_connector()))
   results.push(is_quick("a count after each change", () => count_two_papers_after_each_change()))
+  results.push(is_quick("a long list for half of the papers", () => {
+    search_by_lists(paper => [if paper % 2 == 0 { "long" } else { "{paper}" }])
+  }))
+
+  results.push(is_quick("a long list beside short ones", () => {
+    search_by_lists(paper => ["long", "{paper}", "pair {paper / 2}"])
+  }))
+
+  results.push(is_quick("a long list after many others", () => {
+    search_by_lists(paper => [if paper < paper_count / 2 { "{paper / 16}" } else { "long" }])
+  }))
+
   for sizes in every_shape() {
     layered = Layered(sizes)
     results.push(is_quick("evidence in {sizes}", () => (copy layered).list_connectors()))
     results.push(is_quick("changes in {sizes}", () => (copy layered).change_links()))
-
-    // A search counts each candidate's own paths, so it's only linear if they're few (README.md).
-    if sizes[0] == 1 {
-      results.push(is_quick("a search in {sizes}", () => (copy layered).search()))
-    }
+    results.push(is_quick("a search in {sizes}", () => (copy layered).search(sizes)))
   }
 
   if results.has(false) { 1 } else { 0 }

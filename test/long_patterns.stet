@@ -58,11 +58,46 @@ fn search_by_a_blend(take network: Network) {
   check_first(peers, "a1955 0.679376, a2290 0.668114, a1816 0.662169")
 }
 
+// Each way out passes through venues, terms or both, and spreads again after them.
+const other_ways: List<Text> = [
+  "author-paper-venue-paper",
+  "author-paper-venue-paper-term",
+  "author-paper-venue-paper-term-paper",
+  "author-paper-term-paper",
+  "author-paper-term-paper-author",
+  "author-paper-term-paper-venue",
+  "paper-venue-paper-author",
+  "paper-term-paper",
+  "paper-term-paper-term",
+  "paper-term-paper-venue-paper",
+  "paper-author-paper-venue-paper",
+  "term-paper-venue-paper-author",
+]
+
+// A score that's worked out for one pair, from an empty cache, shares no work with other nodes'.
+fn search_and_score_each_pair(take network: Network, way_out: Str) {
+  pattern = round_trip(network, way_out)
+  name = "{way_out[..1]}100"
+  peers = network.peers(pattern, name, limit: 3)
+  if peers.size != 3 { panic("some peers are missing") }
+
+  network.clear_cache()
+  for peer in peers {
+    if peer.score != network.likeness(pattern, name, peer.name) { panic("a score is wrong") }
+  }
+}
+
 fn main() -> u8 {
   network = bibliography()
   var results = List<Bool>()
   results.push(is_within(6s, "two long searches", () => search_before_and_after_a_change(network)))
   results.push(is_within(3s, "terms to venues", () => search_through_terms_to_venues(network)))
   results.push(is_within(3s, "a blend", () => search_by_a_blend(network)))
+
+  // The slowest of these takes about 2 s.
+  for way_out in other_ways {
+    results.push(is_within(10s, way_out, () => search_and_score_each_pair(network, way_out)))
+  }
+
   if results.has(false) { 1 } else { 0 }
 }
