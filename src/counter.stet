@@ -7,6 +7,7 @@
 
 part counter_proofs
 
+import ./hubs { Hubs }
 import ./links { Hop, Links, Worked, is_product_row, is_set, way_back }
 import ./paths { joined, meeting, paths, pattern_paths, retraced }
 import ./rows { Count, NodeId, Row, add_scaled, count_at, dot, has_no_zeros }
@@ -220,6 +221,26 @@ pub fn Counter.round_trips(edit self, outward: [Hop], node: NodeId) -> Count {
   product.round_trips[node] = count
   product.budget += effort
   count
+}
+
+// Does what `round_trips` does for each of these nodes, which share the work beyond their hubs.
+pub fn Counter.all_round_trips(edit self, outward: [Hop], nodes: [NodeId]) -> List<Count> {
+  claim result.size == nodes.size
+  claim every at, node in nodes {
+    result[at] == capped(pattern_paths(@links, outward, node, node))
+  }
+
+  claim identical(@links, old @links)
+
+  @forget_stale()
+  edit product = @products.get_or_insert(outward, Product {})
+  var hubs = Hubs(proof_only(@links), outward), counts = List<Count>()
+  for node in nodes {
+    counts.push(product.round_trips.get_or_insert_by(node, () => hubs.round_trips(@links, node)))
+  }
+
+  product.budget += hubs.effort
+  counts
 }
 
 // Counts the paths that follow the hops from one node, by where they end.

@@ -155,6 +155,7 @@ fn score_peers(
   claim if succeeds { are_scores(result, links, reach.outward, node, peers) }
 
   name = catalog.name(node)
+  round_trips = counter.all_round_trips(reach.outward, peers)
   var scores = List<F64>(), overflowed = List<Str>()
   for at, peer in peers {
     // Shared paths are at most the mean of each node's own, so only a peer's own can overflow here.
@@ -165,7 +166,7 @@ fn score_peers(
     }
 
     proof at_most_own(links, reach.outward, node, peer)
-    peer_own = counter.round_trips(reach.outward, peer)
+    peer_own = round_trips[at]
     if peer_own == too_many {
       overflowed.push(catalog.name(peer))
       continue

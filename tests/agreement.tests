@@ -3,7 +3,9 @@
 import alike { Blend, Connector, Detail, Network, Overflow, Pattern, Peer }
 import random
 import ./model { Counts, Names, blend_of, change_link, is_close, pathsim, pick }
-import ./model { random_detail, random_model, random_outward, random_type, random_weighted }
+import ./model {
+  crowded_model, random_detail, random_model, random_outward, random_type, random_weighted,
+}
 
 test "counts are exact in both directions, and overflow only when they must" (
   seed: u64,
@@ -158,4 +160,48 @@ test "after links change, every answer is a fresh network's" (
     for _ in 0..rng.below(4) { change_link(edit model, edit network, edit rng, counts) }
     if rng.below(20) == 0 { network.clear_cache() }
   }
+}
+
+// The model would list too many paths here. A pair's score is worked out without any hubs.
+test "a search through hubs gives each peer the score that it gets by itself" (
+  seed: u64,
+  counts: Counts,
+) {
+  var rng = random.new(seed), model = crowded_model(edit rng, counts)
+  var network = model.network(edit rng)
+  node_type = random_type(edit rng)
+  first = random_outward(edit rng, node_type)
+  pattern = Pattern.round_trip(first + random_outward(edit rng, first[first.size - 1].end_type()))
+  for _ in 0..2 {
+    name = pick(edit rng, model.names)
+    var fresh = model.network(edit rng)
+    if score_each(edit fresh, pattern, name, model.names) is some(scores) {
+      peers = network.peers(pattern, name, 1 << 56, Detail { connectors: 0 })
+      expect Map.of(peers, peer => (peer.name, peer.score)) == scores
+    } else {
+      expect network.peers(pattern, name) fails Overflow { .. }
+    }
+
+    for _ in 0..3 { change_link(edit model, edit network, edit rng, counts) }
+  }
+}
+
+// Scores each other node that shares a path with this one, or returns none after an overflow.
+fn score_each(
+  edit network: Network,
+  pattern: Pattern,
+  name: Str,
+  names: [Text],
+) -> Map<Text, F64>? {
+  var scores = Map<Text, F64>()
+  for peer in names {
+    if (network.count_paths(pattern, name, peer) catch Overflow(_) { return none }) == 0 {
+      continue
+    }
+
+    score = network.likeness(pattern, name, peer) catch Overflow(_) { return none }
+    if peer != name { scores[peer] = score }
+  }
+
+  scores
 }

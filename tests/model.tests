@@ -165,6 +165,26 @@ pub fn random_model(edit rng: random.Rng, names: Names, counts: Counts) -> Model
   model
 }
 
+// By each relation, two nodes of each type are linked to about half of the other type's.
+pub fn crowded_model(edit rng: random.Rng, counts: Counts) -> Model {
+  var model = Model { names: List.filled_by(40, number => "{number}") }
+  for relation in relations {
+    for name in model.names {
+      hub = model.names[rng.below(2)]
+      model.links[Link { relation, from: name, to: hub }] = 1 + rng.below(2)
+      model.links[Link { relation, from: hub, to: name }] = 1
+      model.links[Link { relation, from: name, to: pick(edit rng, model.names) }] = 1
+    }
+  }
+
+  for _ in 0..10 {
+    link = random_link(edit rng, model.names)
+    model.links[link] = random_count(edit rng, counts)
+  }
+
+  model
+}
+
 // Makes the same random change to a model and a network.
 pub fn change_link(edit model: Model, edit network: Network, edit rng: random.Rng, counts: Counts) {
   link = random_link(edit rng, model.names)
