@@ -8,7 +8,7 @@
 part counter_proofs
 
 import ./hubs { Hubs }
-import ./links { Hop, Links, Worked, is_product_row, is_set, way_back }
+import ./links { Hop, Links, Worked, is_product_row, is_set, rows_meet, way_back }
 import ./paths { joined, meeting, paths, pattern_paths, retraced }
 import ./rows { Count, NodeId, Row, add_scaled, count_at, dot, has_no_zeros }
 import ./sums { all_nodes, capped, capped_dot, sparse_sum }
@@ -234,8 +234,16 @@ pub fn Counter.all_round_trips(edit self, outward: [Hop], nodes: [NodeId]) -> Li
 
   @forget_stale()
   edit product = @products.get_or_insert(outward, Product {})
+  spec before = product
   var hubs = Hubs(proof_only(@links), outward), counts = List<Count>()
-  for node in nodes {
+  for at, node in nodes {
+    invariant hubs.is_for(@links, outward) and counts.size == at
+    invariant every i in 0..at {
+      counts[i] == capped(pattern_paths(@links, outward, nodes[i], nodes[i]))
+    }
+
+    invariant is_right(product, @links, outward) and identical(product.rows, before.rows)
+
     counts.push(product.round_trips.get_or_insert_by(node, () => hubs.round_trips(@links, node)))
   }
 

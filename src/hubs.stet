@@ -1,8 +1,16 @@
 // Counts the round trips of many nodes, without following the paths beyond a hub for each of them.
 
-import ./hub_table { Arrival, HubTable, Route, Start }
-import ./links { Hop, Links }
-import ./rows { Count, NodeId, Row, add_scaled, dot }
+part hubs_proofs
+
+import ./hub_table {
+  Arrival, HubTable, Route, Start, paths_from, paths_via, is_route, shared_paths,
+}
+import ./links { Hop, Links, rows_meet }
+import ./paths { meeting, paths, pattern_paths }
+import ./rows { Count, NodeId, Row, add_scaled, count_at, dot }
+import ./sums {
+  all_nodes, capped, capped_dot, capped_product, capped_sum, sparse_sum, sum_of_one_term,
+}
 
 // Costs are counted in links that are followed. Looking up a node's links takes as long as
 // following this many, and following one takes as long as this many of the table's steps.
@@ -32,8 +40,9 @@ pub type Hubs {
   table: HubTable,
   counts: Int,
 
-  // The table's hubs in order, each with the least that it would cost to follow its paths.
-  costs: Map<Place, Int>,
+  // Each hub's number in the table, and by that number, the least that its paths cost to follow.
+  numbers: Map<Place, Size>,
+  costs: List<Int>,
 
   // For a node that may become a hub, its links inward and the routes that have come to it since.
   ways_in: Map<Place, Int>,
@@ -45,14 +54,20 @@ pub type Hubs {
   // The links that have been followed.
   pub readonly effort: Int,
 }
+  claim every place, hub in @numbers {
+    hub < @table.size() and @table.start(hub) == start_at(@outward, place)
+  }
 
 pub fn Hubs.new(links: ProofOnly<Links>, outward: [Hop], limits: Limits = Limits {}) -> Hubs {
+  claim result.is_for(links, outward)
+
   Hubs {
     outward,
     limits,
     table: HubTable(links),
     counts: 0,
-    costs: Map(),
+    numbers: Map(),
+    costs: [],
     ways_in: Map(),
     credit: 0,
     effort: 0,
@@ -61,57 +76,103 @@ pub fn Hubs.new(links: ProofOnly<Links>, outward: [Hop], limits: Limits = Limits
 
 // Counts the paths that follow the way out from a node, and then come back to that node.
 pub fn Hubs.round_trips(edit self, links: Links, node: NodeId) -> Count {
+  proved require @is_for(links, @outward)
+  claim @is_for(links, old @outward)
+  claim result == capped(pattern_paths(links, @outward, node, node))
+
   (route, cost) = @follow(links, Place { layer: 0, node })
+  proof counted_either_way(links, @outward, node, route)
   @credit += cost + @dearest_hub(route)
   if route.arrivals.is_empty() { return dot(route.middles, route.middles) }
 
-  saving = route.arrivals.sum(arrival => @costs.value_at(arrival.hub))
+  saving = route.arrivals.sum(arrival => @costs[arrival.hub])
   if @table.steps(route) / steps_per_link <= cost + saving { return @table.round_trips(route) }
 
   worked = links.product_row(@outward, node)
+  proof rows_meet(links, @outward, node, node, worked.row, worked.row)
   @effort += worked.effort
   dot(worked.row, worked.row)
 }
 
 // Returns the route from a place, and the cost of following it.
+// allow(deep-input): each hub that it stops to add is at least one hop further along the way out.
 fn Hubs.follow(edit self, links: Links, from: Place) -> (Route, Int) {
-  claim terminates
+  spec outward = old @outward
+  spec start = start_at(outward, from)
+
+  proved require @is_for(links, @outward) and from.layer <= @outward.size
+  decreases (@outward.size - from.layer, 0)
+  claim @extends(old self) and @table.fits(result.0) and result.0.start == start
 
   var row: Row = Map(), arrivals = List<Arrival>(), cost = 0
   row[from.node] = 1
+  proof setting_out(links, start, row)
   for layer in from.layer..@outward.size {
+    invariant @extends(old self) and every arrival in arrivals { @table.has(arrival) }
+    invariant is_under_way(links, start, arrivals, row, outward[layer..])
+
+    spec earlier = arrivals
     var next: Row = Map()
-    for node, count in row {
-      ends = links.row(@outward[layer], node)
-      place = Place { layer, node }
+    for at in 0..row.size {
+      invariant @extends(old self) and every arrival in arrivals { @table.has(arrival) }
+      invariant has_moved(links, earlier, row, at, arrivals, next, outward[layer..])
+
+      place = Place { layer, node: row.key_at(at) }
+      count = row.value_at(at)
+      ends = links.row(@outward[layer], place.node)
+      spec before = next
+      spec arrived = arrivals
       if layer > from.layer
           and ends.size >= @limits.min_links
           and @hub_at(links, place) is some(hub) {
-        arrivals.push(Arrival { hub, count, start: proof_only(@start(place)) })
+        arrivals.push(Arrival { hub, count, start: proof_only(start_at(outward, place)) })
+        proof stopping(
+          links,
+          earlier,
+          row,
+          at,
+          arrived,
+          arrivals[arrivals.size - 1],
+          next,
+          outward[layer..],
+        )
       } else {
         add_scaled(edit next, ends, count)
+        proof going_on(links, earlier, row, at, arrivals, before, next, outward[layer..])
         cost += lookup_cost + ends.size
         @effort += ends.size
       }
     }
 
+    proof all_moved(links, start, earlier, row, arrivals, next, outward[layer..])
+    prove outward[layer..][1..] == outward[layer + 1..]
     row = next
   }
 
-  (Route { arrivals, middles: row, start: proof_only(@start(from)) }, cost)
+  route = Route { arrivals, middles: row, start: proof_only(start) }
+  proof at_the_middle(links, route)
+  (route, cost)
 }
 
 // Returns the number of the hub at a place, and first adds it to the table if it's worth that.
 fn Hubs.hub_at(edit self, links: Links, place: Place) -> Size? {
-  if @costs.position(place) is some(hub) { return hub }
+  proved require @is_for(links, @outward) and 0 < place.layer < @outward.size
+  decreases (@outward.size - place.layer, 1)
+  claim @extends(old self)
+  claim if result is some(hub) {
+    hub < @table.size() and @table.start(hub) == start_at(@outward, place)
+  }
+
+  if @numbers.get(place) is some(hub) { return hub }
   if not @is_worth_adding(links, place) { return none }
 
   (route, cost) = @follow(links, place)
   hub = @table.size()
-  @costs[place] = cost + @dearest_hub(route)
+  @costs.push(cost + @dearest_hub(route))
   @credit -= cost + route.middles.size + @table.steps_to_add(route) / steps_per_link
   @counts += hub + 1 + route.arrivals.size + route.middles.size
   @table.add(route)
+  @numbers[place] = hub
   hub
 }
 
@@ -131,9 +192,5 @@ fn Hubs.is_worth_adding(edit self, links: Links, place: Place) -> Bool {
 
 // The paths beyond a route's hubs may run together, so only one hub's cost is sure to be saved.
 fn Hubs.dearest_hub(self, route: Route) -> Int {
-  route.arrivals.map(arrival => @costs.value_at(arrival.hub)).max() else 0
-}
-
-spec fn Hubs.start(self, place: Place) -> Start {
-  Start { hops: @outward[place.layer..], node: place.node }
+  route.arrivals.map(arrival => @costs[arrival.hub]).max() else 0
 }

@@ -59,12 +59,12 @@ test "the links beyond a hub are followed for the first node, and once more for 
 test "a hub's route stops at later hubs" {
   (links, outward) = full_layers([50, 1, 20, 1, 40])
   hubs = count_all(links, outward, 50)
-  expect hubs.costs.keys() == [Place { layer: 3, node: 0 }, Place { layer: 1, node: 0 }]
+  expect hubs.numbers.keys() == [Place { layer: 3, node: 0 }, Place { layer: 1, node: 0 }]
 }
 
 test "a node that many routes reach by one link becomes a hub too" {
   (links, outward) = full_layers([50, 1, 1, 40])
-  expect count_all(links, outward, 50).costs.keys() == [Place { layer: 2, node: 0 }]
+  expect count_all(links, outward, 50).numbers.keys() == [Place { layer: 2, node: 0 }]
 }
 
 test "a node isn't a hub if it has few links onward, or few ways in" {

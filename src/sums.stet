@@ -76,9 +76,15 @@ pub proof fn capped_dot(
 }
 
 // Terms that only differ above the cap have sums that only differ above it.
-proof fn capped_sum(nodes: [NodeId], f: fn(NodeId) -> Int, g: fn(NodeId) -> Int) {
-  require every node in nodes { f(node) >= 0 and capped(f(node)) == capped(g(node)) }
-  claim nodes.sum(f) >= 0 and capped(nodes.sum(f)) == capped(nodes.sum(g))
+pub proof fn capped_sum<T: Exact>(items: [T], f: fn(T) -> Int, g: fn(T) -> Int) {
+  require every item in items { f(item) >= 0 and capped(f(item)) == capped(g(item)) }
+  claim items.sum(f) >= 0 and capped(items.sum(f)) == capped(items.sum(g))
 
-  if nodes.size > 0 { capped_sum(nodes[..nodes.size - 1], f, g) }
+  if items.size > 0 { capped_sum(items[..items.size - 1], f, g) }
+}
+
+// Factors that only differ above the cap have products that only differ above it.
+pub proof fn capped_product(a: Int, b: Int, factor: Int) {
+  require a >= 0, factor >= 0, capped(a) == capped(b)
+  claim a * factor >= 0 and capped(a * factor) == capped(b * factor)
 }
