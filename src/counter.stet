@@ -238,10 +238,6 @@ pub fn Counter.all_round_trips(edit self, outward: [Hop], nodes: [NodeId]) -> Li
   var hubs = Hubs(proof_only(@links), outward), counts = List<Count>()
   for at, node in nodes {
     invariant hubs.is_for(@links, outward) and counts.size == at
-    invariant every i in 0..at {
-      counts[i] == capped(pattern_paths(@links, outward, nodes[i], nodes[i]))
-    }
-
     invariant is_right(product, @links, outward) and identical(product.rows, before.rows)
 
     counts.push(product.round_trips.get_or_insert_by(node, () => hubs.round_trips(@links, node)))

@@ -8,7 +8,7 @@ part hub_table_proofs
 import ./links { Hop, Links }
 import ./paths { paths }
 import ./rows { Count, NodeId, Row, add_product, count_at, dot }
-import ./sums { all_nodes, capped, capped_product, capped_sum, sparse_sum }
+import ./sums { all_nodes, capped, capped_sum, sparse_sum }
 
 // A node on the way out, and the hops that are left from there to the middle.
 pub data Start { hops: List<Hop>, node: NodeId }
@@ -222,7 +222,6 @@ fn HubTable.own(self, route: Route, shared: [Count]) -> Count {
   proof route_meets_row(@links, route, route.middles, shared)
   var total = weigh(dot(route.middles, route.middles), route.arrivals, shared)
   spec without_hubs = total
-  prove without_hubs == capped(shared_with_row(@links, route.start, route.middles))
   for at, out in route.arrivals {
     invariant total == capped(without_hubs + shared_via(@links, route.arrivals[..at], route.start))
 
@@ -240,11 +239,6 @@ fn weigh(total: Count, arrivals: [Arrival], counts: [Count]) -> Count {
   claim result == capped(total + weighed(arrivals, counts))
 
   var sum = total
-  for at, arrival in arrivals {
-    invariant sum == capped(total + weighed(arrivals[..at], counts))
-
-    sum = add_product(sum, arrival.count, counts[arrival.hub])
-  }
-
+  for arrival in arrivals { sum = add_product(sum, arrival.count, counts[arrival.hub]) }
   sum
 }

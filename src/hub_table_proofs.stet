@@ -125,17 +125,6 @@ proof fn route_meets(
     )
 
   spec arrivals = route.arrivals
-  prove every node in all_nodes() {
-    capped(paths_from(links, route.start, node) * other(node)) == capped(
-      count_at(route.middles, node) * other(node) + paths_via(links, arrivals, node) * other(node)
-    )
-  } by {
-    capped_product(
-      paths_from(links, route.start, node),
-      count_at(route.middles, node) + paths_via(links, arrivals, node),
-      other(node),
-    )
-  }
 
   capped_sum(
     all_nodes(),
@@ -187,9 +176,4 @@ proof fn arrivals_meet(
   prove all_nodes().sum(node => paths_via(links, arrivals, node) * other(node))
     == all_nodes().sum(node => paths_via(links, rest, node) * other(node))
       + all_nodes().sum(node => last.count * paths_from(links, last.start, node) * other(node))
-  capped_product(
-    worth(last),
-    all_nodes().sum(node => paths_from(links, last.start, node) * other(node)),
-    last.count,
-  )
 }

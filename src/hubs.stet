@@ -3,14 +3,12 @@
 part hubs_proofs
 
 import ./hub_table {
-  Arrival, HubTable, Route, Start, paths_from, paths_via, is_route, shared_paths,
+  Arrival, HubTable, Route, Start, is_route, paths_from, paths_via, shared_paths,
 }
 import ./links { Hop, Links, rows_meet }
 import ./paths { meeting, paths, pattern_paths }
 import ./rows { Count, NodeId, Row, add_scaled, count_at, dot }
-import ./sums {
-  all_nodes, capped, capped_dot, capped_product, capped_sum, sparse_sum, sum_of_one_term,
-}
+import ./sums { all_nodes, capped, capped_dot, capped_sum, sparse_sum, sum_of_one_term }
 
 // Costs are counted in links that are followed. Looking up a node's links takes as long as
 // following this many, and following one takes as long as this many of the table's steps.
@@ -38,7 +36,7 @@ pub type Hubs {
   outward: List<Hop>,
   limits: Limits,
   table: HubTable,
-  counts: Int,
+  counts_in_table: Int,
 
   // Each hub's number in the table, and by that number, the least that its paths cost to follow.
   numbers: Map<Place, Size>,
@@ -65,7 +63,7 @@ pub fn Hubs.new(links: ProofOnly<Links>, outward: [Hop], limits: Limits = Limits
     outward,
     limits,
     table: HubTable(links),
-    counts: 0,
+    counts_in_table: 0,
     numbers: Map(),
     costs: [],
     ways_in: Map(),
@@ -85,6 +83,7 @@ pub fn Hubs.round_trips(edit self, links: Links, node: NodeId) -> Count {
   @credit += cost + @dearest_hub(route)
   if route.arrivals.is_empty() { return dot(route.middles, route.middles) }
 
+  // If many hubs end where this route does, the table can take longer than following the links.
   saving = route.arrivals.sum(arrival => @costs[arrival.hub])
   if @table.steps(route) / steps_per_link <= cost + saving { return @table.round_trips(route) }
 
@@ -114,29 +113,19 @@ fn Hubs.follow(edit self, links: Links, from: Place) -> (Route, Int) {
     spec earlier = arrivals
     var next: Row = Map()
     for at in 0..row.size {
-      invariant @extends(old self) and every arrival in arrivals { @table.has(arrival) }
       invariant has_moved(links, earlier, row, at, arrivals, next, outward[layer..])
 
       place = Place { layer, node: row.key_at(at) }
       count = row.value_at(at)
       ends = links.row(@outward[layer], place.node)
-      spec before = next
-      spec arrived = arrivals
       if layer > from.layer
           and ends.size >= @limits.min_links
           and @hub_at(links, place) is some(hub) {
-        arrivals.push(Arrival { hub, count, start: proof_only(start_at(outward, place)) })
-        proof stopping(
-          links,
-          earlier,
-          row,
-          at,
-          arrived,
-          arrivals[arrivals.size - 1],
-          next,
-          outward[layer..],
-        )
+        arrival = Arrival { hub, count, start: proof_only(start_at(outward, place)) }
+        proof stopping(links, earlier, row, at, arrivals, arrival, next, outward[layer..])
+        arrivals.push(arrival)
       } else {
+        spec before = next
         add_scaled(edit next, ends, count)
         proof going_on(links, earlier, row, at, arrivals, before, next, outward[layer..])
         cost += lookup_cost + ends.size
@@ -145,7 +134,6 @@ fn Hubs.follow(edit self, links: Links, from: Place) -> (Route, Int) {
     }
 
     proof all_moved(links, start, earlier, row, arrivals, next, outward[layer..])
-    prove outward[layer..][1..] == outward[layer + 1..]
     row = next
   }
 
@@ -170,7 +158,7 @@ fn Hubs.hub_at(edit self, links: Links, place: Place) -> Size? {
   hub = @table.size()
   @costs.push(cost + @dearest_hub(route))
   @credit -= cost + route.middles.size + @table.steps_to_add(route) / steps_per_link
-  @counts += hub + 1 + route.arrivals.size + route.middles.size
+  @counts_in_table += hub + 1 + route.arrivals.size + route.middles.size
   @table.add(route)
   @numbers[place] = hub
   hub
@@ -178,7 +166,7 @@ fn Hubs.hub_at(edit self, links: Links, place: Place) -> Size? {
 
 // Notes that a route has come to a place, and decides whether to make a hub of it.
 fn Hubs.is_worth_adding(edit self, links: Links, place: Place) -> Bool {
-  if @credit <= 0 or @counts >= @limits.max_counts { return false }
+  if @credit <= 0 or @counts_in_table >= @limits.max_counts { return false }
   if links.row(@outward[place.layer], place.node).size * hubs_per_link < @table.size() {
     return false
   }

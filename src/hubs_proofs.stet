@@ -140,18 +140,6 @@ proof fn one_node_on(
 
   spec hop = hops[0]
   spec rest = hops[1..]
-  prove every to in all_nodes() {
-    capped(count_at(after, to) * paths(links, rest, to, middle)) == capped(
-      count_at(before, to) * paths(links, rest, to, middle)
-        + count * links.count(hop, from, to) * paths(links, rest, to, middle)
-    )
-  } by {
-    capped_product(
-      count_at(after, to),
-      count_at(before, to) + count * links.count(hop, from, to),
-      paths(links, rest, to, middle),
-    )
-  }
 
   capped_sum(
     all_nodes(),
@@ -165,13 +153,6 @@ proof fn one_node_on(
     to => links.count(hop, from, to) * paths(links, rest, to, middle),
     to => count * links.count(hop, from, to) * paths(links, rest, to, middle),
   )
-  prove all_nodes().sum(
-    to => count_at(before, to) * paths(links, rest, to, middle)
-      + count * links.count(hop, from, to) * paths(links, rest, to, middle)
-  )
-    == paths_on(links, before, rest, middle)
-      + all_nodes().sum(to => count * links.count(hop, from, to) * paths(links, rest, to, middle))
-  unfold paths(links, hops, from, middle) 1
 }
 
 proof fn all_moved(

@@ -82,9 +82,3 @@ pub proof fn capped_sum<T: Exact>(items: [T], f: fn(T) -> Int, g: fn(T) -> Int) 
 
   if items.size > 0 { capped_sum(items[..items.size - 1], f, g) }
 }
-
-// Factors that only differ above the cap have products that only differ above it.
-pub proof fn capped_product(a: Int, b: Int, factor: Int) {
-  require a >= 0, factor >= 0, capped(a) == capped(b)
-  claim a * factor >= 0 and capped(a * factor) == capped(b * factor)
-}
