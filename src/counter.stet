@@ -8,7 +8,7 @@
 part counter_proofs
 
 import ./hubs { Hubs }
-import ./links { Hop, Links, Worked, is_product_row, is_set, rows_meet, way_back }
+import ./links { Hop, Links, Worked, is_product_row, is_set, way_back }
 import ./paths { joined, meeting, paths, pattern_paths, retraced }
 import ./rows { Count, NodeId, Row, add_scaled, count_at, dot, has_no_zeros }
 import ./sums { all_nodes, capped, capped_dot, sparse_sum }

@@ -67,6 +67,27 @@ proof fn still_right(
   }
 }
 
+proof fn rows_meet(
+  links: Links,
+  outward: [Hop],
+  from: NodeId,
+  to: NodeId,
+  from_row: Row,
+  to_row: Row,
+) {
+  require is_product_row(from_row, links, outward, from), is_product_row(to_row, links, outward, to)
+  claim capped(all_nodes().sum(node => count_at(from_row, node) * count_at(to_row, node)))
+    == capped(pattern_paths(links, outward, from, to))
+
+  meeting(links, outward, from, to)
+  capped_dot(
+    node => count_at(from_row, node),
+    node => count_at(to_row, node),
+    node => paths(links, outward, from, node),
+    node => paths(links, outward, to, node),
+  )
+}
+
 proof fn there_and_back(
   links: Links,
   outward: [Hop],

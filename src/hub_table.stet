@@ -7,8 +7,8 @@ part hub_table_proofs
 
 import ./links { Hop, Links }
 import ./paths { paths }
-import ./rows { Count, NodeId, Row, add_product, count_at, dot }
-import ./sums { all_nodes, capped, capped_sum, sparse_sum }
+import ./rows { Count, NodeId, Row, add_product, add_scaled, count_at, dot }
+import ./sums { all_nodes, capped, capped_dot, capped_sum, sparse_sum }
 
 // A node on the way out, and the hops that are left from there to the middle.
 pub data Start { hops: List<Hop>, node: NodeId }
@@ -19,12 +19,19 @@ pub data Arrival { hub: Size, count: Count, start: ProofOnly<Start> }
 // The outward paths from one node, each as far as its first hub, or else to the middle.
 pub data Route { arrivals: List<Arrival>, middles: Row, start: ProofOnly<Start> }
 
+// Costs are counted in links that are followed, or counts that are added to a row. Looking up a
+// node's row takes as long as this many, and one takes as long as this many multiplications.
+pub const lookup_cost = 32
+const steps_per_link = 4
+
 type Hub {
-  arrivals: List<Arrival>,
-  route: ProofOnly<Route>,
+  route: Route,
 
   // The paths that it shares with each earlier hub, and then with itself.
   shared: List<Count>,
+
+  // What it costs `spell_out` to add all of its paths to a row.
+  row_cost: Count,
 }
 
 pub type HubTable {
@@ -39,9 +46,8 @@ pub type HubTable {
 }
   // A hub's own route only comes to hubs that were added before it.
   claim every at, hub in @hubs {
-    identical(hub.arrivals, hub.route.arrivals)
-      and is_route(hub.route, @links)
-      and every arrival in hub.arrivals { arrival.hub < at and @has(arrival) }
+    is_route(hub.route, @links)
+      and every arrival in hub.route.arrivals { arrival.hub < at and @has(arrival) }
   }
 
   claim every at, hub in @hubs {
@@ -82,9 +88,10 @@ pub fn HubTable.add(edit self, take route: Route) {
   }
 
   shared.push(own)
+  row_cost = add_product(@cost_to_spell_out(route), 1, u64(route.middles.size + lookup_cost))
   add_visitor(edit @visitors, number, route.middles)
   @arrival_count += route.arrivals.size
-  @hubs.push(Hub { arrivals: route.arrivals, route: proof_only(route), shared })
+  @hubs.push(Hub { route, shared, row_cost })
 }
 
 fn add_visitor(edit visitors: Map<NodeId, Row>, hub: Size, middles: Row) {
@@ -109,24 +116,73 @@ fn add_visitor(edit visitors: Map<NodeId, Row>, hub: Size, middles: Row) {
 }
 
 // Counts the paths from the start of a route to the middle, and back to that start.
-pub fn HubTable.round_trips(self, route: Route) -> Count {
-  proved require @fits(route)
-  claim result == capped(shared_paths(@links, route.start, route.start))
+pub fn HubTable.round_trips(self, take route: Route) -> Count {
+  spec start = old route.start
 
-  @own(route, @shared_at(route.middles))
+  proved require @fits(route)
+  claim result == capped(shared_paths(@links, start, start))
+
+  // If the hubs have only a small share of the paths, it's quicker to work out the whole row.
+  row_cost = @cost_to_spell_out(route)
+  if row_cost > lookup_cost * route.middles.size and row_cost > @cost_of_pairs(route) {
+    return @own(route, @shared_at(route.middles))
+  }
+
+  var row = take route.middles
+  @spell_out(edit row, route.arrivals, 1, proof_only(@hubs.size))
+  proof whole_row(@links, start, row)
+  dot(row, row)
 }
 
-// About how many multiplications `round_trips` takes.
-pub fn HubTable.steps(self, route: Route) -> Int {
+// Adds the paths that go on from some arrivals to a row of middle nodes, `factor` times over.
+// allow(deep-input): a hub's arrivals are at least one hop further along the way out.
+fn HubTable.spell_out(
+  self,
+  edit row: Row,
+  arrivals: [Arrival],
+  factor: Count,
+  below: ProofOnly<Size>,
+) {
+  spec limit = below
+
+  proved require every arrival in arrivals { arrival.hub < below and @has(arrival) }
+  decreases limit
+  claim terminates
+  claim every middle: NodeId {
+    count_at(row, middle)
+      == capped(count_at(old row, middle) + factor * paths_via(@links, arrivals, middle))
+  }
+
+  for at, arrival in arrivals {
+    invariant every middle: NodeId {
+      count_at(row, middle)
+        == capped(count_at(old row, middle) + factor * paths_via(@links, arrivals[..at], middle))
+    }
+
+    route = @hubs[arrival.hub].route
+    count = add_product(0, factor, arrival.count)
+    add_scaled(edit row, route.middles, count)
+    @spell_out(edit row, route.arrivals, count, proof_only(arrival.hub))
+    proof one_more_arrival(@links, arrivals, at, route, factor)
+  }
+}
+
+fn HubTable.cost_to_spell_out(self, route: Route) -> Count {
+  var cost: Count = 0
+  for arrival in route.arrivals { cost = add_product(cost, 1, @hubs[arrival.hub].row_cost) }
+  cost
+}
+
+// What `shared_at` and `own` cost for a route.
+fn HubTable.cost_of_pairs(self, route: Route) -> Int {
   var steps = route.arrivals.size * route.arrivals.size + @hubs.size
   if route.middles.size > 0 { steps += @arrival_count }
   for middle, _ in route.middles { steps += (@visitors.get(middle)?.size else 0) }
-  steps
+  lookup_cost * route.middles.size + steps / steps_per_link
 }
 
-// About how many multiplications `add` takes.
-pub fn HubTable.steps_to_add(self, route: Route) -> Int {
-  @steps(route) + @hubs.size * route.arrivals.size
+pub fn HubTable.cost_to_add(self, route: Route) -> Int {
+  @cost_of_pairs(route) + @hubs.size * route.arrivals.size / steps_per_link
 }
 
 // For each hub, counts the pairs of its paths and the row's that end at the same middle node.
@@ -166,7 +222,7 @@ fn HubTable.shared_at(self, middles: Row) -> List<Count> {
     }
 
     proof route_meets_row(@links, hub.route, middles, shared)
-    shared[at] = weigh(shared[at], hub.arrivals, shared)
+    shared[at] = weigh(shared[at], hub.route.arrivals, shared)
   }
 
   shared

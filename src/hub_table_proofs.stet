@@ -77,6 +77,35 @@ spec fn shared_via(links: Links, arrivals: [Arrival], start: Start) -> Int {
   arrivals.sum(arrival => arrival.count * capped(shared_paths(links, arrival.start, start)))
 }
 
+proof fn whole_row(links: Links, start: Start, row: Row) {
+  require every node: NodeId {
+    count_at(row, node) == capped(paths_from(links, start, node))
+  }
+
+  claim capped(all_nodes().sum(node => count_at(row, node) * count_at(row, node)))
+    == capped(shared_paths(links, start, start))
+
+  capped_dot(
+    node => count_at(row, node),
+    node => count_at(row, node),
+    node => paths_from(links, start, node),
+    node => paths_from(links, start, node),
+  )
+}
+
+// The paths that go on from an arrival are those of its hub's route.
+proof fn one_more_arrival(links: Links, arrivals: [Arrival], at: Int, route: Route, factor: Count) {
+  require 0 <= at < arrivals.size, is_route(route, links), route.start == arrivals[at].start
+  claim every middle: NodeId {
+    count = capped(factor * arrivals[at].count)
+    capped(factor * paths_via(links, arrivals[..at + 1], middle)) == capped(
+      factor * paths_via(links, arrivals[..at], middle)
+        + count * count_at(route.middles, middle)
+        + count * paths_via(links, route.arrivals, middle)
+    )
+  }
+}
+
 proof fn route_meets_row(links: Links, route: Route, row: Row, shared: [Count]) {
   require is_route(route, links)
   require every arrival in route.arrivals {

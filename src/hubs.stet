@@ -2,18 +2,11 @@
 
 part hubs_proofs
 
-import ./hub_table {
-  Arrival, HubTable, Route, Start, is_route, paths_from, paths_via, shared_paths,
-}
-import ./links { Hop, Links, rows_meet }
+import ./hub_table { Arrival, HubTable, Route, Start, is_route, lookup_cost, paths_from, paths_via }
+import ./links { Hop, Links }
 import ./paths { meeting, paths, pattern_paths }
-import ./rows { Count, NodeId, Row, add_scaled, count_at, dot }
-import ./sums { all_nodes, capped, capped_dot, capped_sum, sparse_sum, sum_of_one_term }
-
-// Costs are counted in links that are followed. Looking up a node's links takes as long as
-// following this many, and following one takes as long as this many of the table's steps.
-const lookup_cost = 32
-const steps_per_link = 8
+import ./rows { Count, NodeId, Row, add_scaled, count_at }
+import ./sums { all_nodes, capped, capped_sum, sparse_sum, sum_of_one_term }
 
 // A hub needs a count for each other hub, so a node must have a link for every this many of them.
 // That saves the room in a large table for the best-linked nodes.
@@ -79,18 +72,9 @@ pub fn Hubs.round_trips(edit self, links: Links, node: NodeId) -> Count {
   claim result == capped(pattern_paths(links, @outward, node, node))
 
   (route, cost) = @follow(links, Place { layer: 0, node })
-  proof counted_either_way(links, @outward, node, route)
   @credit += cost + @dearest_hub(route)
-  if route.arrivals.is_empty() { return dot(route.middles, route.middles) }
-
-  // If many hubs end where this route does, the table can take longer than following the links.
-  saving = route.arrivals.sum(arrival => @costs[arrival.hub])
-  if @table.steps(route) / steps_per_link <= cost + saving { return @table.round_trips(route) }
-
-  worked = links.product_row(@outward, node)
-  proof rows_meet(links, @outward, node, node, worked.row, worked.row)
-  @effort += worked.effort
-  dot(worked.row, worked.row)
+  proof meeting(links, @outward, node, node)
+  @table.round_trips(route)
 }
 
 // Returns the route from a place, and the cost of following it.
@@ -157,8 +141,8 @@ fn Hubs.hub_at(edit self, links: Links, place: Place) -> Size? {
   (route, cost) = @follow(links, place)
   hub = @table.size()
   @costs.push(cost + @dearest_hub(route))
-  @credit -= cost + route.middles.size + @table.steps_to_add(route) / steps_per_link
-  @counts_in_table += hub + 1 + route.arrivals.size + route.middles.size
+  @credit -= cost + @table.cost_to_add(route)
+  @counts_in_table += hub + 1 + route.arrivals.size + 2 * route.middles.size
   @table.add(route)
   @numbers[place] = hub
   hub

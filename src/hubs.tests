@@ -1,5 +1,5 @@
 import random
-import ./rows { too_many }
+import ./rows { dot, too_many }
 
 fn hop(relation: Size) -> Hop { Hop { relation, is_backward: false } }
 
@@ -75,7 +75,7 @@ test "a node isn't a hub if it has few links onward, or few ways in" {
 
 test "a full table takes no more hubs" {
   (links, outward) = full_layers([50, 10, 40])
-  expect count_all(links, outward, 50, Limits { max_counts: 100 }).table.size() == 3
+  expect count_all(links, outward, 50, Limits { max_counts: 200 }).table.size() == 3
 }
 
 test "two nodes don't pay for many hubs whose paths run together" {

@@ -186,23 +186,3 @@ proof fn at_the_middle(links: Links, route: Route) {
     sum_of_one_term(middle, node => count_at(route.middles, node) * paths(links, [], node, middle))
   }
 }
-
-// A node's round trips are what its start shares with itself, and without hubs, what its row does.
-proof fn counted_either_way(links: Links, outward: [Hop], node: NodeId, route: Route) {
-  require is_route(route, links), route.start.hops == outward, route.start.node == node
-  claim shared_paths(links, route.start, route.start) == pattern_paths(links, outward, node, node)
-  claim if route.arrivals.is_empty() {
-    capped(
-      all_nodes().sum(middle => count_at(route.middles, middle) * count_at(route.middles, middle))
-    ) == capped(pattern_paths(links, outward, node, node))
-  }
-
-  meeting(links, outward, node, node)
-  if not route.arrivals.is_empty() { return }
-  capped_dot(
-    middle => count_at(route.middles, middle),
-    middle => count_at(route.middles, middle),
-    middle => paths(links, outward, node, middle),
-    middle => paths(links, outward, node, middle),
-  )
-}

@@ -1,6 +1,6 @@
 // A network's links, as a sparse matrix for each relation and direction.
 
-import ./paths { meeting, one_more_hop, paths, pattern_paths, retraced }
+import ./paths { one_more_hop, paths, retraced }
 import ./rows { Count, NodeId, Row, add_scaled, count_at, has_no_zeros }
 import ./sums { all_nodes, capped, capped_dot, sparse_sum }
 
@@ -200,28 +200,6 @@ pub proof fn Links.advanced(self, row: Row, next: Row, done: [Hop], hop: Hop, fr
       node => @count(hop, node, to),
     )
   }
-}
-
-// The dot product of two outward rows is the count of the whole pattern.
-pub proof fn rows_meet(
-  links: Links,
-  outward: [Hop],
-  from: NodeId,
-  to: NodeId,
-  from_row: Row,
-  to_row: Row,
-) {
-  require is_product_row(from_row, links, outward, from), is_product_row(to_row, links, outward, to)
-  claim capped(all_nodes().sum(node => count_at(from_row, node) * count_at(to_row, node)))
-    == capped(pattern_paths(links, outward, from, to))
-
-  meeting(links, outward, from, to)
-  capped_dot(
-    node => count_at(from_row, node),
-    node => count_at(to_row, node),
-    node => paths(links, outward, from, node),
-    node => paths(links, outward, to, node),
-  )
 }
 
 // The row has the number of paths to each node, exactly unless that's above the cap, and has no
