@@ -62,20 +62,44 @@ Rows of the sparse products are worked out when they're first needed, and cached
 `var` network. A change to a link drops only the rows that can reach it. But once finding those
 would have cost more than working out a pattern's rows did, it drops them all.
 `Network(cache_limit: n)` bounds the counts in cached rows (20 million by default). Each node's own
-count is kept as well, at about 40 bytes for each pattern, and that limit doesn't cover it.
-`clear_cache()` frees both.
+count is kept as well, at about 40 bytes for each pattern, and that limit doesn't cover it. No other
+count is kept from one query to the next, and `clear_cache()` frees both.
 
 test/large.stet loads a million papers, 300,000 authors and four million links in about 6 s and
 1.1 GB. Finding an author's peers by venue then takes about 25 ms at first, and 8 ms once the cache
 is warm, even after a new paper.
 
+The times below are for the 60,000 papers of test/papers.stet. A pattern is named by its way out.
+
+Searches share the way back from their middle nodes. A hundred authors' peers take about 0.8 s by
+author-paper-term and 0.3 s by author-paper-venue, and 0.6 s and 0.2 s the second time. If there are
+many middle nodes, and they have few links or their ways back run together, each search follows
+them afresh, as by author-paper-author-paper (25 ms each).
+
 A search counts each candidate's own paths the first time that it meets them, and again after a
-change that they can reach. That's quadratic if many candidates each reach much of the network on
-the way out. With 60,000 papers in 20 venues, a search that goes out by author, paper, venue and
-paper takes 24 s at first, and 9 s after one new paper.
+change that they can reach. It follows the paths beyond a *hub* just once for all the candidates. A
+hub is a node on the way out with at least 16 links onward, which many paths come to. What the hubs
+have in common goes in a table, which lasts for that search only, and takes no more hubs once it has
+20 million counts (about 700 MB). So these take as long after a new paper as at first:
+
+| Way out | One search |
+|-|-|
+| author-paper-venue-paper-author | 0.3 s |
+| paper-term-paper-venue | 0.3 s |
+| author-paper-term-paper-author | 1.5 s |
+| author-paper-venue-paper-author-paper | 3.5 s |
+
+Two kinds of search are still quadratic, or worse:
+- **The paths spread widely without hubs.** Each candidate's are then followed separately.
+  paper-author-paper-author-paper takes 5 s at first, and 0.2 s after a new paper.
+- **There are many hubs, and each reaches much of the same wide middle.** The table costs the square
+  of the number of hubs for each middle node, and nodes that it has no room for are followed for
+  each candidate. Through hundreds of terms, paper-term-paper-term-paper takes 8 s, and
+  paper-term-paper-author-paper takes 27 s, both at first and after a new paper.
 
 ## What's proved
-These hold for every network, whatever was cached or changed before.
+These hold for every network, whatever was cached or changed before, and whichever nodes a search
+treats as hubs.
 
 - **Counts.** `count_paths` and `overlap` give the exact number of paths along the links as they are
   now. Any query whose names are all known fails just when a count that it needs is too large, and
@@ -118,7 +142,9 @@ The network's claims are in alike.stet, and those that compare two calls are in 
 - The default limit and detail, when `pattern(node_types)` is accepted, which `NameError`,
   `PatternError` or `BlendError` a refusal gives, and the messages. These have example tests.
 - Which rows a change drops from the cache, and speed. test/hubs.stet puts a limit on the time for
-  networks with hubs in every position.
+  networks with hubs in every position, and test/long_patterns.stet on searches by long patterns.
+  test/repeats.stet checks that the cache speeds up a run of searches. The limit on the table of
+  hubs has an example test.
 
 ## What's checked at run time
 The proofs are about calls that return, and don't rule out a panic. Indexes, sums and conversions

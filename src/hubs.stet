@@ -97,6 +97,7 @@ fn Hubs.follow(edit self, links: Links, from: Place) -> (Route, Int) {
     spec earlier = arrivals
     var next: Row = Map()
     for at in 0..row.size {
+      // The paths at each node either stop there, at a hub, or take the next hop.
       invariant has_moved(links, earlier, row, at, arrivals, next, outward[layer..])
 
       place = Place { layer, node: row.key_at(at) }
