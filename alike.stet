@@ -79,6 +79,13 @@ pub fn Network.add_node(edit self, node_type: Str, name: Str) {
   @catalog.add_node(Node { node_type, name })
 }
 
+// The names of a type's nodes, in the order of their bytes.
+pub fn Network.nodes(self, node_type: Str) -> List<Text> {
+  var names = @catalog.names(node_type)
+  names.sort()
+  names
+}
+
 // Adds a kind of link from one node type to another, unless it's already there, and returns it.
 pub fn Network.add_relation(edit self, name: Str, from: Str, to: Str) -> Relation fails NameError {
   claim fails == (old @catalog).is_name_taken(Relation { name, from, to })

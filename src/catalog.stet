@@ -64,6 +64,11 @@ pub fn Catalog.node_id(self, node_type: Str, name: Str) -> NodeId fails NameErro
   @nodes.position(node) else fail :unknown_node(node)
 }
 
+// The names of a type's nodes, in no particular order.
+pub fn Catalog.names(self, node_type: Str) -> List<Text> {
+  @nodes.filter_map(node => if node.node_type == node_type { copy node.name } else { none })
+}
+
 pub fn Catalog.relation_list(self) -> List<Relation> { @relations.values() }
 
 pub fn Catalog.relation_id(self, relation: Relation) -> Size fails NameError {

@@ -4,6 +4,7 @@ import alike { Network, Pattern, Relation }
 
 pub const writes = Relation { name: "writes", from: "author", to: "paper" }
 pub const appears_in = Relation { name: "appears in", from: "paper", to: "venue" }
+pub const cites = Relation { name: "cites", from: "paper", to: "paper" }
 pub const publishes_in = Relation { name: "publishes in", from: "author", to: "venue" }
 
 pub fn by_paper() -> Pattern { Pattern.round_trip([writes.forward()]) }
@@ -35,6 +36,40 @@ pub fn library() -> Network {
     network.set_link(appears_in, paper, venue)
   }
 
+  network
+}
+
+// Ann also appears as Ann L., and p1 and p2 cite each other. Bo's peers have been searched for, so
+// the cache has rows that a change can spoil.
+pub fn untidy_library() -> Network {
+  var network = Network()
+  for relation in [writes, appears_in, cites] {
+    _ = network.add_relation(relation.name, relation.from, relation.to)
+  }
+
+  for author in ["Cy", "Bo", "Ann L.", "Ann"] { network.add_node("author", author) }
+  for paper in 1..=6 { network.add_node("paper", "p{paper}") }
+  for venue in ["VLDB", "KDD"] { network.add_node("venue", venue) }
+  for (author, paper) in [
+    ("Ann", "p1"),
+    ("Ann", "p2"),
+    ("Ann L.", "p2"),
+    ("Ann L.", "p3"),
+    ("Bo", "p4"),
+    ("Bo", "p5"),
+    ("Cy", "p6"),
+  ] {
+    network.set_link(writes, author, paper)
+  }
+
+  for paper in ["p1", "p2", "p4"] { network.set_link(appears_in, paper, "VLDB") }
+  for paper in ["p3", "p5", "p6"] { network.set_link(appears_in, paper, "KDD") }
+  for (from, to) in [("p1", "p2"), ("p2", "p2"), ("p4", "p1"), ("p4", "p2")] {
+    network.set_link(cites, from, to)
+  }
+
+  network.set_link(cites, "p2", "p1", 2)
+  _ = network.peers(by_venue(), "Bo")
   network
 }
 
