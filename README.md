@@ -44,6 +44,7 @@ demo/main.stet goes on to blend two patterns and change a link.
 | `nodes(type)` | Lists the names of a type's nodes, in the order of their bytes. |
 | `add_relation(name, from, to)` | Adds a kind of link between two node types, and returns it. `relations()` lists them. |
 | `set_link(relation, from, to, count = 1)` | Sets the number of parallel links between two nodes. There are also `remove_link` and `link_count`. |
+| `links(type, name)` | Lists a node's links, outward and inward, each with its `relation`, `from`, `to` and `count`. They go by the relation's name, then by `from` and `to`. |
 | `pattern(node_types)` | Makes a pattern, if just one step leads from each type to the next. |
 | `Pattern.of([cites.forward(), cites.backward()])` | Makes a pattern from its steps. `Pattern.round_trip` takes only the way out. |
 | `Blend.of([(by_paper, 0.8), (by_venue, 0.2)])` | Makes a weighted mean of patterns. Only the ratios matter. |

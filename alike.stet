@@ -18,6 +18,7 @@ import ./src/scores { exact }
 import ./src/spread { Spread }
 
 pub type Node = catalog.Node
+pub type Link = catalog.Link
 pub type NameError = catalog.NameError
 pub type Relation = patterns.Relation
 pub type Step = patterns.Step
@@ -153,6 +154,14 @@ pub fn Network.link_count(self, relation: Relation, from: Str, to: Str) -> Int f
 
   (hop, start, end) = @find_link(relation, from, to)
   Int(@counter.links.count(hop, start, end))
+}
+
+// Lists a node's links, outward and inward, by the bytes of their relation's name, then of their
+// from name, and then of their to name. A link from the node to itself is listed once.
+pub fn Network.links(self, node_type: Str, name: Str) -> List<Link> fails NameError {
+  var ids = @counter.links.touching([@catalog.node_id(node_type, name)]).into_list()
+  ids.sort_by(id => @catalog.link_names(id))
+  ids.map(id => @catalog.link(id, @counter.links.count_of(id)))
 }
 
 // Counts the paths that follow a pattern from one node to another. A path may revisit a node.

@@ -1,9 +1,9 @@
 // Gives numbers to a network's nodes and relations, and refuses names that it doesn't know.
 
-import ./links { Hop, Links }
+import ./links { Hop, LinkId, Links }
 import ./paths { first_link, last_link, paths, pattern_paths, retraced, same_both_ways }
 import ./patterns { Pattern, Relation }
-import ./rows { NodeId }
+import ./rows { Count, NodeId }
 
 // Nodes of different types may have the same name.
 pub data Node { node_type: Text, name: Text }
@@ -11,6 +11,9 @@ pub data Node { node_type: Text, name: Text }
 pub Node is Shown {
   fn text(self) -> Text { "{@node_type} {@name}" }
 }
+
+// `count` is the number of parallel links of the relation between these two nodes.
+pub data Link { relation: Relation, from: Text, to: Text, count: Int }
 
 pub type NameError =
   | unknown_node(Node)
@@ -78,6 +81,22 @@ pub fn Catalog.relation_id(self, relation: Relation) -> Size fails NameError {
   id = @relations.position(relation.name) else fail :unknown_relation(relation)
   if @relations.value_at(id) != relation { fail :unknown_relation(relation) }
   id
+}
+
+pub fn Catalog.relation(self, id: Size) -> read Relation { @relations.value_at(id) }
+
+pub fn Catalog.link(self, id: LinkId, count: Count) -> Link {
+  Link {
+    relation: @relation(id.relation),
+    from: @name(id.from),
+    to: @name(id.to),
+    count: Int(count),
+  }
+}
+
+// Links are listed in the order of these names.
+pub fn Catalog.link_names(self, id: LinkId) -> (Str, Str, Str) {
+  (@relation(id.relation).name, @name(id.from), @name(id.to))
 }
 
 // The hops from a pattern's start to its middle.

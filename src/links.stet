@@ -9,6 +9,11 @@ pub data Hop { relation: Size, is_backward: Bool }
 
 pub fn Hop.reversed(self) -> Hop { Hop { relation: @relation, is_backward: not @is_backward } }
 
+// A link, with numbers in place of the names of its relation and its ends.
+pub data LinkId { relation: Size, from: NodeId, to: NodeId }
+
+pub fn LinkId.hop(self) -> Hop { Hop { relation: @relation, is_backward: false } }
+
 // The hops that retrace a path, from its end to its start.
 pub fn way_back(hops: [Hop]) -> List<Hop> {
   claim result == retraced(hops)
@@ -16,8 +21,12 @@ pub fn way_back(hops: [Hop]) -> List<Hop> {
   hops.reversed().map(hop => hop.reversed())
 }
 
+// To find a node's links, this many relations are simply tried. Any later ones are listed for each
+// node that uses them, which takes memory that most networks are better off without.
+const few_relations = 16
+
 // Each link is stored at both of its ends, so that it can be followed either way.
-pub type Links { rows: Map<(Hop, NodeId), Row> }
+pub type Links { rows: Map<(Hop, NodeId), Row>, later_hops: Map<NodeId, Set<Hop>> }
   claim every hop: Hop, from: NodeId, to: NodeId {
     stored(@rows, hop, from, to) == stored(@rows, hop.reversed(), to, from)
   }
@@ -30,7 +39,7 @@ spec fn stored(rows: Map<(Hop, NodeId), Row>, hop: Hop, from: NodeId, to: NodeId
 
 const no_links: Row = Map()
 
-pub fn Links.new() -> Links { Links { rows: Map() } }
+pub fn Links.new() -> Links { Links { rows: Map(), later_hops: Map() } }
 
 // The nodes that one hop leads to, with the number of links to each.
 pub fn Links.row(self, hop: Hop, from: NodeId) -> read Row {
@@ -43,11 +52,56 @@ pub fn Links.count(self, hop: Hop, from: NodeId, to: NodeId) -> Count {
   count_at(@row(hop, from), to)
 }
 
+pub fn Links.count_of(self, link: LinkId) -> Count { @count(link.hop(), link.from, link.to) }
+
+// The links that start or end at any of the nodes.
+pub fn Links.touching(self, nodes: [NodeId]) -> Set<LinkId> {
+  var found = Set<LinkId>()
+  for node in nodes {
+    for hop in @hops_to_try(node) {
+      for other, _ in @row(hop, node) { found.add(link_along(hop, node, other)) }
+    }
+  }
+
+  found
+}
+
+// Has every hop that leads anywhere from the node.
+fn Links.hops_to_try(self, node: NodeId) -> List<Hop> {
+  var hops = List<Hop>()
+  for relation in 0..few_relations {
+    hops.push(Hop { relation, is_backward: false })
+    hops.push(Hop { relation, is_backward: true })
+  }
+
+  if @later_hops.get(node) is some(later) { hops.extend(later.keys()) }
+  hops
+}
+
+// The link that a hop follows from one node to another.
+fn link_along(hop: Hop, start: NodeId, end: NodeId) -> LinkId {
+  if hop.is_backward {
+    LinkId { relation: hop.relation, from: end, to: start }
+  } else {
+    LinkId { relation: hop.relation, from: start, to: end }
+  }
+}
+
 pub fn Links.set(edit self, hop: Hop, from: NodeId, to: NodeId, count: Count) {
   claim is_set(self, old self, hop, from, to, count)
 
   set_one_way(edit @rows, hop, from, to, count)
   set_one_way(edit @rows, hop.reversed(), to, from, count)
+  if hop.relation >= few_relations {
+    set_listed(edit @later_hops, hop, from, @rows.has((hop, from)))
+    set_listed(edit @later_hops, hop.reversed(), to, @rows.has((hop.reversed(), to)))
+  }
+}
+
+fn set_listed(edit lists: Map<NodeId, Set<Hop>>, hop: Hop, node: NodeId, has_links: Bool) {
+  edit hops = lists.get_or_insert(node, Set())
+  if has_links { hops.add(hop) } else { hops.swap_remove(hop) }
+  if hops.is_empty() { lists.swap_remove(node) }
 }
 
 fn set_one_way(

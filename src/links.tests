@@ -16,6 +16,19 @@ test "a removed link leaves nothing behind" {
   expect links.rows.is_empty()
 }
 
+test "a node's links are found by early and late relations alike, and leave no list behind" {
+  relation: Size = each(0, few_relations - 1, few_relations, 1000)
+  ids = [(1, 2), (3, 1), (1, 1), (2, 3)].map(((from, to)) => LinkId { relation, from, to })
+  var links = Links.new()
+  for link in ids { links.set(link.hop(), link.from, link.to, 1) }
+  for at, link in ids {
+    expect links.touching([1]) == Set.of(ids[at..3])
+    links.set(link.hop(), link.from, link.to, 0)
+  }
+
+  expect links.later_hops.is_empty()
+}
+
 test "counts multiply along a route, and add up across routes" {
   var links = Links.new()
   links.set(first, 0, 1, 2)

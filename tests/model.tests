@@ -22,9 +22,27 @@ pub const relations: List<Relation> = [
   Relation { name: "cites", from: "paper", to: "paper" },
 ]
 
+pub const node_types: List<Text> = ["author", "paper", "venue"]
+
 pub data Link { relation: Relation, from: Text, to: Text }
 
 pub data Model { names: List<Text>, links: Map<Link, Int> = Map() }
+
+pub fn Link.start(self) -> Node { Node { node_type: @relation.from, name: @from } }
+
+pub fn Link.end(self) -> Node { Node { node_type: @relation.to, name: @to } }
+
+// Relations, then from names, and then to names.
+fn Link.order(self) -> (Str, Str, Str) { (@relation.name, @from, @to) }
+
+pub fn Model.links_of(self, node: Node) -> List<alike.Link> {
+  @links.keys()
+    .filter(link => @links[link] > 0 and (link.start() == node or link.end() == node))
+    .sorted_by(link => link.order())
+    .map(link => {
+      alike.Link { relation: link.relation, from: link.from, to: link.to, count: @links[link] }
+    })
+}
 
 // The nodes along a path, and the number of ways to choose among parallel links.
 pub data Walk { names: List<Text>, ways: Nat }
@@ -135,9 +153,14 @@ pub fn is_close(a: F64, b: F64) -> Bool { (a - b).abs() <= 1e-14 * b }
 pub fn Model.network(self, edit rng: random.Rng) -> Network {
   var network = Network(cache_limit: pick(edit rng, [0, 8, 1000, 1000]))
   var shuffled_names = copy @names, links = @links.keys()
-  for node_type in ["author", "paper", "venue"] {
+  for node_type in node_types {
     rng.shuffle(edit shuffled_names)
     for name in shuffled_names { network.add_node(node_type, name) }
+  }
+
+  // A network keeps track of its first few relations in another way than the rest.
+  for number in 0..pick(edit rng, [0, 14, 30]) {
+    _ = network.add_relation("unused {number}", "unused", "unused")
   }
 
   for relation in relations {
@@ -218,7 +241,7 @@ pub fn random_detail(edit rng: random.Rng) -> Detail {
   Detail { connectors: rng.below(6), examples: rng.below(6) }
 }
 
-pub fn random_type(edit rng: random.Rng) -> Text { pick(edit rng, ["author", "paper", "venue"]) }
+pub fn random_type(edit rng: random.Rng) -> Text { pick(edit rng, node_types) }
 
 pub fn pick<T: Copy>(edit rng: random.Rng, choices: [T]) -> T { choices[rng.below(choices.size)] }
 
