@@ -41,6 +41,7 @@ demo/main.stet goes on to blend two patterns and change a link.
 | Call | What it does |
 |-|-|
 | `add_node(type, name)` | Adds a node. Nodes of different types may share a name. |
+| `remove_node(type, name)` | Removes a node and its links. |
 | `nodes(type)` | Lists the names of a type's nodes, in the order of their bytes. |
 | `add_relation(name, from, to)` | Adds a kind of link between two node types, and returns it. `relations()` lists them. |
 | `set_link(relation, from, to, count = 1)` | Sets the number of parallel links between two nodes. There are also `remove_link` and `link_count`. |

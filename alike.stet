@@ -48,7 +48,7 @@ pub type Network { catalog: Catalog, counter: Counter }
   claim @catalog.covers(@counter.links)
 
   // No query changes a name or a link, even if it fails.
-  claim every pub method except [add_node, add_relation, set_link, remove_link] {
+  claim every pub method except [add_node, remove_node, add_relation, set_link, remove_link] {
     @has_same_graph(old self)
   }
 
@@ -78,6 +78,19 @@ pub fn Network.add_node(edit self, node_type: Str, name: Str) {
   claim @catalog.extends(old @catalog) and identical(@counter, old @counter)
 
   @catalog.add_node(Node { node_type, name })
+}
+
+// Removes a node and its links.
+pub fn Network.remove_node(edit self, node_type: Str, name: Str) fails NameError {
+  @remove_nodes([@catalog.node_id(node_type, name)])
+}
+
+fn Network.remove_nodes(edit self, nodes: [NodeId]) {
+  for link in @counter.links.touching(nodes) {
+    @counter.set_link(link.hop(), link.from, link.to, 0)
+  }
+
+  for node in nodes { @catalog.remove_node(node) }
 }
 
 // The names of a type's nodes, in the order of their bytes.

@@ -31,15 +31,28 @@ NameError is Shown {
   }
 }
 
-// Nothing is ever removed, so a position in `nodes` or `relations` serves as a number.
-pub type Catalog { nodes: Set<Node>, relations: Map<Text, Relation> }
+// A vacant slot holds its own number, so that no two are equal.
+type Slot = taken(Node) | vacant(NodeId)
 
-pub fn Catalog.new() -> Catalog { Catalog { nodes: Set(), relations: Map() } }
+// A position in `slots` or `relations` serves as a number. A removed node leaves its slot vacant,
+// so no other node is renumbered. New nodes fill the vacancies first, so whatever is kept by
+// number, here or in the cache, is bounded by the most nodes that there have been at once.
+pub type Catalog { slots: Set<Slot>, vacancies: List<NodeId>, relations: Map<Text, Relation> }
+
+pub fn Catalog.new() -> Catalog { Catalog { slots: Set(), vacancies: [], relations: Map() } }
 
 pub fn Catalog.add_node(edit self, take node: Node) {
-  claim @nodes.has(old node) and @extends(old self)
+  claim @slots.has(:taken(old node)) and @extends(old self)
 
-  @nodes.put(node)
+  // A set fills a gap with its last key, which moves the new node into the vacant slot.
+  if @slots.put(:taken(node)) and @vacancies.pop() is some(id) { @slots.swap_remove(:vacant(id)) }
+}
+
+pub fn Catalog.remove_node(edit self, id: NodeId) {
+  slot = Slot.taken(@node(id))
+  @slots.put(:vacant(id))
+  @slots.swap_remove(slot)
+  @vacancies.push(id)
 }
 
 pub fn Catalog.add_relation(edit self, relation: Relation) fails NameError {
@@ -54,7 +67,8 @@ pub fn Catalog.add_relation(edit self, relation: Relation) fails NameError {
 pub fn Catalog.node(self, id: NodeId) -> read Node {
   claim result == @node_of(id)
 
-  @nodes.key_at(id)
+  :taken(node) = @slots.key_at(id) else panic("no link or name leads to a removed node")
+  node
 }
 
 pub fn Catalog.name(self, id: NodeId) -> Str { @node(id).name }
@@ -63,13 +77,18 @@ pub fn Catalog.node_id(self, node_type: Str, name: Str) -> NodeId fails NameErro
   claim succeeds == @has_node(node_type, name)
   claim if succeeds { result == @id_of(node_type, name) }
 
-  node = Node { node_type, name }
-  @nodes.position(node) else fail :unknown_node(node)
+  @slots.position(:taken(Node { node_type, name }))
+    else fail :unknown_node(Node { node_type, name })
 }
 
 // The names of a type's nodes, in no particular order.
 pub fn Catalog.names(self, node_type: Str) -> List<Text> {
-  @nodes.filter_map(node => if node.node_type == node_type { copy node.name } else { none })
+  var names = List<Text>()
+  for slot in @slots {
+    if slot is :taken(node) and node.node_type == node_type { names.push(node.name) }
+  }
+
+  names
 }
 
 pub fn Catalog.relation_list(self) -> List<Relation> { @relations.values() }
@@ -112,7 +131,7 @@ pub fn Catalog.outward_hops(self, pattern: Pattern) -> List<Hop> fails NameError
 // Claims use the definitions below. A number means nothing unless the catalog has the name.
 
 pub spec fn Catalog.has_node(self, node_type: Str, name: Str) -> Bool {
-  @nodes.has(Node { node_type, name })
+  @slots.has(:taken(Node { node_type, name }))
 }
 
 pub spec fn Catalog.has_relation(self, relation: Relation) -> Bool {
@@ -128,7 +147,7 @@ pub spec fn Catalog.has_relations(self, pattern: Pattern) -> Bool {
 }
 
 pub spec fn Catalog.id_of(self, node_type: Str, name: Str) -> NodeId {
-  @nodes.position(Node { node_type, name }) else 0
+  @slots.position(:taken(Node { node_type, name })) else 0
 }
 
 pub spec fn Catalog.hop_of(self, relation: Relation, is_backward: Bool) -> Hop {
@@ -140,14 +159,14 @@ pub spec fn Catalog.hops_of(self, pattern: Pattern) -> [Hop] {
 }
 
 pub spec fn Catalog.node_of(self, id: NodeId) -> Node {
-  @nodes.keys().get(id) else Node { node_type: "", name: "" }
+  if @slots.keys().get(id) is some(:taken(node)) { node } else { Node { node_type: "", name: "" } }
 }
 
-pub spec fn Catalog.is_known(self, id: NodeId) -> Bool { id < @nodes.size }
+pub spec fn Catalog.is_known(self, id: NodeId) -> Bool { @slots.keys().get(id) is some(:taken(_)) }
 
 // The number is that of a node of this type.
 pub spec fn Catalog.has_id(self, id: NodeId, node_type: Str) -> Bool {
-  id < @nodes.size and @node_of(id).node_type == node_type
+  @is_known(id) and @node_of(id).node_type == node_type
 }
 
 // Each link belongs to a known relation, and joins known nodes of that relation's types. A link
@@ -170,8 +189,11 @@ pub spec fn Catalog.can_start(self, hop: Hop, from: NodeId) -> Bool {
 
 // Every name that the earlier catalog had still has the same number, and so keeps its links.
 pub spec fn Catalog.extends(self, earlier: Catalog) -> Bool {
-  earlier.nodes.keys().is_prefix_of(@nodes.keys())
-    and earlier.relations.entry_list().is_prefix_of(@relations.entry_list())
+  keeps_nodes = every id: NodeId {
+    if earlier.is_known(id) { @is_known(id) and @node_of(id) == earlier.node_of(id) }
+  }
+
+  keeps_nodes and earlier.relations.entry_list().is_prefix_of(@relations.entry_list())
 }
 
 pub proof fn Catalog.ids_are_unique(self) {

@@ -1,8 +1,8 @@
 // Compares the package with the model on random networks, whose links change between queries.
 
-import alike { Blend, Connector, Detail, Network, Overflow, Pattern, Peer }
+import alike { Connector, Detail, Network, Overflow, Pattern }
 import random
-import ./model { Counts, Names, blend_of, change_link, is_close, pathsim, pick }
+import ./model { Counts, Names, ask, blend_of, change_link, is_close, pathsim, pick }
 import ./model {
   crowded_model, random_detail, random_model, random_outward, random_type, random_weighted,
 }
@@ -135,12 +135,6 @@ test "full evidence is every path once, and less is the start of it" (
     expect network.explain(pattern, a, b, detail).connectors == start
     expect start == model.connectors(outward, a, b, detail)
   }
-}
-
-type Answer = peers(List<Peer>) | overflow(Overflow)
-
-fn ask(edit network: Network, blend: Blend, name: Str) -> Answer {
-  :peers(network.blended_peers(blend, name) catch Overflow(overflow) { return :overflow(overflow) })
 }
 
 test "after links change, every answer is a fresh network's" (

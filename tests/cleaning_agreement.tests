@@ -1,13 +1,14 @@
 // Compares listing, removing and merging with the model, on random networks.
 
-import alike { Network, Node }
+import alike { NameError, Network, Node }
 import random
-import ./model { Counts, Model, Names, change_link, node_types, random_model }
+import ./model { Counts, Model, Names, ask, blend_of, change_link, node_types, pick }
+import ./model { random_model, random_type, random_weighted }
 
 fn expect_same_lists(network: Network, model: Model) {
   for node_type in node_types {
-    expect network.nodes(node_type) == model.names.sorted()
-    for name in model.names {
+    expect network.nodes(node_type) == model.names_of(node_type).sorted()
+    for name in model.names_of(node_type) {
       expect network.links(node_type, name) == model.links_of(Node { node_type, name })
     }
   }
@@ -22,4 +23,41 @@ test "nodes and links are listed as the model lists them" (
   var network = model.network(edit rng)
   for _ in 0..20 { change_link(edit model, edit network, edit rng, counts) }
   expect_same_lists(network, model)
+}
+
+fn remove_some_node(edit model: Model, edit network: Network, edit rng: random.Rng) {
+  node = Node { node_type: random_type(edit rng), name: pick(edit rng, model.names) }
+  if model.removed.has(node) {
+    expect network.remove_node(node.node_type, node.name) fails NameError.unknown_node(refused)
+      and refused == node
+  } else {
+    network.remove_node(node.node_type, node.name)
+    model.remove(node)
+  }
+}
+
+test "as nodes come and go, the lists are the model's, and every answer is a fresh network's" (
+  seed: u64,
+  names: Names,
+  counts: Counts,
+) {
+  var rng = random.new(seed), model = random_model(edit rng, names, counts)
+  var network = model.network(edit rng)
+  blends = List.filled_by(2, _ => blend_of(random_weighted(edit rng)))
+  for _ in 0..12 {
+    var fresh = model.network(edit rng)
+    for blend in blends {
+      for name in model.names_of(blend.node_type()).first_items(2) {
+        expect ask(edit network, blend, name) == ask(edit fresh, blend, name)
+      }
+    }
+
+    // A new node may take a removed one's number before any search has seen the removal.
+    for _ in 0..=rng.below(2) {
+      remove_some_node(edit model, edit network, edit rng)
+      for _ in 0..rng.below(8) { change_link(edit model, edit network, edit rng, counts) }
+    }
+
+    expect_same_lists(network, model)
+  }
 }

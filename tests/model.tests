@@ -1,7 +1,8 @@
 // A slow, plain model of a network, which lists every path and counts with unlimited integers. It
 // uses the package's types for names, and none of its logic.
 
-import alike { Blend, Connector, Detail, Example, Network, Node, Overlap, Pattern, Relation, Step }
+import alike { Blend, Connector, Detail, Example, Network, Node }
+import alike { Overflow, Overlap, Pattern, Peer, Relation, Step }
 import big { Nat }
 import random
 
@@ -26,7 +27,17 @@ pub const node_types: List<Text> = ["author", "paper", "venue"]
 
 pub data Link { relation: Relation, from: Text, to: Text }
 
-pub data Model { names: List<Text>, links: Map<Link, Int> = Map() }
+// Each type has a node of each name, unless it has been removed.
+pub data Model { names: List<Text>, removed: Set<Node> = Set(), links: Map<Link, Int> = Map() }
+
+pub fn Model.names_of(self, node_type: Str) -> List<Text> {
+  @names.filter(name => not @removed.has(Node { node_type, name }))
+}
+
+pub fn Model.remove(edit self, node: Node) {
+  @removed.add(node)
+  @links.retain((link, _) => link.start() != node and link.end() != node)
+}
 
 pub fn Link.start(self) -> Node { Node { node_type: @relation.from, name: @from } }
 
@@ -152,8 +163,9 @@ pub fn is_close(a: F64, b: F64) -> Bool { (a - b).abs() <= 1e-14 * b }
 // Builds a network from scratch. The order and the cache's size are random, and mustn't matter.
 pub fn Model.network(self, edit rng: random.Rng) -> Network {
   var network = Network(cache_limit: pick(edit rng, [0, 8, 1000, 1000]))
-  var shuffled_names = copy @names, links = @links.keys()
+  var links = @links.keys()
   for node_type in node_types {
+    var shuffled_names = @names_of(node_type)
     rng.shuffle(edit shuffled_names)
     for name in shuffled_names { network.add_node(node_type, name) }
   }
@@ -173,6 +185,12 @@ pub fn Model.network(self, edit rng: random.Rng) -> Network {
   }
 
   network
+}
+
+pub type Answer = peers(List<Peer>) | overflow(Overflow)
+
+pub fn ask(edit network: Network, blend: Blend, name: Str) -> Answer {
+  :peers(network.blended_peers(blend, name) catch Overflow(overflow) { return :overflow(overflow) })
 }
 
 // With huge counts, some paths overflow and others don't.
@@ -208,10 +226,14 @@ pub fn crowded_model(edit rng: random.Rng, counts: Counts) -> Model {
   model
 }
 
-// Makes the same random change to a model and a network.
+// Makes the same random change to a model and a network, and adds the link's ends if they're gone.
 pub fn change_link(edit model: Model, edit network: Network, edit rng: random.Rng, counts: Counts) {
   link = random_link(edit rng, model.names)
   count = random_count(edit rng, counts)
+  for node in [link.start(), link.end()] {
+    if model.removed.swap_remove(node) { network.add_node(node.node_type, node.name) }
+  }
+
   model.links[link] = count
   network.set_link(link.relation, link.from, link.to, count)
 }
