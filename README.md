@@ -42,6 +42,7 @@ demo/main.stet goes on to blend two patterns and change a link.
 |-|-|
 | `add_node(type, name)` | Adds a node. Nodes of different types may share a name. |
 | `remove_node(type, name)` | Removes a node and its links. |
+| `merge_nodes(type, keep, others, combine = :add)` | Moves the others' links to the kept node, and removes them. Links that then have the same relation and ends have their counts added, or with `:largest` keep the largest. To rename a node, add the new name and merge the old one into it. |
 | `nodes(type)` | Lists the names of a type's nodes, in the order of their bytes. |
 | `add_relation(name, from, to)` | Adds a kind of link between two node types, and returns it. `relations()` lists them. |
 | `set_link(relation, from, to, count = 1)` | Sets the number of parallel links between two nodes. There are also `remove_link` and `link_count`. |
@@ -58,7 +59,8 @@ A *connector* is a node in the middle of the pattern, such as a venue. The defau
 `Detail { connectors: 3, examples: 1 }`, and `examples` is for each connector.
 
 A call fails with `NameError` for an unknown node or relation, `PatternError` or `BlendError` for a
-pattern or blend that's refused, and `Overflow` if a count that it needs is above 2^63 - 1.
+pattern or blend that's refused, and `Overflow` if a count that it needs is above 2^63 - 1. A merge
+fails with `LinkOverflow` if it would add a link's count up to more than that, and names the link.
 
 ## Speed
 Rows of the sparse products are worked out when they're first needed, and cached, so queries need a

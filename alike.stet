@@ -9,6 +9,7 @@ import ./src/catalog { Catalog }
 import ./src/counter { Counter }
 import ./src/evidence { Pair }
 import ./src/links { Hop, is_set }
+import ./src/merging { Merge }
 import ./src/paths { at_most_own, pattern_paths, same_both_ways }
 import ./src/patterns
 import ./src/ranking { Search }
@@ -20,6 +21,8 @@ import ./src/spread { Spread }
 pub type Node = catalog.Node
 pub type Link = catalog.Link
 pub type NameError = catalog.NameError
+pub type Combine = merging.Combine
+pub type LinkOverflow = merging.LinkOverflow
 pub type Relation = patterns.Relation
 pub type Step = patterns.Step
 pub type Pattern = patterns.Pattern
@@ -48,9 +51,14 @@ pub type Network { catalog: Catalog, counter: Counter }
   claim @catalog.covers(@counter.links)
 
   // No query changes a name or a link, even if it fails.
-  claim every pub method except [add_node, remove_node, add_relation, set_link, remove_link] {
-    @has_same_graph(old self)
-  }
+  claim every pub method except [
+    add_node,
+    remove_node,
+    merge_nodes,
+    add_relation,
+    set_link,
+    remove_link,
+  ] { @has_same_graph(old self) }
 
   // The cached rows stay within the limit that the network was made with.
   claim @counter.cached_counts() <= @counter.cache_limit
@@ -83,6 +91,23 @@ pub fn Network.add_node(edit self, node_type: Str, name: Str) {
 // Removes a node and its links.
 pub fn Network.remove_node(edit self, node_type: Str, name: Str) fails NameError {
   @remove_nodes([@catalog.node_id(node_type, name)])
+}
+
+// Moves the links of the other nodes to the kept one, and removes those nodes. Links that then have
+// the same relation and ends become one, with the sum of their counts or else the largest.
+pub fn Network.merge_nodes(
+  edit self,
+  node_type: Str,
+  keep: Str,
+  others: [Str],
+  combine: Combine = :add,
+) fails NameError | LinkOverflow {
+  merge = Merge(@catalog, node_type, keep, others, combine)
+  counts = merge.new_counts(@counter.links)
+  merging.check_fit(@catalog, counts)
+
+  @remove_nodes(merge.others.keys())
+  for link, count in counts { @counter.set_link(link.hop(), link.from, link.to, count) }
 }
 
 fn Network.remove_nodes(edit self, nodes: [NodeId]) {

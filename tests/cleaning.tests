@@ -1,7 +1,7 @@
 // Listing, removing and merging nodes.
 
-import alike { Link, Network, Node, Overlap }
-import ./samples { appears_in, by_venue, untidy_library, writes }
+import alike { Combine, Link, LinkOverflow, Network, Node, Overlap, Relation }
+import ./samples { appears_in, by_venue, cites, untidy_library, writes }
 
 fn peers_of_bo(edit network: Network) -> List<Text> {
   network.peers(by_venue(), "Bo").map(peer => "{peer.name} {peer.score.to_fixed(6)}")
@@ -96,4 +96,103 @@ test "a pattern still works when one of its types has no nodes left" {
   for venue in network.nodes("venue") { network.remove_node("venue", venue) }
   expect network.nodes("venue") == [] and peers_of_bo(edit network) == []
   expect network.pattern(["author", "paper", "venue", "paper", "author"]) == by_venue()
+}
+
+test "merging an author's two spellings adds their counts" {
+  var network = untidy_library()
+  network.merge_nodes("author", "Ann", ["Ann L."])
+  expect links_of(network, "author", "Ann")
+    == ["writes: Ann to p1 (1)", "writes: Ann to p2 (2)", "writes: Ann to p3 (1)"]
+  expect peers_of_bo(edit network) == ["Ann 0.666667", "Cy 0.666667"]
+  expect network.overlap(by_venue(), "Bo", "Ann") == Overlap { shared: 4, own: 2, peer_own: 10 }
+  expect network.peers(by_venue(), "Ann L.") fails :unknown_node(Node { name: "Ann L.", .. })
+}
+
+test "a merge can keep the largest count instead" {
+  var network = untidy_library()
+  network.merge_nodes("author", "Ann", ["Ann L."], :largest)
+  expect links_of(network, "author", "Ann")
+    == ["writes: Ann to p1 (1)", "writes: Ann to p2 (1)", "writes: Ann to p3 (1)"]
+  expect peers_of_bo(edit network) == ["Ann 0.857143", "Cy 0.666667"]
+  expect network.overlap(by_venue(), "Bo", "Ann") == Overlap { shared: 3, own: 2, peer_own: 5 }
+}
+
+test "links among merged nodes become one from the kept node to itself" {
+  (combine, counts) = each((Combine.add, [2, 4, 2, 2, 1]), (Combine.largest, [1, 2, 1, 1, 1]))
+  var network = untidy_library()
+  network.merge_nodes("paper", "p1", ["p2", "p1", "p2"], combine)
+  expect links_of(network, "paper", "p1") == [
+    "appears in: p1 to VLDB ({counts[0]})",
+    "cites: p1 to p1 ({counts[1]})",
+    "cites: p4 to p1 ({counts[2]})",
+    "writes: Ann to p1 ({counts[3]})",
+    "writes: Ann L. to p1 ({counts[4]})",
+  ]
+}
+
+test "a merge of no other node changes nothing" {
+  var network = untidy_library()
+  network.merge_nodes("paper", "p2", [])
+  network.merge_nodes("paper", "p2", ["p2"])
+  expect contents(network) == contents(untidy_library())
+}
+
+test "a merge names the kept node if it's unknown, or else the first that is" {
+  var network = untidy_library()
+  others: List<Str> = ["Ann L.", "Zed", "Abe"]
+  expect network.merge_nodes("author", "Ann", others) fails :unknown_node(Node {
+    node_type: "author",
+    name: "Zed",
+  })
+
+  expect network.merge_nodes("author", "Nobody", others[..each(0, 3)]) fails :unknown_node(Node {
+    node_type: "author",
+    name: "Nobody",
+  })
+
+  expect contents(network) == contents(untidy_library())
+}
+
+test "a merge whose sum is too large changes nothing, and comes second to an unknown node" {
+  var network = untidy_library()
+  network.set_link(writes, "Ann", "p2", Int.max_value())
+  before = contents(network)
+  expect network.merge_nodes("author", "Ann", ["Cy", "Ann L."]) fails LinkOverflow {
+    relation: Relation { name: "writes", .. },
+    from: "Ann",
+    to: "p2",
+  }
+
+  expect network.merge_nodes("author", "Ann", ["Ann L.", "Zed"]) fails :unknown_node(_)
+  expect contents(network) == before
+}
+
+test "a merged count may be the largest Int" {
+  (combine, count) = each((Combine.largest, Int.max_value()), (Combine.add, Int.max_value() - 1))
+  var network = untidy_library()
+  network.set_link(writes, "Ann", "p2", count)
+  network.merge_nodes("author", "Ann", ["Cy", "Ann L."], combine)
+  expect network.links("author", "Ann").map(link => (link.to, link.count))
+    == [("p1", 1), ("p2", Int.max_value()), ("p3", 1), ("p6", 1)]
+}
+
+test "of several overflows, the first is named by the ends that it would have had" {
+  var network = untidy_library()
+  network.set_link(writes, "Ann", "p1", Int.max_value())
+  for (from, to) in [("p1", "p2"), ("p4", "p1")] {
+    network.set_link(cites, from, to, Int.max_value())
+  }
+
+  network.add_node("paper", "z")
+  expect network.merge_nodes("paper", "z", ["p1", "p2"]) fails LinkOverflow {
+    relation: Relation { name: "cites", .. },
+    from: "p4",
+    to: "z",
+  }
+}
+
+test "all of a type's nodes can be merged into one" {
+  var network = untidy_library()
+  network.merge_nodes("venue", "KDD", network.nodes("venue"))
+  expect network.nodes("venue") == ["KDD"] and network.links("venue", "KDD").size == 6
 }

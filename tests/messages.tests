@@ -1,4 +1,4 @@
-import alike { BlendError, NameError, Node, Overflow, PatternError }
+import alike { BlendError, LinkOverflow, NameError, Node, Overflow, PatternError }
 import ./samples { by_venue, writes }
 
 test "a failure's message says what's wrong" {
@@ -10,4 +10,6 @@ test "a failure's message says what's wrong" {
     == "that name is taken by the relation writes (author to paper)"
   expect "{Overflow { pattern: by_venue(), from: "Ann", to: "Bo" }}"
     == "there are too many author-paper-venue-paper-author paths from Ann to Bo to count"
+  expect "{LinkOverflow { relation: writes, from: "Ann", to: "p2" }}"
+    == "the merge would make too many writes links from Ann to p2 to count"
 }

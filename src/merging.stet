@@ -1,0 +1,69 @@
+// Works out what a merge does to the links, before any of them is changed.
+
+import ./catalog { Catalog }
+import ./links { LinkId, Links }
+import ./patterns { Relation }
+import ./rows { Count, NodeId, add_product, too_many }
+
+// What becomes of the counts of links that a merge gives the same relation and ends.
+pub type Combine = add | largest
+
+// A merge would have given this link a count that's too large for an Int.
+pub data LinkOverflow { relation: Relation, from: Text, to: Text }
+
+pub LinkOverflow is Shown {
+  fn text(self) -> Text {
+    "the merge would make too many {@relation.name} links from {@from} to {@to} to count"
+  }
+}
+
+pub type Merge { pub readonly kept: NodeId, pub readonly others: Set<NodeId>, combine: Combine }
+  claim not @others.has(@kept)
+
+pub fn Merge.new(
+  catalog: Catalog,
+  node_type: Str,
+  keep: Str,
+  names: [Str],
+  combine: Combine,
+) -> Merge {
+  kept = catalog.node_id(node_type, keep)
+  var others = Set<NodeId>()
+  for name in names { others.add(catalog.node_id(node_type, name)) }
+  others.swap_remove(kept)
+  Merge { kept, others, combine }
+}
+
+// The new count of each link that one of the others' links moves to.
+pub fn Merge.new_counts(self, links: Links) -> Map<LinkId, Count> {
+  var counts = Map<LinkId, Count>()
+  for link in links.touching(@others.keys()) {
+    moved = @moved(link)
+    edit count = counts.get_or_insert(moved, links.count_of(moved))
+    count = match @combine {
+      :add => add_product(count, 1, links.count_of(link))
+      :largest => max(count, links.count_of(link))
+    }
+  }
+
+  counts
+}
+
+fn Merge.moved(self, link: LinkId) -> LinkId {
+  LinkId { ..link, from: @target(link.from), to: @target(link.to) }
+}
+
+fn Merge.target(self, node: NodeId) -> NodeId {
+  if @others.has(node) { @kept } else { node }
+}
+
+// Fails with the first link, by its names, whose count is too large.
+pub fn check_fit(catalog: Catalog, counts: Map<LinkId, Count>) fails LinkOverflow {
+  overflowed = counts.keys().filter(link => counts[link] == too_many)
+  first = overflowed.min_by(link => catalog.link_names(link)) else return
+  fail LinkOverflow {
+    relation: catalog.relation(first.relation),
+    from: catalog.name(first.from),
+    to: catalog.name(first.to),
+  }
+}
