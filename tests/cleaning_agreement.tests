@@ -1,6 +1,6 @@
 // Compares listing, removing and merging with the model, on random networks.
 
-import alike { NameError, Network, Node }
+import alike { Combine, LinkOverflow, NameError, Network, Node }
 import random
 import ./model { Counts, Model, Names, ask, blend_of, change_link, node_types, pick }
 import ./model { random_model, random_type, random_weighted }
@@ -36,7 +36,25 @@ fn remove_some_node(edit model: Model, edit network: Network, edit rng: random.R
   }
 }
 
-test "as nodes come and go, the lists are the model's, and every answer is a fresh network's" (
+// The list may be empty, repeat a name, or have the kept node or removed ones.
+fn merge_some_nodes(edit model: Model, edit network: Network, edit rng: random.Rng) {
+  node_type = random_type(edit rng)
+  keep = pick(edit rng, model.names)
+  others = List.filled_by(rng.below(5), _ => pick(edit rng, model.names))
+  combine = pick(edit rng, Combine.all)
+  named = ([keep] + others).map(name => Node { node_type, name })
+  if named.first_where(node => model.removed.has(node)) is some(unknown) {
+    expect network.merge_nodes(node_type, keep, others, combine) fails NameError.unknown_node(node)
+      and node == unknown
+  } else if model.merge(node_type, keep, others, combine) is some(link) {
+    expect network.merge_nodes(node_type, keep, others, combine) fails LinkOverflow(overflow)
+      and overflow == LinkOverflow { relation: link.relation, from: link.from, to: link.to }
+  } else {
+    network.merge_nodes(node_type, keep, others, combine)
+  }
+}
+
+test "after removals and merges, the lists are the model's, and every answer is a fresh network's" (
   seed: u64,
   names: Names,
   counts: Counts,
@@ -54,10 +72,25 @@ test "as nodes come and go, the lists are the model's, and every answer is a fre
 
     // A new node may take a removed one's number before any search has seen the removal.
     for _ in 0..=rng.below(2) {
-      remove_some_node(edit model, edit network, edit rng)
+      if rng.below(3) == 0 {
+        remove_some_node(edit model, edit network, edit rng)
+      } else {
+        merge_some_nodes(edit model, edit network, edit rng)
+      }
+
       for _ in 0..rng.below(8) { change_link(edit model, edit network, edit rng, counts) }
     }
 
+    expect_same_lists(network, model)
+  }
+}
+
+test "merges agree with the model when many of their sums overflow" (seed: u64) {
+  var rng = random.new(seed), model = random_model(edit rng, :many, :small)
+  for _, edit count in model.links { count *= Int.max_value() / 3 }
+  var network = model.network(edit rng)
+  for _ in 0..10 {
+    merge_some_nodes(edit model, edit network, edit rng)
     expect_same_lists(network, model)
   }
 }

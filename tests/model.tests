@@ -1,7 +1,7 @@
 // A slow, plain model of a network, which lists every path and counts with unlimited integers. It
 // uses the package's types for names, and none of its logic.
 
-import alike { Blend, Connector, Detail, Example, Network, Node }
+import alike { Blend, Combine, Connector, Detail, Example, Network, Node }
 import alike { Overflow, Overlap, Pattern, Peer, Relation, Step }
 import big { Nat }
 import random
@@ -53,6 +53,39 @@ pub fn Model.links_of(self, node: Node) -> List<alike.Link> {
     .map(link => {
       alike.Link { relation: link.relation, from: link.from, to: link.to, count: @links[link] }
     })
+}
+
+// Renames the ends of every link, and combines those that coincide. Returns the first link whose
+// count would be too large, if there is one, and then changes nothing.
+pub fn Model.merge(
+  edit self,
+  node_type: Str,
+  keep: Str,
+  others: [Text],
+  combine: Combine,
+) -> Link? {
+  gone = others.filter(name => name != keep).map(name => Node { node_type, name })
+  var merged = Map<Link, List<i128>>()
+  for link, count in @links {
+    from = if gone.has(link.start()) { keep } else { link.from }
+    to = if gone.has(link.end()) { keep } else { link.to }
+    merged.get_or_insert(Link { relation: link.relation, from, to }, []).push(count)
+  }
+
+  var links = Map<Link, Int>()
+  for link in merged.keys().sorted_by(link => link.order()) {
+    count = if combine is :add {
+      merged[link].sum()
+    } else {
+      merged[link].max() else panic("empty")
+    }
+
+    links[link] = Int.of(count) else return link
+  }
+
+  @links = links
+  @removed.extend(gone)
+  none
 }
 
 // The nodes along a path, and the number of ways to choose among parallel links.
