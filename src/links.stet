@@ -26,7 +26,13 @@ pub fn way_back(hops: [Hop]) -> List<Hop> {
 const few_relations = 16
 
 // Each link is stored at both of its ends, so that it can be followed either way.
-pub type Links { rows: Map<(Hop, NodeId), Row>, later_hops: Map<NodeId, Set<Hop>> }
+pub type Links {
+  rows: Map<(Hop, NodeId), Row>,
+  later_hops: Map<NodeId, Set<Hop>>,
+
+  // For each large row that has lost links, the most that it has had since it was last trimmed.
+  peaks: Map<(Hop, NodeId), Size>,
+}
   claim every hop: Hop, from: NodeId, to: NodeId {
     stored(@rows, hop, from, to) == stored(@rows, hop.reversed(), to, from)
   }
@@ -39,7 +45,7 @@ spec fn stored(rows: Map<(Hop, NodeId), Row>, hop: Hop, from: NodeId, to: NodeId
 
 const no_links: Row = Map()
 
-pub fn Links.new() -> Links { Links { rows: Map(), later_hops: Map() } }
+pub fn Links.new() -> Links { Links { rows: Map(), later_hops: Map(), peaks: Map() } }
 
 // The nodes that one hop leads to, with the number of links to each.
 pub fn Links.row(self, hop: Hop, from: NodeId) -> read Row {
@@ -95,6 +101,27 @@ pub fn Links.set(edit self, hop: Hop, from: NodeId, to: NodeId, count: Count) {
   if hop.relation >= few_relations {
     set_listed(edit @later_hops, hop, from, @rows.has((hop, from)))
     set_listed(edit @later_hops, hop.reversed(), to, @rows.has((hop.reversed(), to)))
+  }
+
+  if count == 0 {
+    @trim(hop, from)
+    @trim(hop.reversed(), to)
+  }
+}
+
+// A row with no more links than this has little memory to give back.
+const small_row = 16
+
+// Frees a row's spare memory once it has lost three quarters of its links, whose removal pays for
+// that. Otherwise each node would keep room for the most links that it ever had.
+fn Links.trim(edit self, hop: Hop, from: NodeId) {
+  size = @row(hop, from).size
+  peak = max(size + 1, @peaks.swap_remove((hop, from)) else 0)
+  if peak <= small_row { return }
+  if size > peak / 4 {
+    @peaks[(hop, from)] = peak
+  } else if edit @rows.get((hop, from)) is some(row) {
+    row.shrink_to_fit()
   }
 }
 

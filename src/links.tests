@@ -16,6 +16,19 @@ test "a removed link leaves nothing behind" {
   expect links.rows.is_empty()
 }
 
+test "a large row keeps its other links as it's trimmed, and leaves nothing behind" {
+  var links = Links.new()
+  for to in 0..100 { links.set(first, 1, to, u64(to + 1)) }
+  for gone in 0..100 {
+    links.set(first, 1, gone, 0)
+    for to in 0..100 {
+      expect links.count(first, 1, to) == if to > gone { u64(to + 1) } else { 0 }
+    }
+  }
+
+  expect links.rows.is_empty() and links.peaks.is_empty()
+}
+
 test "a node's links are found by early and late relations alike, and leave no list behind" {
   relation: Size = each(0, few_relations - 1, few_relations, 1000)
   ids = [(1, 2), (3, 1), (1, 1), (2, 3)].map(((from, to)) => LinkId { relation, from, to })

@@ -6,9 +6,6 @@ import ./papers { appears_in, check_first, round_trip, writes }
 
 const rounds = 1_000_000
 
-// A leak of even one byte in each round would pass this.
-const memory_limit = 500_000
-
 fn small_network() -> Network {
   var network = Network()
   for relation in [writes, appears_in] {
@@ -61,10 +58,30 @@ fn roll<E: Copy>(window: Int, between: fn(edit Network, Str) fails E) {
   check_first(network.peers(by_venue, "Bo"), "Ann L. 1.000000, Ann 0.666667, Cy 0.666667")
 }
 
+// Each venue in turn gets a thousand papers, which all go again but for the one that it shares.
+fn come_and_go_in_bursts() {
+  var network = small_network()
+  for venue in 0..1000 {
+    network.add_node("venue", "v{venue}")
+    network.set_link(appears_in, "p1", "v{venue}")
+    for paper in 0..1000 {
+      network.add_node("paper", "{paper}")
+      network.set_link(appears_in, "{paper}", "v{venue}")
+    }
+
+    for paper in 0..1000 { network.remove_node("paper", "{paper}") }
+  }
+}
+
 fn main() {
   by_venue = round_trip(small_network(), "author-paper-venue")
   by_author = round_trip(small_network(), "paper-author")
-  tasks.isolated(limits: tasks.Limits { memory: memory_limit }, () => {
+
+  // Room for a thousand links at each venue would take over 20 MB.
+  tasks.isolated(limits: tasks.Limits { memory: 3_000_000 }, () => come_and_go_in_bursts())
+
+  // A leak of even one byte in each round would break this limit.
+  tasks.isolated(limits: tasks.Limits { memory: 500_000 }, () => {
     for window in [0, 100] {
       roll(window, (edit _, _) => {})
     }
