@@ -8,13 +8,13 @@ import ./src/blends
 import ./src/catalog { Catalog }
 import ./src/counter { Counter }
 import ./src/evidence { Pair }
-import ./src/links { Hop, is_set }
+import ./src/links { Hop, LinkId, is_set }
 import ./src/merging { Merge }
 import ./src/paths { at_most_own, pattern_paths, same_both_ways }
 import ./src/patterns
 import ./src/ranking { Search }
 import ./src/renumbering { Graph, same_counts }
-import ./src/rows { NodeId }
+import ./src/rows { Count, NodeId }
 import ./src/scores { exact }
 import ./src/spread { Spread }
 
@@ -90,7 +90,27 @@ pub fn Network.add_node(edit self, node_type: Str, name: Str) {
 
 // Removes a node and its links.
 pub fn Network.remove_node(edit self, node_type: Str, name: Str) fails NameError {
-  @remove_nodes([@catalog.node_id(node_type, name)])
+  claim succeeds == (old @catalog).has_node(node_type, name)
+  claim if succeeds {
+    @has_removed_only(old self, node_type, [name])
+  } else {
+    identical(self, old self)
+  }
+
+  // The links between the remaining nodes are as they were.
+  claim every relation: Relation, from: Text, to: Text {
+    if @can_link(relation, from, to) {
+      @true_links(relation, from, to) == (old self).true_links(relation, from, to)
+    }
+  } by {
+    spec link = @catalog.link_id(relation, from, to)
+    prove link == (old @catalog).link_id(relation, from, to)
+    prove @counter.links.count_of(link) == (old @counter.links).count_of(link)
+  }
+
+  node = @catalog.node_id(node_type, name)
+  @remove_nodes([node])
+  proof @catalog.remaining_names(old @catalog, [node])
 }
 
 // Moves the links of the other nodes to the kept one, and removes those nodes. Links that then have
@@ -102,20 +122,78 @@ pub fn Network.merge_nodes(
   others: [Str],
   combine: Combine = :add,
 ) fails NameError | LinkOverflow {
+  claim if fails { identical(self, old self) }
+
   merge = Merge(@catalog, node_type, keep, others, combine)
   counts = merge.new_counts(@counter.links)
   merging.check_fit(@catalog, counts)
 
+  proof @catalog.numbering(node_type)
+  proof @catalog.links_are_known(@counter.links)
+  prove every node in merge.others { @catalog.has_id(node, node_type) }
+  prove every link, _ in counts {
+    @catalog.can_link(link) and not merge.others.has(link.from) and not merge.others.has(link.to)
+  }
+
   @remove_nodes(merge.others.keys())
-  for link, count in counts { @counter.set_link(link.hop(), link.from, link.to, count) }
+  @set_links(counts)
+}
+
+fn Network.set_links(edit self, counts: Map<LinkId, Count>) {
+  proved require every link, _ in counts { @catalog.can_link(link) }
+  claim identical(@catalog, old @catalog)
+  claim every link: LinkId {
+    @counter.links.count_of(link) == (counts.get(link) else (old @counter.links).count_of(link))
+  }
+
+  proof @catalog.links_are_known(@counter.links)
+  for link, count in counts {
+    invariant @counter.cache_limit == old @counter.cache_limit
+    invariant every other: LinkId {
+      is_done = counts.has(other) and not _rest.has(other)
+      @counter.links.count_of(other)
+        == if is_done { counts[other] } else { (old @counter.links).count_of(other) }
+    }
+
+    @counter.set_link(link.hop(), link.from, link.to, count)
+  }
+
+  proof @catalog.covering(@counter.links)
 }
 
 fn Network.remove_nodes(edit self, nodes: [NodeId]) {
-  for link in @counter.links.touching(nodes) {
+  proved require nodes.all_distinct(node => node)
+    and every node in nodes { @catalog.is_known(node) }
+  claim @catalog.is_without(old @catalog, nodes)
+  claim every link: LinkId {
+    @counter.links.count_of(link)
+      == if nodes.has(link.from) or nodes.has(link.to) {
+        0
+      } else {
+        (old @counter.links).count_of(link)
+      }
+  }
+
+  proof @catalog.links_are_known(@counter.links)
+  touching = @counter.links.touching(nodes)
+  for link in touching {
+    invariant @counter.cache_limit == old @counter.cache_limit
+    invariant every other: LinkId {
+      is_done = touching.has(other) and not _rest.has(other)
+      @counter.links.count_of(other)
+        == if is_done { 0 } else { (old @counter.links).count_of(other) }
+    }
+
     @counter.set_link(link.hop(), link.from, link.to, 0)
   }
 
-  for node in nodes { @catalog.remove_node(node) }
+  for at, node in nodes {
+    invariant @catalog.is_without(old @catalog, nodes[..at])
+
+    @catalog.remove_node(node)
+  }
+
+  proof @catalog.covering(@counter.links)
 }
 
 // The names of a type's nodes, in the order of their bytes.
@@ -500,6 +578,16 @@ pub spec fn Network.has_set_only(
   end = @catalog.id_of(relation.to, to)
   identical(@catalog, earlier.catalog)
     and is_set(@counter.links, earlier.counter.links, hop, start, end, count)
+}
+
+// These nodes have gone, and the other nodes and the relations are as they were.
+pub spec fn Network.has_removed_only(self, earlier: Network, node_type: Str, names: [Str]) -> Bool {
+  same_relations = identical(@relations(), earlier.relations())
+  same_relations and every other_type: Text, name: Text {
+    @catalog.has_node(other_type, name)
+      == (earlier.catalog.has_node(other_type, name)
+        and not (other_type == node_type and names.has(name)))
+  }
 }
 
 // The number of paths that follow the pattern along today's links, however large it is.

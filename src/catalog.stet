@@ -31,26 +31,37 @@ NameError is Shown {
   }
 }
 
-// A vacant slot holds its own number, so that no two are equal.
-type Slot = taken(Node) | vacant(NodeId)
+// A vacant slot is marked with its own number, so that no name finds it and no two are equal.
+type Slot { node: Node, vacancy: NodeId? = none }
+
+fn Slot.vacant(id: NodeId) -> Slot { Slot { node: Node { node_type: "", name: "" }, vacancy: id } }
 
 // A position in `slots` or `relations` serves as a number. A removed node leaves its slot vacant,
 // so no other node is renumbered. New nodes fill the vacancies first, so whatever is kept by
 // number, here or in the cache, is bounded by the most nodes that there have been at once.
 pub type Catalog { slots: Set<Slot>, vacancies: List<NodeId>, relations: Map<Text, Relation> }
+  claim every at, slot in @slots.keys() { slot.vacancy is none or slot == Slot.vacant(at) }
+
+  claim every id in @vacancies { @slots.has(Slot.vacant(id)) }
+  claim @vacancies.all_distinct(id => id)
 
 pub fn Catalog.new() -> Catalog { Catalog { slots: Set(), vacancies: [], relations: Map() } }
 
 pub fn Catalog.add_node(edit self, take node: Node) {
-  claim @slots.has(:taken(old node)) and @extends(old self)
+  claim @slots.has(Slot { node: old node }) and @extends(old self)
 
   // A set fills a gap with its last key, which moves the new node into the vacant slot.
-  if @slots.put(:taken(node)) and @vacancies.pop() is some(id) { @slots.swap_remove(:vacant(id)) }
+  if @slots.put(Slot { node }) and @vacancies.pop() is some(id) {
+    @slots.swap_remove(Slot.vacant(id))
+  }
 }
 
 pub fn Catalog.remove_node(edit self, id: NodeId) {
-  slot = Slot.taken(@node(id))
-  @slots.put(:vacant(id))
+  proved require @is_known(id)
+  claim @is_without(old self, [id])
+
+  slot = Slot { node: @node(id) }
+  @slots.put(Slot.vacant(id))
   @slots.swap_remove(slot)
   @vacancies.push(id)
 }
@@ -67,8 +78,7 @@ pub fn Catalog.add_relation(edit self, relation: Relation) fails NameError {
 pub fn Catalog.node(self, id: NodeId) -> read Node {
   claim result == @node_of(id)
 
-  :taken(node) = @slots.key_at(id) else panic("no link or name leads to a removed node")
-  node
+  @slots.key_at(id).node
 }
 
 pub fn Catalog.name(self, id: NodeId) -> Str { @node(id).name }
@@ -77,7 +87,7 @@ pub fn Catalog.node_id(self, node_type: Str, name: Str) -> NodeId fails NameErro
   claim succeeds == @has_node(node_type, name)
   claim if succeeds { result == @id_of(node_type, name) }
 
-  @slots.position(:taken(Node { node_type, name }))
+  @slots.position(Slot { node: Node { node_type, name } })
     else fail :unknown_node(Node { node_type, name })
 }
 
@@ -85,7 +95,7 @@ pub fn Catalog.node_id(self, node_type: Str, name: Str) -> NodeId fails NameErro
 pub fn Catalog.names(self, node_type: Str) -> List<Text> {
   var names = List<Text>()
   for slot in @slots {
-    if slot is :taken(node) and node.node_type == node_type { names.push(node.name) }
+    if slot.vacancy is none and slot.node.node_type == node_type { names.push(slot.node.name) }
   }
 
   names
@@ -131,7 +141,7 @@ pub fn Catalog.outward_hops(self, pattern: Pattern) -> List<Hop> fails NameError
 // Claims use the definitions below. A number means nothing unless the catalog has the name.
 
 pub spec fn Catalog.has_node(self, node_type: Str, name: Str) -> Bool {
-  @slots.has(:taken(Node { node_type, name }))
+  @slots.has(Slot { node: Node { node_type, name } })
 }
 
 pub spec fn Catalog.has_relation(self, relation: Relation) -> Bool {
@@ -147,11 +157,19 @@ pub spec fn Catalog.has_relations(self, pattern: Pattern) -> Bool {
 }
 
 pub spec fn Catalog.id_of(self, node_type: Str, name: Str) -> NodeId {
-  @slots.position(:taken(Node { node_type, name })) else 0
+  @slots.position(Slot { node: Node { node_type, name } }) else 0
 }
 
 pub spec fn Catalog.hop_of(self, relation: Relation, is_backward: Bool) -> Hop {
   Hop { relation: @relations.position(relation.name) else 0, is_backward }
+}
+
+pub spec fn Catalog.link_id(self, relation: Relation, from: Str, to: Str) -> LinkId {
+  LinkId {
+    relation: @hop_of(relation, false).relation,
+    from: @id_of(relation.from, from),
+    to: @id_of(relation.to, to),
+  }
 }
 
 pub spec fn Catalog.hops_of(self, pattern: Pattern) -> [Hop] {
@@ -159,10 +177,12 @@ pub spec fn Catalog.hops_of(self, pattern: Pattern) -> [Hop] {
 }
 
 pub spec fn Catalog.node_of(self, id: NodeId) -> Node {
-  if @slots.keys().get(id) is some(:taken(node)) { node } else { Node { node_type: "", name: "" } }
+  if @slots.keys().get(id) is some(slot) { slot.node } else { Node { node_type: "", name: "" } }
 }
 
-pub spec fn Catalog.is_known(self, id: NodeId) -> Bool { @slots.keys().get(id) is some(:taken(_)) }
+pub spec fn Catalog.is_known(self, id: NodeId) -> Bool {
+  @slots.keys().get(id) is some(slot) and slot.vacancy is none
+}
 
 // The number is that of a node of this type.
 pub spec fn Catalog.has_id(self, id: NodeId, node_type: Str) -> Bool {
@@ -175,6 +195,11 @@ pub spec fn Catalog.covers(self, links: Links) -> Bool {
   every hop: Hop, from: NodeId, to: NodeId {
     if links.count(hop, from, to) > 0 { @can_start(hop, from) }
   }
+}
+
+// The link's relation is known, and its ends are known nodes of that relation's types.
+pub spec fn Catalog.can_link(self, link: LinkId) -> Bool {
+  @can_start(link.hop(), link.from) and @can_start(link.hop().reversed(), link.to)
 }
 
 pub spec fn Catalog.end_type(self, hop: Hop) -> Text {
@@ -196,6 +221,14 @@ pub spec fn Catalog.extends(self, earlier: Catalog) -> Bool {
   keeps_nodes and earlier.relations.entry_list().is_prefix_of(@relations.entry_list())
 }
 
+// These nodes have gone, and every other name still has the same number.
+pub spec fn Catalog.is_without(self, earlier: Catalog, gone: [NodeId]) -> Bool {
+  identical(@relations, earlier.relations) and every id: NodeId {
+    @is_known(id) == (earlier.is_known(id) and not gone.has(id))
+      and if @is_known(id) { @node_of(id) == earlier.node_of(id) }
+  }
+}
+
 pub proof fn Catalog.ids_are_unique(self) {
   claim every id: NodeId {
     node = @node_of(id)
@@ -215,6 +248,60 @@ pub proof fn Catalog.numbering(self, node_type: Str) {
   claim every id: NodeId {
     name = @node_of(id).name
     if @has_id(id, node_type) { @has_node(node_type, name) and @id_of(node_type, name) == id }
+  }
+}
+
+// No link leads to or from a vacant slot.
+pub proof fn Catalog.ends_are_known(self, links: Links) {
+  require @covers(links)
+  claim every hop: Hop, from: NodeId, to: NodeId {
+    if links.count(hop, from, to) > 0 { @is_known(from) and @is_known(to) }
+  } by {
+    prove links.count(hop, from, to) == links.count(hop.reversed(), to, from)
+  }
+}
+
+// This restates `is_without` by names.
+pub proof fn Catalog.remaining_names(self, earlier: Catalog, gone: [NodeId]) {
+  require @is_without(earlier, gone)
+  claim every node_type: Text, name: Text {
+    id = earlier.id_of(node_type, name)
+    @has_node(node_type, name) == (earlier.has_node(node_type, name) and not gone.has(id))
+      and if @has_node(node_type, name) { @id_of(node_type, name) == id }
+  } by {
+    @numbering(node_type)
+    earlier.numbering(node_type)
+  }
+}
+
+// These two restate `covers` with one link in place of its two directions.
+pub proof fn Catalog.links_are_known(self, links: Links) {
+  require @covers(links)
+  claim every link: LinkId {
+    if links.count_of(link) > 0 { @can_link(link) }
+  } by {
+    prove links.count_of(link) == links.count(link.hop().reversed(), link.to, link.from)
+  }
+}
+
+pub proof fn Catalog.covering(self, links: Links) {
+  require every link: LinkId {
+    if links.count_of(link) > 0 { @can_link(link) }
+  }
+
+  claim @covers(links)
+
+  prove every hop: Hop, from: NodeId, to: NodeId {
+    if links.count(hop, from, to) > 0 { @can_start(hop, from) }
+  } by {
+    spec link = if hop.is_backward {
+      LinkId { relation: hop.relation, from: to, to: from }
+    } else {
+      LinkId { relation: hop.relation, from, to }
+    }
+
+    prove links.count_of(link) == links.count(hop, from, to)
+    prove @can_link(link)
   }
 }
 

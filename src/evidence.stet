@@ -127,7 +127,7 @@ fn join_trails(
   pair: ProofOnly<Pair>,
   middle: ProofOnly<NodeId>,
 ) -> List<Example> {
-  proved require identical(pair.catalog, catalog)
+  proved require identical(pair.catalog, catalog) and catalog.covers(pair.links)
   proved require are_trails(ways_out, pair.links, pair.outward, pair.from, middle, limit)
   proved require are_trails(ways_back, pair.links, pair.outward, pair.to, middle, limit)
   claim result.size <= limit and (limit == 0 or result.size > 0)
@@ -151,12 +151,13 @@ fn join(
   pair: ProofOnly<Pair>,
   middle: ProofOnly<NodeId>,
 ) -> Example {
-  proved require identical(pair.catalog, catalog)
+  proved require identical(pair.catalog, catalog) and catalog.covers(pair.links)
   proved require leads_to(out.nodes, pair.links, pair.outward, middle) and out.end() == pair.from
   proved require leads_to(back.nodes, pair.links, pair.outward, middle) and back.end() == pair.to
   claim pair.is_path(result.nodes, catalog.node_of(middle))
 
   proof catalog.ids_are_unique()
+  proof catalog.ends_are_known(pair.links)
   nodes = (out.nodes.reversed() + back.nodes[1..]).map(node => copy catalog.node(node))
   Example { nodes, paths: out.paths * back.paths }
 }

@@ -38,6 +38,15 @@ pub type Links {
   }
 
   claim every _, row in @rows { has_no_zeros(row) }
+  claim every hop: Hop, from: NodeId {
+    if hop.relation >= few_relations and @rows.has((hop, from)) {
+      is_listed(@later_hops, hop, from)
+    }
+  }
+
+spec fn is_listed(lists: Map<NodeId, Set<Hop>>, hop: Hop, node: NodeId) -> Bool {
+  lists.get(node) is some(hops) and hops.has(hop)
+}
 
 spec fn stored(rows: Map<(Hop, NodeId), Row>, hop: Hop, from: NodeId, to: NodeId) -> Count {
   if rows.get((hop, from)) is some(row) { count_at(row, to) } else { 0 }
@@ -62,20 +71,49 @@ pub fn Links.count_of(self, link: LinkId) -> Count { @count(link.hop(), link.fro
 
 // The links that start or end at any of the nodes.
 pub fn Links.touching(self, nodes: [NodeId]) -> Set<LinkId> {
+  claim every link: LinkId {
+    result.has(link) == (@count_of(link) > 0 and (nodes.has(link.from) or nodes.has(link.to)))
+  }
+
   var found = Set<LinkId>()
-  for node in nodes {
-    for hop in @hops_to_try(node) {
-      for other, _ in @row(hop, node) { found.add(link_along(hop, node, other)) }
+  for at, node in nodes {
+    invariant every link: LinkId {
+      found.has(link)
+        == (@count_of(link) > 0 and (nodes[..at].has(link.from) or nodes[..at].has(link.to)))
     }
+
+    @add_touching(edit found, node)
   }
 
   found
 }
 
-// Has every hop that leads anywhere from the node.
+fn Links.add_touching(self, edit found: Set<LinkId>, node: NodeId) {
+  claim every link: LinkId {
+    found.has(link)
+      == ((old found).has(link) or (@count_of(link) > 0 and (link.from == node or link.to == node)))
+  }
+
+  hops = @hops_to_try(node)
+  for at, hop in hops {
+    invariant every link: LinkId {
+      is_outward = link.from == node and hops[..at].has(link.hop())
+      is_inward = link.to == node and hops[..at].has(link.hop().reversed())
+      found.has(link)
+        == ((old found).has(link) or (@count_of(link) > 0 and (is_outward or is_inward)))
+    }
+
+    add_along(edit found, hop, node, @row(hop, node))
+  }
+}
+
 fn Links.hops_to_try(self, node: NodeId) -> List<Hop> {
+  claim every hop: Hop { result.has(hop) or not @rows.has((hop, node)) }
+
   var hops = List<Hop>()
   for relation in 0..few_relations {
+    invariant every hop: Hop { hop.relation >= relation or hops.has(hop) }
+
     hops.push(Hop { relation, is_backward: false })
     hops.push(Hop { relation, is_backward: true })
   }
@@ -84,13 +122,27 @@ fn Links.hops_to_try(self, node: NodeId) -> List<Hop> {
   hops
 }
 
-// The link that a hop follows from one node to another.
-fn link_along(hop: Hop, start: NodeId, end: NodeId) -> LinkId {
-  if hop.is_backward {
-    LinkId { relation: hop.relation, from: end, to: start }
-  } else {
-    LinkId { relation: hop.relation, from: start, to: end }
+// Adds the links that a hop follows from a node to those of its row.
+fn add_along(edit found: Set<LinkId>, hop: Hop, node: NodeId, row: Row) {
+  claim every link: LinkId {
+    found.has(link) == ((old found).has(link) or is_along(link, hop, node, row))
   }
+
+  for other, _ in row {
+    invariant every link: LinkId {
+      is_done = is_along(link, hop, node, row)
+        and not _rest.has(if hop.is_backward { link.from } else { link.to })
+      found.has(link) == ((old found).has(link) or is_done)
+    }
+
+    (from, to) = if hop.is_backward { (other, node) } else { (node, other) }
+    found.add(LinkId { relation: hop.relation, from, to })
+  }
+}
+
+spec fn is_along(link: LinkId, hop: Hop, node: NodeId, row: Row) -> Bool {
+  (start, end) = if hop.is_backward { (link.to, link.from) } else { (link.from, link.to) }
+  link.relation == hop.relation and start == node and row.has(end)
 }
 
 pub fn Links.set(edit self, hop: Hop, from: NodeId, to: NodeId, count: Count) {
@@ -115,6 +167,10 @@ const small_row = 16
 // Frees a row's spare memory once it has lost three quarters of its links, whose removal pays for
 // that. Otherwise each node would keep room for the most links that it ever had.
 fn Links.trim(edit self, hop: Hop, from: NodeId) {
+  claim every other: Hop, start: NodeId, end: NodeId {
+    @count(other, start, end) == (old self).count(other, start, end)
+  }
+
   size = @row(hop, from).size
   peak = max(size + 1, @peaks.swap_remove((hop, from)) else 0)
   if peak <= small_row { return }
@@ -126,6 +182,11 @@ fn Links.trim(edit self, hop: Hop, from: NodeId) {
 }
 
 fn set_listed(edit lists: Map<NodeId, Set<Hop>>, hop: Hop, node: NodeId, has_links: Bool) {
+  claim every other: Hop, start: NodeId {
+    is_listed(lists, other, start)
+      == if (other, start) == (hop, node) { has_links } else { is_listed(old lists, other, start) }
+  }
+
   edit hops = lists.get_or_insert(node, Set())
   if has_links { hops.add(hop) } else { hops.swap_remove(hop) }
   if hops.is_empty() { lists.swap_remove(node) }
@@ -147,6 +208,7 @@ fn set_one_way(
       }
   }
 
+  claim every key: (Hop, NodeId) { key == (hop, from) or rows.has(key) == (old rows).has(key) }
   claim if every _, row in old rows { has_no_zeros(row) } {
     every _, row in rows { has_no_zeros(row) }
   }

@@ -1,6 +1,6 @@
 // Works out what a merge does to the links, before any of them is changed.
 
-import ./catalog { Catalog }
+import ./catalog { Catalog, NameError }
 import ./links { LinkId, Links }
 import ./patterns { Relation }
 import ./rows { Count, NodeId, add_product, too_many }
@@ -26,18 +26,46 @@ pub fn Merge.new(
   keep: Str,
   names: [Str],
   combine: Combine,
-) -> Merge {
+) -> Merge fails NameError {
+  claim succeeds
+    == (catalog.has_node(node_type, keep)
+      and every name in names { catalog.has_node(node_type, name) })
+  claim if succeeds {
+    result.kept == catalog.id_of(node_type, keep)
+      and result.combine == combine
+      and every node: NodeId {
+        result.others.has(node)
+          == (node != result.kept and any name in names { catalog.id_of(node_type, name) == node })
+      }
+  }
+
   kept = catalog.node_id(node_type, keep)
   var others = Set<NodeId>()
-  for name in names { others.add(catalog.node_id(node_type, name)) }
+  for at, name in names {
+    invariant every done in names[..at] { catalog.has_node(node_type, done) }
+    invariant every node: NodeId {
+      others.has(node) == any done in names[..at] { catalog.id_of(node_type, done) == node }
+    }
+
+    others.add(catalog.node_id(node_type, name))
+  }
+
   others.swap_remove(kept)
   Merge { kept, others, combine }
 }
 
 // The new count of each link that one of the others' links moves to.
 pub fn Merge.new_counts(self, links: Links) -> Map<LinkId, Count> {
+  claim every moved, _ in result {
+    any link: LinkId { links.count_of(link) > 0 and @moved(link) == moved }
+  }
+
   var counts = Map<LinkId, Count>()
   for link in links.touching(@others.keys()) {
+    invariant every moved, _ in counts {
+      any done: LinkId { links.count_of(done) > 0 and @moved(done) == moved }
+    }
+
     moved = @moved(link)
     edit count = counts.get_or_insert(moved, links.count_of(moved))
     count = match @combine {
