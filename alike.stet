@@ -17,6 +17,7 @@ import ./src/renumbering { Graph, same_counts }
 import ./src/rows { Count, NodeId }
 import ./src/scores { exact }
 import ./src/spread { Spread }
+import ./src/totals { same_total, total }
 
 pub type Node = catalog.Node
 pub type Link = catalog.Link
@@ -122,7 +123,15 @@ pub fn Network.merge_nodes(
   others: [Str],
   combine: Combine = :add,
 ) fails NameError | LinkOverflow {
+  spec gone = others.filter(name => name != keep)
+
   claim if fails { identical(self, old self) }
+  claim if succeeds { @has_removed_only(old self, node_type, gone) }
+
+  // Adding loses no link, and invents none.
+  claim if combine is :add {
+    every relation: Relation { @total_links(relation) == (old self).total_links(relation) }
+  }
 
   merge = Merge(@catalog, node_type, keep, others, combine)
   counts = merge.new_counts(@counter.links)
@@ -131,12 +140,29 @@ pub fn Network.merge_nodes(
   proof @catalog.numbering(node_type)
   proof @catalog.links_are_known(@counter.links)
   prove every node in merge.others { @catalog.has_id(node, node_type) }
+  proof merge.by_names(@catalog, node_type, keep, others)
   prove every link, _ in counts {
     @catalog.can_link(link) and not merge.others.has(link.from) and not merge.others.has(link.to)
   }
 
   @remove_nodes(merge.others.keys())
   @set_links(counts)
+
+  proof @catalog.remaining_names(old @catalog, merge.others.keys())
+  prove every link: LinkId {
+    @counter.links.count_of(link) == merge.count_after(old @counter.links, counts, link)
+  }
+
+  prove every relation: Size {
+    total(relation, link => @counter.links.count_of(link))
+      == total(relation, link => merge.count_after(old @counter.links, counts, link))
+  } by {
+    same_total(
+      relation,
+      link => @counter.links.count_of(link),
+      link => merge.count_after(old @counter.links, counts, link),
+    )
+  }
 }
 
 fn Network.set_links(edit self, counts: Map<LinkId, Count>) {
@@ -562,6 +588,11 @@ pub spec fn Network.can_link(self, relation: Relation, from: Str, to: Str) -> Bo
 pub spec fn Network.true_links(self, relation: Relation, from: Str, to: Str) -> Int {
   start = @catalog.id_of(relation.from, from)
   @counter.links.count(@catalog.hop_of(relation, false), start, @catalog.id_of(relation.to, to))
+}
+
+// The sum of the counts of all of a relation's links.
+pub spec fn Network.total_links(self, relation: Relation) -> Int {
+  total(@catalog.hop_of(relation, false).relation, link => @counter.links.count_of(link))
 }
 
 // This link has the count, and every name and every other link is as it was.
