@@ -125,8 +125,19 @@ pub fn Network.merge_nodes(
 ) fails NameError | LinkOverflow {
   spec gone = others.filter(name => name != keep)
 
+  claim if not merging.are_known(old @catalog, node_type, keep, others) {
+    fails NameError
+  } else {
+    succeeds or fails LinkOverflow
+  }
+
   claim if fails { identical(self, old self) }
   claim if succeeds { @has_removed_only(old self, node_type, gone) }
+  claim every relation: Relation, from: Text, to: Text {
+    if succeeds {
+      @has_moved_link(old self, node_type, keep, others, relation, from, to)
+    }
+  }
 
   // Adding loses no link, and invents none.
   claim if combine is :add {
@@ -149,20 +160,7 @@ pub fn Network.merge_nodes(
   @set_links(counts)
 
   proof @catalog.remaining_names(old @catalog, merge.others.keys())
-  prove every link: LinkId {
-    @counter.links.count_of(link) == merge.count_after(old @counter.links, counts, link)
-  }
-
-  prove every relation: Size {
-    total(relation, link => @counter.links.count_of(link))
-      == total(relation, link => merge.count_after(old @counter.links, counts, link))
-  } by {
-    same_total(
-      relation,
-      link => @counter.links.count_of(link),
-      link => merge.count_after(old @counter.links, counts, link),
-    )
-  }
+  proof @merged_links(old self, merge, counts, node_type, keep, others)
 }
 
 fn Network.set_links(edit self, counts: Map<LinkId, Count>) {
@@ -619,6 +617,27 @@ pub spec fn Network.has_removed_only(self, earlier: Network, node_type: Str, nam
       == (earlier.catalog.has_node(other_type, name)
         and not (other_type == node_type and names.has(name)))
   }
+}
+
+// The earlier network's link is still there, with the kept name in place of the others. Its count
+// is the same, or may be larger if it's now one of the kept node's.
+pub spec fn Network.has_moved_link(
+  self,
+  earlier: Network,
+  node_type: Str,
+  keep: Str,
+  others: [Str],
+  relation: Relation,
+  from: Str,
+  to: Str,
+) -> Bool {
+  if not earlier.can_link(relation, from, to) { return true }
+  from_kept = relation.from == node_type and (from == keep or others.has(from))
+  to_kept = relation.to == node_type and (to == keep or others.has(to))
+  start = if from_kept { keep } else { from }
+  end = if to_kept { keep } else { to }
+  growth = @true_links(relation, start, end) - earlier.true_links(relation, from, to)
+  if from_kept or to_kept { growth >= 0 } else { growth == 0 }
 }
 
 // The number of paths that follow the pattern along today's links, however large it is.

@@ -56,6 +56,7 @@ pub fn Merge.new_counts(self, links: Links) -> Map<LinkId, Count> {
     any link: LinkId { links.count_of(link) > 0 and @moved(link) == moved }
   }
 
+  claim @carries(links, result)
   claim if @combine is :add and all_fit(result) {
     every relation: Size {
       total(relation, link => @count_after(links, result, link))
@@ -68,6 +69,14 @@ pub fn Merge.new_counts(self, links: Links) -> Map<LinkId, Count> {
   proof none_moved(links)
   for at, link in moving {
     invariant if @combine is :add and all_fit(counts) { keeps_totals(links, counts, moving[..at]) }
+    invariant every done in moving[..at] {
+      counts.get(@moved(done)) is some(count) and count >= links.count_of(done)
+    }
+
+    invariant every moved, count in counts {
+      count >= links.count_of(moved) and (moved.from == @kept or moved.to == @kept)
+    }
+
     invariant every moved, _ in counts {
       any done: LinkId { links.count_of(done) > 0 and @moved(done) == moved }
     }
@@ -92,7 +101,7 @@ pub fn Merge.new_counts(self, links: Links) -> Map<LinkId, Count> {
   counts
 }
 
-fn Merge.moved(self, link: LinkId) -> LinkId {
+pub fn Merge.moved(self, link: LinkId) -> LinkId {
   LinkId { ..link, from: @target(link.from), to: @target(link.to) }
 }
 
@@ -137,4 +146,12 @@ pub spec fn all_fit(counts: Map<LinkId, Count>) -> Bool {
 pub spec fn Merge.count_after(self, links: Links, counts: Map<LinkId, Count>, link: LinkId) -> Int {
   if @others.has(link.from) or @others.has(link.to) { return 0 }
   counts.get(link) else links.count_of(link)
+}
+
+// No link's count shrinks as it moves, and only the kept node's links get new counts.
+pub spec fn Merge.carries(self, links: Links, counts: Map<LinkId, Count>) -> Bool {
+  every link: LinkId {
+    @count_after(links, counts, @moved(link)) >= links.count_of(link)
+      and if counts.has(link) { link.from == @kept or link.to == @kept }
+  }
 }

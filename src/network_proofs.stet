@@ -182,3 +182,47 @@ proof fn Network.next_in_rank(
 
   prove every i in 0..at { b[i].name != a[at].name }
 }
+
+// What a merge worked out by the nodes' numbers is true of the merged network, by their names.
+proof fn Network.merged_links(
+  self,
+  earlier: Network,
+  merge: Merge,
+  counts: Map<LinkId, Count>,
+  node_type: Str,
+  keep: Str,
+  others: [Str],
+) {
+  spec links = earlier.counter.links
+
+  require merge.is_of(earlier.catalog, node_type, keep, others), merge.carries(links, counts)
+  require @catalog.is_without(earlier.catalog, merge.others.keys())
+  require every link: LinkId {
+    @counter.links.count_of(link) == merge.count_after(links, counts, link)
+  }
+
+  claim every relation: Relation, from: Text, to: Text {
+    @has_moved_link(earlier, node_type, keep, others, relation, from, to)
+  } by {
+    spec link = earlier.catalog.link_id(relation, from, to)
+    prove earlier.true_links(relation, from, to) == links.count_of(link)
+    prove @counter.links.count_of(merge.moved(link)) >= links.count_of(link)
+    prove if merge.moved(link).from != merge.kept and merge.moved(link).to != merge.kept {
+      @counter.links.count_of(link) == links.count_of(link)
+    }
+  }
+
+  claim every relation: Size {
+    total(relation, link => @counter.links.count_of(link))
+      == total(relation, link => merge.count_after(links, counts, link))
+  } by {
+    same_total(
+      relation,
+      link => @counter.links.count_of(link),
+      link => merge.count_after(links, counts, link),
+    )
+  }
+
+  @catalog.remaining_names(earlier.catalog, merge.others.keys())
+  merge.by_names(earlier.catalog, node_type, keep, others)
+}
