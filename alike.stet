@@ -222,6 +222,9 @@ fn Network.remove_nodes(edit self, nodes: [NodeId]) {
 
 // The names of a type's nodes, in the order of their bytes.
 pub fn Network.nodes(self, node_type: Str) -> List<Text> {
+  claim every name: Text { result.has(name) == @catalog.has_node(node_type, name) }
+  claim result.is_sorted()
+
   var names = @catalog.names(node_type)
   names.sort()
   names

@@ -93,8 +93,15 @@ pub fn Catalog.node_id(self, node_type: Str, name: Str) -> NodeId fails NameErro
 
 // The names of a type's nodes, in no particular order.
 pub fn Catalog.names(self, node_type: Str) -> List<Text> {
+  claim every name: Text { result.has(name) == @has_node(node_type, name) }
+
   var names = List<Text>()
   for slot in @slots {
+    invariant every name: Text {
+      names.has(name)
+        == (@has_node(node_type, name) and not _rest.has(Slot { node: Node { node_type, name } }))
+    }
+
     if slot.vacancy is none and slot.node.node_type == node_type { names.push(slot.node.name) }
   }
 
