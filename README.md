@@ -76,6 +76,11 @@ is warm, even after a new paper.
 
 The times below are for the 60,000 papers of test/papers.stet. A pattern is named by its way out.
 
+`links`, `remove_node` and `merge_nodes` take time in line with those nodes' own links. A thousand
+merges and a thousand removals take about 25 ms in all, and the cache sees them as changes to those
+links. A new node takes a removed one's place, so memory goes by the most nodes that there have been
+at once, and not by how many have come and gone. `nodes` looks through the nodes of every type.
+
 Searches share the way back from their middle nodes. A hundred authors' peers take about 0.8 s by
 author-paper-term and 0.3 s by author-paper-venue, and 0.6 s and 0.2 s the second time. If there are
 many middle nodes, and they have few links or their ways back run together, each search follows
@@ -125,10 +130,17 @@ treats as hubs.
   one if any were.
 - **A fresh network.** Two networks with the same nodes, relations and links give the same from
   `count_paths` and `blended_likeness`, and the same names and scores from `blended_peers`, or both
-  fail. The order in which they were built doesn't matter.
+  fail. The order in which they were built doesn't matter, and nor do earlier removals and merges.
 - **Links.** `set_link` and `remove_link` change that link and no other, and `link_count` reads it.
-  They fail just when a name is unknown, and then change nothing. No other call changes a link, even
-  if it fails. Every link joins known nodes of its relation's types.
+  They fail just when a name is unknown, and then change nothing. Apart from removals and merges, no
+  other call changes a link, even if it fails. Every link joins known nodes of its relation's types.
+- **Nodes.** `nodes` lists all of a type's names and no others, in order. `remove_node` removes that
+  node and no other, and leaves the relations, and the links between the remaining nodes, as they
+  were. It fails just when the node is unknown, and then changes nothing.
+- **Merges.** `merge_nodes` removes just the listed nodes, other than the kept one. Each link is
+  still there, with the kept name in place of theirs, and with the same count, or at least that if
+  it's now one of the kept node's. A merge that adds counts leaves each relation's total as it was.
+  An unknown node is refused before any overflow, and a merge that fails changes nothing.
 - **The cache.** The cached rows never hold more counts than `cache_limit`. That doesn't bound each
   node's own count, the notes of changed links, or what a query uses while it runs.
 - **Patterns and blends.** Every pattern's node types connect. `Pattern.of` accepts exactly the
@@ -142,6 +154,9 @@ The network's claims are in alike.stet, and those that compare two calls are in 
 - Which examples are listed, their order, that there are as many as were asked for, and each one's
   own `paths`. These are compared with a model that lists every path, on random networks of 4 and of
   14 names for each type, whose links change.
+- What `links` lists, and that `nodes` repeats no name. Exactly which links the kept node has after
+  a merge, and their counts. That a merge of known nodes succeeds unless a sum is too large, and
+  which node or link a refused merge names. These are compared with the same model.
 - Which nodes an overflow names. That a changed network names the same ones as a fresh network, and
   lists the same evidence.
 - The default limit and detail, when `pattern(node_types)` is accepted, which `NameError`,
@@ -149,7 +164,8 @@ The network's claims are in alike.stet, and those that compare two calls are in 
 - Which rows a change drops from the cache, and speed. test/hubs.stet puts a limit on the time for
   networks with hubs in every position, and test/long_patterns.stet on searches by long patterns.
   test/repeats.stet checks that the cache speeds up a run of searches. The limit on the table of
-  hubs has an example test.
+  hubs has an example test. test/cleaning.stet limits the time for removals and merges, and
+  test/rolling_window.stet the memory while a million papers come and go.
 
 ## What's checked at run time
 The proofs are about calls that return, and don't rule out a panic. Indexes, sums and conversions
