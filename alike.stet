@@ -105,7 +105,6 @@ pub fn Network.remove_node(edit self, node_type: Str, name: Str) fails NameError
     }
   } by {
     spec link = @catalog.link_id(relation, from, to)
-    prove link == (old @catalog).link_id(relation, from, to)
     prove @counter.links.count_of(link) == (old @counter.links).count_of(link)
   }
 
@@ -170,9 +169,7 @@ fn Network.set_links(edit self, counts: Map<LinkId, Count>) {
     @counter.links.count_of(link) == (counts.get(link) else (old @counter.links).count_of(link))
   }
 
-  proof @catalog.links_are_known(@counter.links)
   for link, count in counts {
-    invariant @counter.cache_limit == old @counter.cache_limit
     invariant every other: LinkId {
       is_done = counts.has(other) and not _rest.has(other)
       @counter.links.count_of(other)
@@ -181,8 +178,6 @@ fn Network.set_links(edit self, counts: Map<LinkId, Count>) {
 
     @counter.set_link(link.hop(), link.from, link.to, count)
   }
-
-  proof @catalog.covering(@counter.links)
 }
 
 fn Network.remove_nodes(edit self, nodes: [NodeId]) {
@@ -201,7 +196,6 @@ fn Network.remove_nodes(edit self, nodes: [NodeId]) {
   proof @catalog.links_are_known(@counter.links)
   touching = @counter.links.touching(nodes)
   for link in touching {
-    invariant @counter.cache_limit == old @counter.cache_limit
     invariant every other: LinkId {
       is_done = touching.has(other) and not _rest.has(other)
       @counter.links.count_of(other)

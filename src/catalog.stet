@@ -275,9 +275,6 @@ pub proof fn Catalog.remaining_names(self, earlier: Catalog, gone: [NodeId]) {
     id = earlier.id_of(node_type, name)
     @has_node(node_type, name) == (earlier.has_node(node_type, name) and not gone.has(id))
       and if @has_node(node_type, name) { @id_of(node_type, name) == id }
-  } by {
-    @numbering(node_type)
-    earlier.numbering(node_type)
   }
 }
 
@@ -308,7 +305,6 @@ pub proof fn Catalog.covering(self, links: Links) {
     }
 
     prove links.count_of(link) == links.count(hop, from, to)
-    prove @can_link(link)
   }
 }
 

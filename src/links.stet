@@ -76,14 +76,7 @@ pub fn Links.touching(self, nodes: [NodeId]) -> Set<LinkId> {
   }
 
   var found = Set<LinkId>()
-  for at, node in nodes {
-    invariant every link: LinkId {
-      found.has(link)
-        == (@count_of(link) > 0 and (nodes[..at].has(link.from) or nodes[..at].has(link.to)))
-    }
-
-    @add_touching(edit found, node)
-  }
+  for node in nodes { @add_touching(edit found, node) }
 
   found
 }

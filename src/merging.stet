@@ -38,7 +38,6 @@ pub fn Merge.new(
   kept = catalog.node_id(node_type, keep)
   var others = Set<NodeId>()
   for at, name in names {
-    invariant every done in names[..at] { catalog.has_node(node_type, done) }
     invariant every node: NodeId {
       others.has(node) == any done in names[..at] { catalog.id_of(node_type, done) == node }
     }

@@ -10,9 +10,6 @@ pub proof fn Merge.by_names(self, catalog: Catalog, node_type: Str, keep: Str, n
       @others.has(catalog.id_of(other_type, name))
         == (other_type == node_type and name != keep and names.has(name))
     }
-  } by {
-    catalog.numbering(node_type)
-    catalog.numbering(other_type)
   }
 }
 
