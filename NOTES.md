@@ -1,5 +1,13 @@
 # Notes
 
+## Open question
+Should a blend leave a pattern out when just one of the two nodes has no paths by it? The ticket
+says to when that's the node that I ask about, and doesn't say what happens when it's the other. To
+count the pattern then would break rule 3, so it's left out whichever node has no paths. A peer
+without terms can therefore outrank one whose terms partly match mine. The other way to keep rule 3
+is to leave a pattern out only if neither node has paths, but missing data would then still drag
+such a pair down, against the ticket's words.
+
 ## Rules that must always hold
 1. A path count that I'm given is exact.
 2. I'm told of an overflow when a count that I need is too large, and only then.
@@ -15,6 +23,8 @@
 10. The limit never changes an answer.
 11. A merge that adds counts loses no link and invents none: each relation's total stays the same.
 12. A removal or a merge that fails changes nothing.
+13. A listed peer's score is the one that the pair gets by itself.
+14. Two nodes that each have paths by every pattern of a blend get the weighted mean of them all.
 
 ## Other rules
 - A pattern with an odd number of steps is refused. Every relation has a direction, and a pattern
@@ -33,11 +43,16 @@
 - A score needs all three of its counts to fit, even where the shared one is 0. A search for peers
   needs that of every candidate, by every pattern of the blend, so one candidate's overflow fails
   the whole search, even if it couldn't make the list. It needs the node's own count even if there
-  are no candidates.
+  are no candidates. This goes for a pattern that's left out of a pair's score too, whose counts
+  decide that and are still the pair's evidence.
 - A search may skip any work, so long as it gives the same list as one that scores every candidate,
   and fails just when that one does.
 - A pattern whose weight is 0 is left out of its blend, so it gives no peers, evidence or overflow.
   Any weight above 0 stays in, even one so much smaller than another that its peers score 0.
+- A pair's blended score leaves out each pattern by which either node has no paths of its own. It's
+  what a blend of just the remaining patterns would give, to the last bit, however large the other
+  weights are. If no pattern remains, it's 0.
+- A pattern that's left out of a pair's score is still refused if the network lacks its relations.
 - A pattern belongs to no network, and works in any that has its relations.
 - A type's nodes are listed by the bytes of their names. A type that was never used has none.
 - A node's links, outward and inward, are listed by the bytes of the relation's name, then the from
