@@ -15,7 +15,7 @@ import ./src/patterns
 import ./src/ranking { Search }
 import ./src/renumbering { Graph, same_counts }
 import ./src/rows { Count, NodeId }
-import ./src/scores { exact }
+import ./src/scores { exact, part_score }
 import ./src/spread { Spread }
 import ./src/totals { same_total, total }
 
@@ -339,7 +339,8 @@ pub fn Network.likeness(edit self, pattern: Pattern, name: Str, peer: Str) -> F6
   @overlap(pattern, name, peer).score()
 }
 
-// The weighted mean of two nodes' likeness by each of a blend's patterns.
+// The weighted mean of two nodes' likeness by those of a blend's patterns by which each has paths
+// of its own, or 0 if there are none. It's the same in both directions.
 pub fn Network.blended_likeness(edit self, blend: Blend, name: Str, peer: Str) -> F64
     fails NameError | Overflow {
   claim @has_same_graph(old self)
@@ -350,15 +351,16 @@ pub fn Network.blended_likeness(edit self, blend: Blend, name: Str, peer: Str) -
   }
 
   spec expected = @part_scores(blend, name, peer)
-  var found = List<F64>()
+  var found = List<F64?>()
   for at, part in blend.parts {
     invariant identical(found, expected[..at])
-    invariant every score in found { 0.0 <= score <= 1.0 }
+    invariant every score in found { blends.is_in_range(score) }
     invariant every done in blend.parts[..at] {
       @knows(done.pattern, name, peer) and @counts_fit(done.pattern, name, peer)
     }
 
-    found.push(@likeness(part.pattern, name, peer))
+    proof @count_laws(part.pattern, name, peer)
+    found.push(part_score(@overlap(part.pattern, name, peer)))
   }
 
   blends.mean(blend, found)
@@ -673,8 +675,11 @@ pub spec fn Network.true_score(self, blend: Blend, name: Str, peer: Str) -> F64 
   blends.weighted_mean(blend, @part_scores(blend, name, peer))
 }
 
-pub spec fn Network.part_scores(self, blend: Blend, name: Str, peer: Str) -> [F64] {
-  blend.parts.map(part => @true_overlap(part.pattern, name, peer).score())
+pub spec fn Network.part_scores(self, blend: Blend, name: Str, peer: Str) -> [F64?] {
+  blend.parts.map(part => {
+    overlap = @true_overlap(part.pattern, name, peer)
+    if overlap.own > 0 and overlap.peer_own > 0 { some(overlap.score()) } else { none }
+  })
 }
 
 // Another node of the blend's type, which shares a path with the named one.

@@ -2,14 +2,24 @@
 
 import ./patterns { Pattern }
 
-// The weight is scaled so that a blend's largest is 1, which keeps sums of weights from
-// overflowing.
+// The weight is scaled so that a blend's largest is 1.
 pub data Part { pattern: Pattern, weight: F64 }
 
-pub type Blend { pub readonly parts: List<Part> } where parts.size > 0
+// `weights` has each part's weight as it was given. Scaling can round small weights to 0, and their
+// ratios are needed when a score leaves the large ones out.
+pub type Blend { pub readonly parts: List<Part>, weights: List<F64> } where parts.size > 0
+  claim @weights.size == @parts.size
+  claim every weight in @weights { weight.is_finite() and weight > 0.0 }
   claim every part in @parts { part.pattern.node_type() == @parts[0].pattern.node_type() }
   claim every part in @parts { 0.0 <= part.weight <= 1.0 }
   claim any part in @parts { part.weight == 1.0 }
+
+// Only the ratios of the weights matter.
+pub Blend is Equal {
+  fn equals(self, other: Blend) -> Bool { @parts == other.parts and @ratios() == other.ratios() }
+}
+
+fn Blend.ratios(self) -> List<F64> { @weights.flat_map(a => @weights.map(b => a / max(a, b))) }
 
 pub type BlendError =
   | no_weight
@@ -36,6 +46,8 @@ pub fn Blend.of(weighted: [(Pattern, F64)]) -> Blend fails BlendError {
     any heaviest in weighted { identical(result.parts, scaled(weighted, heaviest.1)) }
   }
 
+  claim if succeeds { identical(result.weights, positive_weights(weighted)) }
+
   var largest = 0.0
   for at, (pattern, weight) in weighted {
     invariant every i in 0..at { weighted[i].0.node_type() == weighted[0].0.node_type() }
@@ -51,9 +63,10 @@ pub fn Blend.of(weighted: [(Pattern, F64)]) -> Blend fails BlendError {
     largest = max(largest, weight)
   }
 
-  var parts = List<Part>()
+  var parts = List<Part>(), weights = List<F64>()
   for at, (pattern, weight) in weighted {
     invariant identical(parts, scaled(weighted[..at], largest))
+    invariant identical(weights, positive_weights(weighted[..at]))
     invariant every part in parts { 0.0 <= part.weight <= 1.0 }
     invariant every i in 0..at {
       if weighted[i].1 == largest and largest > 0.0 {
@@ -61,42 +74,62 @@ pub fn Blend.of(weighted: [(Pattern, F64)]) -> Blend fails BlendError {
       }
     }
 
-    if weight > 0.0 { parts.push(Part { pattern, weight: weight / largest }) }
+    if weight > 0.0 {
+      parts.push(Part { pattern, weight: weight / largest })
+      weights.push(weight)
+    }
   }
 
   if parts.is_empty() { fail :no_weight }
-  Blend { parts }
+  Blend { parts, weights }
 }
 
 pub fn single(pattern: Pattern) -> Blend {
   claim result.parts.size == 1 and result.parts[0].pattern == pattern
   claim every score: F64 {
-    if 0.0 <= score <= 1.0 { weighted_mean(result, [score]) == score }
+    if 0.0 <= score <= 1.0 { weighted_mean(result, [some(score)]) == score }
   }
 
-  Blend { parts: [Part { pattern, weight: 1.0 }] }
+  claim weighted_mean(result, [none]) == 0.0
+
+  Blend { parts: [Part { pattern, weight: 1.0 }], weights: [1.0] }
 }
 
 // The type of the nodes that this blend compares.
 pub fn Blend.node_type(self) -> Str { @parts[0].pattern.node_type() }
 
-// The weighted mean of one score for each part.
-pub fn mean(blend: Blend, scores: [F64]) -> F64 {
+// The weighted mean of the parts that have a score, or 0 if none has.
+pub fn mean(blend: Blend, scores: [F64?]) -> F64 {
   require scores.size == blend.parts.size
   claim identical(result, weighted_mean(blend, scores))
-  claim if every score in scores { 0.0 <= score <= 1.0 } { 0.0 <= result <= 1.0 }
+  claim if every score in scores { is_in_range(score) } { 0.0 <= result <= 1.0 }
+
+  // Dividing by the largest weight that remains keeps the sums from overflowing.
+  var unit = 0.0
+  for at, weight in blend.weights {
+    invariant identical(unit, largest_weight(blend.weights, scores, at))
+
+    if scores[at] is not none { unit = max(unit, weight) }
+  }
+
+  if unit == 0.0 { return 0.0 }
 
   // Both sums round in the same way, so scores that are all 1 give exactly 1, and none give more.
   var total = 0.0, total_weight = 0.0
-  for at, part in blend.parts {
-    invariant identical(total, weighted_sum(blend.parts, scores, at))
-    invariant identical(total_weight, weight_sum(blend.parts, at))
+  for at, weight in blend.weights {
+    invariant identical(total, weighted_sum(blend.weights, scores, unit, at))
+    invariant identical(total_weight, weight_sum(blend.weights, scores, unit, at))
     invariant 0.0 <= total_weight <= 2.0 * F64(at)
-    invariant every i in 0..at { blend.parts[i].weight <= total_weight }
-    invariant if every score in scores { 0.0 <= score <= 1.0 } { 0.0 <= total <= total_weight }
+    invariant every i in 0..at {
+      if scores[i] is not none and blend.weights[i] == unit { total_weight >= 1.0 }
+    }
 
-    total += part.weight * scores[at]
-    total_weight += part.weight
+    invariant if every score in scores { is_in_range(score) } { 0.0 <= total <= total_weight }
+
+    score = scores[at] else continue
+    share = weight / unit
+    total += share * score
+    total_weight += share
   }
 
   total / total_weight
@@ -114,16 +147,37 @@ pub spec fn scaled(weighted: [(Pattern, F64)], unit: F64) -> [Part] {
   weighted.filter(pair => pair.1 > 0.0).map(pair => Part { pattern: pair.0, weight: pair.1 / unit })
 }
 
-pub spec fn weighted_mean(blend: Blend, scores: [F64]) -> F64 {
-  weighted_sum(blend.parts, scores, blend.parts.size) / weight_sum(blend.parts, blend.parts.size)
+pub spec fn positive_weights(weighted: [(Pattern, F64)]) -> [F64] {
+  weighted.filter(pair => pair.1 > 0.0).map(pair => pair.1)
 }
 
-spec fn weighted_sum(parts: [Part], scores: [F64], count: Int) -> F64 {
-  if not 0 < count <= min(parts.size, scores.size) { return 0.0 }
-  weighted_sum(parts, scores, count - 1) + parts[count - 1].weight * scores[count - 1]
+// A part's score is from 0 to 1, if it has one.
+pub spec fn is_in_range(score: F64?) -> Bool {
+  if score is some(value) { 0.0 <= value <= 1.0 } else { true }
 }
 
-spec fn weight_sum(parts: [Part], count: Int) -> F64 {
-  if not 0 < count <= parts.size { return 0.0 }
-  weight_sum(parts, count - 1) + parts[count - 1].weight
+// Nothing here reads the weight of a part that has no score.
+pub spec fn weighted_mean(blend: Blend, scores: [F64?]) -> F64 {
+  count = blend.parts.size
+  unit = largest_weight(blend.weights, scores, count)
+  if unit == 0.0 { return 0.0 }
+  weighted_sum(blend.weights, scores, unit, count) / weight_sum(blend.weights, scores, unit, count)
+}
+
+spec fn largest_weight(weights: [F64], scores: [F64?], count: Int) -> F64 {
+  if not 0 < count <= min(weights.size, scores.size) { return 0.0 }
+  before = largest_weight(weights, scores, count - 1)
+  if scores[count - 1] is none { before } else { max(before, weights[count - 1]) }
+}
+
+spec fn weighted_sum(weights: [F64], scores: [F64?], unit: F64, count: Int) -> F64 {
+  if not 0 < count <= min(weights.size, scores.size) { return 0.0 }
+  before = weighted_sum(weights, scores, unit, count - 1)
+  if scores[count - 1] is some(score) { before + weights[count - 1] / unit * score } else { before }
+}
+
+spec fn weight_sum(weights: [F64], scores: [F64?], unit: F64, count: Int) -> F64 {
+  if not 0 < count <= min(weights.size, scores.size) { return 0.0 }
+  before = weight_sum(weights, scores, unit, count - 1)
+  if scores[count - 1] is none { before } else { before + weights[count - 1] / unit }
 }

@@ -1,13 +1,13 @@
 // Finds the nodes that are most like a given one.
 
-import ./blends { Blend, weighted_mean }
+import ./blends { Blend, is_in_range, weighted_mean }
 import ./catalog { Catalog, NameError }
 import ./counter { Counter }
 import ./links { Hop, Links }
 import ./paths { at_most_own, pattern_paths }
 import ./patterns { Pattern }
 import ./rows { NodeId, Row, count_at, too_many }
-import ./scores { Overflow, Overlap, counts_fit, exact, true_overlap }
+import ./scores { Overflow, Overlap, counts_fit, exact, part_score, true_overlap }
 import ./selection { keep_first }
 import ./sums { capped }
 
@@ -41,7 +41,7 @@ pub fn best_peers(
     search.candidate_type(peer)
   }
 
-  var by_part = List<List<F64>>()
+  var by_part = List<List<F64?>>()
   for at, reach in reaches {
     invariant counter.has_same_setup(old counter) and by_part.size == at
     invariant every part in 0..at {
@@ -139,14 +139,14 @@ fn add_reached(edit nodes: Set<NodeId>, row: Row) {
   for node, _ in row { nodes.add(node) }
 }
 
-// Returns each peer's PathSim by one pattern.
+// Returns each peer's PathSim by one pattern, or none where the blend leaves the pattern out.
 fn score_peers(
   catalog: Catalog,
   edit counter: Counter,
   reach: Reach,
   node: NodeId,
   peers: [NodeId],
-) -> List<F64> fails Overflow {
+) -> List<F64?> fails Overflow {
   spec links = old counter.links
 
   proved require is_reach(reach, counter.links, node)
@@ -156,7 +156,7 @@ fn score_peers(
 
   name = catalog.name(node)
   round_trips = counter.all_round_trips(reach.outward, peers)
-  var scores = List<F64>(), overflowed = List<Str>()
+  var scores = List<F64?>(), overflowed = List<Str>()
   for at, peer in peers {
     // Shared paths are at most the mean of each node's own, so only a peer's own can overflow here.
     invariant overflowed.is_empty()
@@ -173,7 +173,7 @@ fn score_peers(
     }
 
     shared = exact(count_at(reach.shared, peer), reach.pattern, name, catalog.name(peer))
-    scores.push(Overlap { shared, own: reach.own, peer_own: Int(peer_own) }.score())
+    scores.push(part_score(Overlap { shared, own: reach.own, peer_own: Int(peer_own) }))
   }
 
   // The peers' order depends on the network's history, and the failure mustn't.
@@ -185,9 +185,9 @@ fn score_peers(
 }
 
 // `by_part` has a list for each of the blend's parts, with a score for each peer.
-fn blend_scores(blend: Blend, peers: [NodeId], by_part: [List<F64>]) -> List<Scored> {
+fn blend_scores(blend: Blend, peers: [NodeId], by_part: [List<F64?>]) -> List<Scored> {
   proved require every scores in by_part {
-    scores.size == peers.size and every score in scores { 0.0 <= score <= 1.0 }
+    scores.size == peers.size and every score in scores { is_in_range(score) }
   }
 
   claim result.size == peers.size
@@ -197,7 +197,7 @@ fn blend_scores(blend: Blend, peers: [NodeId], by_part: [List<F64>]) -> List<Sco
       and identical(each.score, weighted_mean(blend, by_part.map(scores => scores[at])))
   }
 
-  var scored = List<Scored>(), part_scores = List.filled(by_part.size, 0.0)
+  var scored = List<Scored>(), part_scores = List<F64?>.filled(by_part.size, none)
   for at, peer in peers {
     for part, scores in by_part { part_scores[part] = scores[at] }
     scored.push(Scored { node: peer, score: blends.mean(blend, part_scores) })
@@ -217,7 +217,7 @@ spec fn is_reach(reach: Reach, links: Links, node: NodeId) -> Bool {
 }
 
 spec fn are_scores(
-  scores: [F64],
+  scores: [F64?],
   links: Links,
   outward: [Hop],
   node: NodeId,
@@ -225,8 +225,8 @@ spec fn are_scores(
 ) -> Bool {
   scores.size == peers.size and every at, peer in peers {
     counts_fit(links, outward, node, peer)
-      and 0.0 <= scores[at] <= 1.0
-      and identical(scores[at], true_overlap(links, outward, node, peer).score())
+      and is_in_range(scores[at])
+      and identical(scores[at], part_score(true_overlap(links, outward, node, peer)))
   }
 }
 
@@ -257,9 +257,9 @@ pub spec fn Search.can_score_all(self) -> Bool {
   }
 }
 
-pub spec fn Search.part_scores(self, peer: NodeId) -> [F64] {
+pub spec fn Search.part_scores(self, peer: NodeId) -> [F64?] {
   @blend.parts.map(
-    part => true_overlap(@links, @catalog.hops_of(part.pattern), @node, peer).score()
+    part => part_score(true_overlap(@links, @catalog.hops_of(part.pattern), @node, peer))
   )
 }
 

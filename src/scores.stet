@@ -46,6 +46,12 @@ pub fn Overlap.score(self) -> F64 {
   F64(@shared) / (F64(Int(total / 2)) + if total % 2 == 1 { 0.5 } else { 0.0 })
 }
 
+// What a pattern gives to a pair's blended score. It's left out if either node has no paths of its
+// own, since going by just one of them would make the score depend on the direction.
+pub fn part_score(overlap: Overlap) -> F64? {
+  if overlap.own == 0 or overlap.peer_own == 0 { none } else { overlap.score() }
+}
+
 // All three of the counts that PathSim compares fit in an Int.
 pub spec fn counts_fit(links: Links, outward: [Hop], node: NodeId, peer: NodeId) -> Bool {
   pattern_paths(links, outward, node, peer) <= Int.max_value()

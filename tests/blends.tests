@@ -18,6 +18,15 @@ test "only the ratio of the weights matters, however large or small they are" {
   expect ann_and_cy(weight, weight) == ann_and_cy(1.0, 1.0)
 }
 
+test "blends are equal just when their weights have the same ratios" {
+  blend = Blend.of([(by_paper(), 1.0), (by_venue(), 4.0)])
+  expect blend.parts.map(part => part.weight) == [0.25, 1.0]
+  expect blend == Blend.of([(by_paper(), 3.0), (by_venue(), 12.0)])
+  expect blend != Blend.of([(by_paper(), 1.0), (by_venue(), 3.0)])
+  expect Blend.of([(by_paper(), 1e-300), (by_venue(), 2e-300), (by_output(), 1e300)])
+    != Blend.of([(by_paper(), 2e-300), (by_venue(), 1e-300), (by_output(), 1e300)])
+}
+
 test "any weights give a score from 0 to 1, the same both ways, and 1 for a node and itself" (
   weights: (F64, F64, F64),
 ) {

@@ -143,6 +143,20 @@ pub fn blend_of(weighted: Weighted) -> Blend {
   Blend.of(weighted.map(((outward, weight)) => (Pattern.round_trip(outward), weight)))
 }
 
+// The weighted mean by the patterns by which both nodes have paths, or none if a count is too large
+// for an Int.
+pub fn Model.blended_score(self, weighted: Weighted, name: Str, peer: Str) -> F64? {
+  var total = 0.0, total_weight = 0.0
+  for (outward, weight) in weighted {
+    overlap = try @overlap(outward, name, peer)
+    if overlap.own == 0 or overlap.peer_own == 0 { continue }
+    total += weight * pathsim(overlap)
+    total_weight += weight
+  }
+
+  if total_weight == 0.0 { 0.0 } else { total / total_weight }
+}
+
 // The blended score of each other node that shares a path with this one, or none if a count that's
 // needed is too large for an Int.
 pub fn Model.peer_scores(self, weighted: Weighted, name: Str) -> Map<Text, F64>? {
@@ -151,13 +165,8 @@ pub fn Model.peer_scores(self, weighted: Weighted, name: Str) -> Map<Text, F64>?
     shares = weighted.any(((outward, _)) => @count_paths(outward, name, peer) != 0)
     if not shares { continue }
 
-    var total = 0.0, total_weight = 0.0
-    for (outward, weight) in weighted {
-      total += weight * pathsim(try @overlap(outward, name, peer))
-      total_weight += weight
-    }
-
-    if peer != name { scores[peer] = total / total_weight }
+    score = try @blended_score(weighted, name, peer)
+    if peer != name { scores[peer] = score }
   }
 
   scores

@@ -1,0 +1,108 @@
+// A blend leaves out of a pair's score each pattern by which either node has no paths.
+
+import alike { Blend, Network, Overlap, Pattern, Relation }
+import ./samples { appears_in, by_paper, by_venue, writes }
+
+const has_term = Relation { name: "has", from: "paper", to: "term" }
+const authors: List<Text> = ["Ann", "Bo", "Cy", "Di", "Ed", "Flo", "Gus"]
+
+fn by_term() -> Pattern { Pattern.round_trip([writes.forward(), has_term.forward()]) }
+
+// Only Di's and Ed's papers have terms. Gus's has no venue either, and Flo has no papers.
+fn patchy_library() -> Network {
+  var network = Network()
+  for author in authors { network.add_node("author", author) }
+  for (relation, from, to) in [
+    (writes, "Ann", "p1"),
+    (writes, "Ann", "p2"),
+    (writes, "Bo", "p3"),
+    (writes, "Bo", "p4"),
+    (writes, "Cy", "p2"),
+    (writes, "Di", "p5"),
+    (writes, "Ed", "p6"),
+    (writes, "Gus", "p7"),
+    (appears_in, "p1", "VLDB"),
+    (appears_in, "p2", "KDD"),
+    (appears_in, "p3", "VLDB"),
+    (appears_in, "p4", "KDD"),
+    (appears_in, "p5", "WWW"),
+    (appears_in, "p6", "WWW"),
+    (has_term, "p5", "graphs"),
+    (has_term, "p6", "search"),
+  ] {
+    _ = network.add_relation(relation.name, relation.from, relation.to)
+    network.add_node(relation.to, to)
+    network.set_link(relation, from, to)
+  }
+
+  network
+}
+
+fn blend(paper: F64 = 1.0, venue: F64 = 3.0, term: F64 = 4.0) -> Blend {
+  Blend.of([(by_paper(), paper), (by_venue(), venue), (by_term(), term)])
+}
+
+// Lists an author's peers, as in "Bo 0.750000, Cy 0.666667".
+fn ranking(edit network: Network, by: Blend, name: Str) -> Text {
+  network.blended_peers(by, name).map(peer => "{peer.name} {peer.score.to_fixed(6)}").join(", ")
+}
+
+test "authors without terms are scored by their papers and venues" {
+  var network = patchy_library()
+  expect network.blended_likeness(blend(), "Ann", "Bo") == 0.75
+  expect network.blended_likeness(blend(), "Ann", "Cy").to_fixed(6) == "0.666667"
+  expect network.blended_likeness(blend(), "Ann", "Ann") == 1.0
+  expect network.likeness(by_term(), "Ann", each("Bo", "Ann")) == 0.0
+}
+
+test "a peer has evidence for a pattern that's left out of its score" {
+  var network = patchy_library()
+  expect ranking(edit network, blend(), "Ann") == "Bo 0.750000, Cy 0.666667"
+
+  evidence = network.blended_peers(blend(), "Ann")[0].evidence
+  expect evidence.map(piece => (piece.pattern, piece.overlap)) == [
+    (by_paper(), Overlap { shared: 0, own: 2, peer_own: 2 }),
+    (by_venue(), Overlap { shared: 2, own: 2, peer_own: 2 }),
+    (by_term(), Overlap { shared: 0, own: 0, peer_own: 0 }),
+  ]
+  expect evidence[2].connectors.is_empty()
+}
+
+test "a pattern counts as 0 if both have paths by it, and share none" {
+  var network = patchy_library()
+  expect ranking(edit network, blend(), "Di") == "Ed 0.375000"
+}
+
+test "a node scores 1 with itself if any pattern remains, and else 0" {
+  var network = patchy_library()
+  expect network.blended_likeness(blend(), "Gus", "Gus") == 1.0
+  expect network.blended_likeness(blend(), "Flo", "Flo") == 0.0
+  expect network.blended_likeness(blend(paper: 0.0), "Gus", "Gus") == 0.0
+  expect network.blended_peers(blend(paper: each(1.0, 0.0)), each("Gus", "Flo")).is_empty()
+}
+
+test "a pattern counts once the authors have terms, and is left out again when those go" {
+  var network = patchy_library()
+  before = network.blended_peers(blend(), "Ann")
+  network.add_node("term", "mining")
+  for paper in ["p2", "p3"] { network.set_link(has_term, paper, "mining") }
+  expect ranking(edit network, blend(), "Ann") == "Bo 0.875000, Cy 0.833333"
+
+  network.remove_node("term", "mining")
+  expect network.blended_peers(blend(), "Ann") == before
+}
+
+test "only the ratios of the remaining weights matter" {
+  var network = patchy_library()
+  expect ranking(edit network, blend(1.0, 3.0, 1e100), "Ann") == "Bo 0.750000, Cy 0.666667"
+  expect ranking(edit network, blend(3.0, 1.0, 4.0), "Ann") == "Cy 0.666667, Bo 0.250000"
+}
+
+test "a weight that's left out changes no bit of a score, however large it is" {
+  var network = patchy_library()
+  unit = each(1.0, 0.1, 1e-300, F64.from_bits(1), 5e307)
+  with_terms = blend(unit, 3.0 * unit, each(7.0, 1e100, F64.max_value()))
+  without_terms = blend(unit, 3.0 * unit, 0.0)
+  expect network.blended_peers(with_terms, "Ann").map(peer => peer.score)
+    == ["Bo", "Cy"].map(peer => network.blended_likeness(without_terms, "Ann", peer))
+}
