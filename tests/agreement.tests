@@ -56,6 +56,36 @@ test "likeness is PathSim, and is the same in both directions" (
   }
 }
 
+test "a blend scores a pair by the patterns by which both have paths, in either direction" (
+  seed: u64,
+  names: Names,
+  counts: Counts,
+) {
+  var rng = random.new(seed), model = random_model(edit rng, names, counts)
+  var network = model.network(edit rng)
+  weighted = random_weighted(edit rng)
+  blend = blend_of(weighted)
+  for _ in 0..8 {
+    change_link(edit model, edit network, edit rng, counts)
+    (a, b) = (pick(edit rng, model.names), pick(edit rng, model.names))
+    expected = model.blended_score(weighted, a, b) else {
+      expect network.blended_likeness(blend, a, b) fails Overflow { .. }
+      continue
+    }
+
+    score = network.blended_likeness(blend, a, b)
+    expect is_close(score, expected) and network.blended_likeness(blend, b, a) == score
+
+    remaining = weighted.filter(((outward, _)) => {
+      [a, b].all(name => model.count_paths(outward, name, name) != 0)
+    })
+
+    if not remaining.is_empty() {
+      expect network.blended_likeness(blend_of(remaining), a, b) == score
+    }
+  }
+}
+
 test "peers are the nodes that share a path, best first" (seed: u64, names: Names, counts: Counts) {
   var rng = random.new(seed), model = random_model(edit rng, names, counts)
   var network = model.network(edit rng)

@@ -1,7 +1,7 @@
 // A blend leaves out of a pair's score each pattern by which either node has no paths.
 
-import alike { Blend, Network, Overlap, Pattern, Relation }
-import ./samples { appears_in, by_paper, by_venue, writes }
+import alike { Blend, Network, Overflow, Overlap, Pattern, Relation }
+import ./samples { appears_in, by_paper, by_venue, library, writes }
 
 const has_term = Relation { name: "has", from: "paper", to: "term" }
 const authors: List<Text> = ["Ann", "Bo", "Cy", "Di", "Ed", "Flo", "Gus"]
@@ -105,4 +105,32 @@ test "a weight that's left out changes no bit of a score, however large it is" {
   without_terms = blend(unit, 3.0 * unit, 0.0)
   expect network.blended_peers(with_terms, "Ann").map(peer => peer.score)
     == ["Bo", "Cy"].map(peer => network.blended_likeness(without_terms, "Ann", peer))
+}
+
+test "a pattern is left out in both directions if just one of the nodes has paths by it" {
+  var network = patchy_library()
+  network.set_link(has_term, "p3", "graphs")
+  expect network.blended_likeness(blend(), "Ann", "Bo") == 0.75
+  expect network.blended_likeness(blend(), "Bo", "Ann") == 0.75
+  expect ranking(edit network, blend(), "Ann") == "Bo 0.750000, Cy 0.666667"
+  expect ranking(edit network, blend(), "Bo") == "Ann 0.750000, Cy 0.500000, Di 0.500000"
+
+  // Now terms count between Bo and Ann, but still not between Bo and Cy.
+  network.set_link(has_term, "p1", "search")
+  expect ranking(edit network, blend(), "Bo") == "Cy 0.500000, Di 0.500000, Ann 0.375000"
+}
+
+test "a pattern whose relation is missing is refused, even for a node without links" {
+  var network = library()
+  name = each("Ann", "Di")
+  expect network.blended_likeness(blend(), name, "Bo") fails :unknown_relation(_)
+  expect network.blended_peers(blend(), name) fails :unknown_relation(_)
+}
+
+test "a pattern that's left out still needs its counts to fit" {
+  var network = patchy_library()
+  network.set_link(has_term, "p3", "graphs", 1 << 40)
+  (name, peer) = each(("Ann", "Bo"), ("Bo", "Ann"))
+  expect network.blended_likeness(blend(), name, peer) fails Overflow { from: "Bo", to: "Bo", .. }
+  expect network.blended_peers(blend(), name) fails Overflow { from: "Bo", to: "Bo", .. }
 }
