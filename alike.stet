@@ -10,7 +10,7 @@ import ./src/counter { Counter }
 import ./src/evidence { Pair }
 import ./src/links { Hop, LinkId, is_set }
 import ./src/merging { Merge }
-import ./src/paths { at_most_own, pattern_paths, same_both_ways }
+import ./src/paths { at_most_own, own_if_shared, pattern_paths, same_both_ways }
 import ./src/patterns
 import ./src/ranking { Search }
 import ./src/renumbering { Graph, same_counts }

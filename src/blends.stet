@@ -90,7 +90,11 @@ pub fn single(pattern: Pattern) -> Blend {
     if 0.0 <= score <= 1.0 { weighted_mean(result, [some(score)]) == score }
   }
 
-  claim weighted_mean(result, [none]) == 0.0
+  prove every score: F64 {
+    largest_weight([1.0], [some(score)], 1) == 1.0
+      and weight_sum([1.0], [some(score)], 1.0, 1) == 1.0
+      and identical(weighted_sum([1.0], [some(score)], 1.0, 1), 0.0 + 1.0 * score)
+  }
 
   Blend { parts: [Part { pattern, weight: 1.0 }], weights: [1.0] }
 }
@@ -108,6 +112,11 @@ pub fn mean(blend: Blend, scores: [F64?]) -> F64 {
   var unit = 0.0
   for at, weight in blend.weights {
     invariant identical(unit, largest_weight(blend.weights, scores, at))
+    invariant every i in 0..at {
+      if scores[i] is not none { blend.weights[i] <= unit }
+    }
+
+    invariant unit == 0.0 or any i in 0..at { scores[i] is not none and blend.weights[i] == unit }
 
     if scores[at] is not none { unit = max(unit, weight) }
   }
@@ -128,6 +137,7 @@ pub fn mean(blend: Blend, scores: [F64?]) -> F64 {
 
     score = scores[at] else continue
     share = weight / unit
+    prove 0.0 <= share <= 1.0
     total += share * score
     total_weight += share
   }

@@ -3,14 +3,19 @@
 part of alike
 
 // There are as many paths in each direction, and they can't outnumber the mean of each node's own.
+// Nodes that share a path each have one of their own.
 pub proof fn Network.count_laws(self, pattern: Pattern, a: Str, b: Str) {
   claim @true_count(pattern, a, b) == @true_count(pattern, b, a)
   claim 2 * @true_count(pattern, a, b) <= @true_count(pattern, a, a) + @true_count(pattern, b, b)
+  claim if @true_count(pattern, a, b) > 0 {
+    @true_count(pattern, a, a) > 0 and @true_count(pattern, b, b) > 0
+  }
 
   spec a_id = @catalog.id_of(pattern.node_type(), a)
   spec b_id = @catalog.id_of(pattern.node_type(), b)
   same_both_ways(@counter.links, @catalog.hops_of(pattern), a_id, b_id)
   at_most_own(@counter.links, @catalog.hops_of(pattern), a_id, b_id)
+  own_if_shared(@counter.links, @catalog.hops_of(pattern), a_id, b_id)
 }
 
 proof fn Network.single_score(self, pattern: Pattern, name: Str, peer: Str) {
@@ -19,6 +24,8 @@ proof fn Network.single_score(self, pattern: Pattern, name: Str, peer: Str) {
   claim @true_score(blends.single(pattern), name, peer) == score
 
   @count_laws(pattern, name, peer)
+  spec found = @part_scores(blends.single(pattern), name, peer)
+  if found[0] is none { prove score == 0.0 } else { prove identical(found, [some(score)]) }
 }
 
 // A blend can score two nodes in both directions or in neither, and their scores are the same.

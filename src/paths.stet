@@ -159,6 +159,22 @@ pub proof fn same_both_ways(links: Links, outward: [Hop], a: NodeId, b: NodeId) 
   meeting(links, outward, a, b)
 }
 
+// A node that shares a path has one of its own, which goes to the middle and comes straight back.
+pub proof fn own_if_shared(links: Links, outward: [Hop], a: NodeId, b: NodeId) {
+  claim if pattern_paths(links, outward, a, b) > 0 {
+    pattern_paths(links, outward, a, a) > 0 and pattern_paths(links, outward, b, b) > 0
+  }
+
+  meeting(links, outward, a, b)
+  meeting(links, outward, a, a)
+  meeting(links, outward, b, b)
+  positive_squares(
+    all_nodes(),
+    node => paths(links, outward, a, node),
+    node => paths(links, outward, b, node),
+  )
+}
+
 // This is why PathSim is at most 1. At each middle node, 2xy is at most x² + y².
 pub proof fn at_most_own(links: Links, outward: [Hop], a: NodeId, b: NodeId) {
   claim 2 * pattern_paths(links, outward, a, b)
@@ -178,4 +194,14 @@ proof fn at_most_squares(nodes: [NodeId], x: fn(NodeId) -> Int, y: fn(NodeId) ->
 
   if nodes.size == 0 { return }
   at_most_squares(nodes[..nodes.size - 1], x, y)
+}
+
+proof fn positive_squares(nodes: [NodeId], x: fn(NodeId) -> Int, y: fn(NodeId) -> Int) {
+  claim nodes.sum(node => x(node) * x(node)) >= 0 and nodes.sum(node => y(node) * y(node)) >= 0
+  claim if nodes.sum(node => x(node) * y(node)) > 0 {
+    nodes.sum(node => x(node) * x(node)) > 0 and nodes.sum(node => y(node) * y(node)) > 0
+  }
+
+  if nodes.size == 0 { return }
+  positive_squares(nodes[..nodes.size - 1], x, y)
 }
