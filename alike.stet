@@ -350,6 +350,12 @@ pub fn Network.blended_likeness(edit self, blend: Blend, name: Str, peer: Str) -
     identical(result, @true_score(blend, name, peer)) and 0.0 <= result <= 1.0
   }
 
+  // Missing data never drags a match down: if all that's known of both nodes agrees, they score 1.
+  claim if succeeds and every part in blend.parts { not @differ(part.pattern, name, peer) } {
+    shares = any part in blend.parts { @true_count(part.pattern, name, peer) > 0 }
+    result == if shares { 1.0 } else { 0.0 }
+  }
+
   spec expected = @part_scores(blend, name, peer)
   var found = List<F64?>()
   for at, part in blend.parts {
@@ -361,6 +367,14 @@ pub fn Network.blended_likeness(edit self, blend: Blend, name: Str, peer: Str) -
 
     proof @count_laws(part.pattern, name, peer)
     found.push(part_score(@overlap(part.pattern, name, peer)))
+  }
+
+  prove every at, part in blend.parts {
+    if not @differ(part.pattern, name, peer) {
+      if @true_count(part.pattern, name, peer) > 0 { found[at] == 1.0 } else { found[at] is none }
+    }
+  } by {
+    @count_laws(part.pattern, name, peer)
   }
 
   blends.mean(blend, found)
@@ -680,6 +694,13 @@ pub spec fn Network.part_scores(self, blend: Blend, name: Str, peer: Str) -> [F6
     overlap = @true_overlap(part.pattern, name, peer)
     if overlap.own > 0 and overlap.peer_own > 0 { some(overlap.score()) } else { none }
   })
+}
+
+// Both nodes have paths by the pattern, and they aren't a perfect match.
+pub spec fn Network.differ(self, pattern: Pattern, name: Str, peer: Str) -> Bool {
+  own = @true_count(pattern, name, name)
+  peer_own = @true_count(pattern, peer, peer)
+  own > 0 and peer_own > 0 and 2 * @true_count(pattern, name, peer) < own + peer_own
 }
 
 // Another node of the blend's type, which shares a path with the named one.

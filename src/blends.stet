@@ -107,16 +107,16 @@ pub fn mean(blend: Blend, scores: [F64?]) -> F64 {
   require scores.size == blend.parts.size
   claim identical(result, weighted_mean(blend, scores))
   claim if every score in scores { is_in_range(score) } { 0.0 <= result <= 1.0 }
+  claim if every score in scores { score is none or score == 1.0 } {
+    result == if any score in scores { score is not none } { 1.0 } else { 0.0 }
+  }
+
+  proof largest_laws(blend.weights, scores, scores.size)
 
   // Dividing by the largest weight that remains keeps the sums from overflowing.
   var unit = 0.0
   for at, weight in blend.weights {
     invariant identical(unit, largest_weight(blend.weights, scores, at))
-    invariant every i in 0..at {
-      if scores[i] is not none { blend.weights[i] <= unit }
-    }
-
-    invariant unit == 0.0 or any i in 0..at { scores[i] is not none and blend.weights[i] == unit }
 
     if scores[at] is not none { unit = max(unit, weight) }
   }
@@ -128,20 +128,15 @@ pub fn mean(blend: Blend, scores: [F64?]) -> F64 {
   for at, weight in blend.weights {
     invariant identical(total, weighted_sum(blend.weights, scores, unit, at))
     invariant identical(total_weight, weight_sum(blend.weights, scores, unit, at))
-    invariant 0.0 <= total_weight <= 2.0 * F64(at)
-    invariant every i in 0..at {
-      if scores[i] is not none and blend.weights[i] == unit { total_weight >= 1.0 }
-    }
-
-    invariant if every score in scores { is_in_range(score) } { 0.0 <= total <= total_weight }
 
     score = scores[at] else continue
     share = weight / unit
-    prove 0.0 <= share <= 1.0
     total += share * score
     total_weight += share
   }
 
+  proof weight_sum_bounds(blend.weights, scores, unit, scores.size)
+  proof weighted_sum_bounds(blend.weights, scores, unit, scores.size)
   total / total_weight
 }
 
@@ -190,4 +185,75 @@ spec fn weight_sum(weights: [F64], scores: [F64?], unit: F64, count: Int) -> F64
   if not 0 < count <= min(weights.size, scores.size) { return 0.0 }
   before = weight_sum(weights, scores, unit, count - 1)
   if scores[count - 1] is none { before } else { before + weights[count - 1] / unit }
+}
+
+// The weights are positive, and none of those that have a score is above the unit.
+spec fn is_unit(weights: [F64], scores: [F64?], unit: F64) -> Bool {
+  weights.size == scores.size and unit.is_finite() and unit > 0.0 and every at, weight in weights {
+    weight > 0.0 and if scores[at] is not none { weight <= unit }
+  }
+}
+
+proof fn largest_laws(weights: [F64], scores: [F64?], count: Int) {
+  spec largest = largest_weight(weights, scores, count)
+
+  require 0 <= count <= weights.size == scores.size, every weight in weights { weight > 0.0 }
+  decreases count
+
+  claim every at in 0..count {
+    if scores[at] is not none { weights[at] <= largest }
+  }
+
+  claim largest == 0.0 or any at in 0..count { scores[at] is not none and weights[at] == largest }
+
+  if count > 0 { largest_laws(weights, scores, count - 1) }
+}
+
+proof fn weight_sum_bounds(weights: [F64], scores: [F64?], unit: F64, count: Size) {
+  spec total_weight = weight_sum(weights, scores, unit, count)
+
+  require is_unit(weights, scores, unit), count <= weights.size <= 1 << 48
+  decreases count
+
+  claim 0.0 <= total_weight <= 2.0 * F64(count)
+  claim every at in 0..count {
+    if scores[at] is not none and weights[at] == unit { total_weight >= 1.0 }
+  }
+
+  if count == 0 { return }
+  weight_sum_bounds(weights, scores, unit, count - 1)
+  if scores[count - 1] is not none { prove 0.0 <= weights[count - 1] / unit <= 1.0 }
+}
+
+proof fn weighted_sum_bounds(weights: [F64], scores: [F64?], unit: F64, count: Size) {
+  spec total = weighted_sum(weights, scores, unit, count)
+  spec total_weight = weight_sum(weights, scores, unit, count)
+
+  require is_unit(weights, scores, unit), count <= weights.size <= 1 << 48
+  decreases count
+
+  claim if every score in scores { is_in_range(score) } { 0.0 <= total <= total_weight }
+  claim if every score in scores { score is none or score == 1.0 } { total == total_weight }
+
+  if count == 0 { return }
+  weight_sum_bounds(weights, scores, unit, count - 1)
+  weighted_sum_bounds(weights, scores, unit, count - 1)
+  if scores[count - 1] is some(score) {
+    spec share = weights[count - 1] / unit
+    spec before = weighted_sum(weights, scores, unit, count - 1)
+    spec weight_before = weight_sum(weights, scores, unit, count - 1)
+    prove identical(total, before + share * score)
+    prove identical(total_weight, weight_before + share)
+    one_more_score(before, weight_before, share, score)
+  }
+}
+
+// The prover needs some limit on the sums, and no list is long enough to reach this one.
+proof fn one_more_score(total: F64, total_weight: F64, share: F64, score: F64) {
+  require 0.0 <= share <= 1.0, 0.0 <= total_weight <= 1e30
+  claim if 0.0 <= total <= total_weight and 0.0 <= score <= 1.0 {
+    0.0 <= total + share * score <= total_weight + share
+  }
+
+  claim if total == total_weight and score == 1.0 { total + share * score == total_weight + share }
 }

@@ -42,6 +42,15 @@ test "any weights give a score from 0 to 1, the same both ways, and 1 for a node
   score = network.blended_likeness(blend, "Ann", "Cy")
   expect 0.0 <= score <= 1.0 and network.blended_likeness(blend, "Cy", "Ann") == score
   expect network.blended_likeness(blend, "Ann", "Ann") == 1.0
+
+  // Both have paths by every pattern, so their score is the mean by the blend's own scaled weights.
+  var total = 0.0, total_weight = 0.0
+  for part in blend.parts {
+    total += part.weight * network.likeness(part.pattern, "Ann", "Cy")
+    total_weight += part.weight
+  }
+
+  expect score == total / total_weight
 }
 
 test "a pattern without weight isn't even looked up" {
