@@ -24,8 +24,6 @@ proof fn Network.single_score(self, pattern: Pattern, name: Str, peer: Str) {
   claim @true_score(blends.single(pattern), name, peer) == score
 
   @count_laws(pattern, name, peer)
-  spec found = @part_scores(blends.single(pattern), name, peer)
-  if found[0] is none { prove score == 0.0 } else { prove identical(found, [some(score)]) }
 }
 
 // A blend can score two nodes in both directions or in neither, and their scores are the same.

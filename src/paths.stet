@@ -166,8 +166,6 @@ pub proof fn own_if_shared(links: Links, outward: [Hop], a: NodeId, b: NodeId) {
   }
 
   meeting(links, outward, a, b)
-  meeting(links, outward, a, a)
-  meeting(links, outward, b, b)
   positive_squares(
     all_nodes(),
     node => paths(links, outward, a, node),
