@@ -55,6 +55,11 @@ demo/main.stet goes on to blend two patterns and change a link.
 | `explain(pattern, a, b, detail)` | Gives one pair's evidence: its counts, its connectors, and example paths through each. |
 | `count_paths(pattern, a, b)` | Counts paths exactly. `overlap` gives all three counts of the formula. |
 
+Missing data doesn't drag a blend down. If either node of a pair has no paths of its own by a
+pattern, as when an author's papers have no terms, the pair's score is the weighted mean of the other
+patterns, or 0 if none remains. A pattern by which both have paths, but share none, counts as 0. A
+peer has evidence even for a pattern that was left out, where `own` or `peer_own` is then 0.
+
 A *connector* is a node in the middle of the pattern, such as a venue. The default detail is
 `Detail { connectors: 3, examples: 1 }`, and `examples` is for each connector.
 
@@ -115,9 +120,10 @@ treats as hubs.
   now. Any query whose names are all known fails just when a count that it needs is too large, and
   then reports an overflow.
 - **Scores.** `likeness` is PathSim of those exact counts, to within 2 parts in 10^15, and is 0 just
-  when no path is shared. `blended_likeness` is the weighted mean of its patterns' scores, as floats
-  work it out, with each weight first divided by the largest. Every score that a network
-  gives is from 0 to 1.
+  when no path is shared. `blended_likeness` is the weighted mean of the scores by those patterns by
+  which both nodes have paths, as floats work it out, with each weight first divided by the largest
+  of theirs. It's 0 if there's no such pattern, and otherwise exactly 1 if the nodes match perfectly
+  by each of them. Every score that a network gives is from 0 to 1.
 - **Both directions.** `count_paths`, `likeness` and `blended_likeness` give the same in both
   directions, to the last bit, or fail in both.
 - **Peers.** `peers` and `blended_peers` list only other nodes that share a path, each once, with
@@ -157,6 +163,8 @@ The network's claims are in alike.stet, and those that compare two calls are in 
 - What `links` lists, and that `nodes` repeats no name. Exactly which links the kept node has after
   a merge, and their counts. That a merge of known nodes succeeds unless a sum is too large, and
   which node or link a refused merge names. These are compared with the same model.
+- That a pair's score is, to the last bit, the one from a blend of just its remaining patterns. That
+  a node has no peers if no pattern remains, and which blends are equal.
 - Which nodes an overflow names. That a changed network names the same ones as a fresh network, and
   lists the same evidence.
 - The default limit and detail, when `pattern(node_types)` is accepted, which `NameError`,
