@@ -113,46 +113,51 @@ Two kinds of search are still quadratic, or worse:
   paper-term-paper-author-paper takes 27 s, both at first and after a new paper.
 
 ## What's proved
-These hold for every network, whatever was cached or changed before, and whichever nodes a search
-treats as hubs.
+These hold for every network, whatever was cached or changed before. They don't rule out a slow call
+or a panic.
 
 - **Counts.** `count_paths` and `overlap` give the exact number of paths along the links as they are
-  now. Any query whose names are all known fails just when a count that it needs is too large, and
-  then reports an overflow.
+  now.
+- **Overflows.** A query whose names are all known fails just when a count that it needs is too
+  large, and then reports an overflow. A score needs the pair's shared count and each node's own, by
+  every pattern of a blend, even one that's left out of the score. A search needs those for the node
+  itself, and for every node that shares a path with it, listed or not.
 - **Scores.** `likeness` is PathSim of those exact counts, to within 2 parts in 10^15, and is 0 just
-  when no path is shared. `blended_likeness` is the weighted mean of the scores by those patterns by
-  which both nodes have paths, as floats work it out, with each weight first divided by the largest
-  of theirs. It's 0 if there's no such pattern, and otherwise exactly 1 if the nodes match perfectly
-  by each of them. Every score that a network gives is from 0 to 1.
+  when no path is shared. Every score that a network gives is from 0 to 1.
+- **Blended scores.** `blended_likeness` leaves out each pattern by which either node has no paths.
+  It's the weighted mean of the rest, worked out in floating point, or 0 if none remains. Nodes that
+  match perfectly by each remaining pattern score exactly 1.
 - **Both directions.** `count_paths`, `likeness` and `blended_likeness` give the same in both
   directions, to the last bit, or fail in both.
-- **Peers.** `peers` and `blended_peers` list only other nodes that share a path, each once, with
-  the score that the pair would get by itself. They're in order of score, and then of their names'
-  bytes. Such a node is left out only if the list is full, and every listed peer comes before it.
+- **Peers.** `peers` and `blended_peers` list the best of the other nodes that share a path, or all
+  of them if `limit` allows. Each is listed once, with the score that the pair would get by itself.
+  The highest score comes first, and equal scores go by the bytes of the names.
 - **Evidence.** From `explain`, and for each pattern of each peer, the counts are exact. The
   connectors are the busiest, in order and as many as were asked for, each with its exact number of
   paths. Each example goes from the one node through its connector to the other, and follows the
   pattern along links that exist. A connector has no more examples than were asked for, and at least
   one if any were.
-- **A fresh network.** Two networks with the same nodes, relations and links give the same from
-  `count_paths` and `blended_likeness`, and the same names and scores from `blended_peers`, or both
-  fail. The order in which they were built doesn't matter, and nor do earlier removals and merges.
+- **A fresh network.** If two networks have the same nodes, relations and links, `count_paths` and
+  `blended_likeness` give the same answer in both, and `blended_peers` the same names and scores. A
+  call that fails in one fails in the other. It doesn't matter how they were built or changed.
 - **Links.** `set_link` and `remove_link` change that link and no other, and `link_count` reads it.
   They fail just when a name is unknown, and then change nothing. Apart from removals and merges, no
   other call changes a link, even if it fails. Every link joins known nodes of its relation's types.
 - **Nodes.** `nodes` lists all of a type's names and no others, in order. `remove_node` removes that
   node and no other, and leaves the relations, and the links between the remaining nodes, as they
   were. It fails just when the node is unknown, and then changes nothing.
-- **Merges.** `merge_nodes` removes just the listed nodes, other than the kept one. Each link is
-  still there, with the kept name in place of theirs, and with the same count, or at least that if
-  it's now one of the kept node's. A merge that adds counts leaves each relation's total as it was.
-  An unknown node is refused before any overflow, and a merge that fails changes nothing.
-- **The cache.** The cached rows never hold more counts than `cache_limit`. That doesn't bound each
-  node's own count, the notes of changed links, or what a query uses while it runs.
-- **Patterns and blends.** Every pattern's node types connect. `Pattern.of` accepts exactly the
-  lists of steps that connect, are symmetric and aren't empty. A pattern made from node types visits
-  just those. `Blend.of` accepts exactly the patterns that compare one type of node, with finite
-  weights that aren't negative and aren't all 0.
+- **Merges.** A merge that succeeds removes just the listed nodes, other than the kept one, and
+  gives their links to the kept node. No link's count goes down, and a link that touches none of the
+  merged nodes doesn't change. A merge that adds counts leaves each relation's total as it was. An
+  unknown node is refused before any overflow, and a merge that fails changes nothing.
+- **The cache.** The cached rows never hold more counts than `cache_limit`. The limit doesn't cover
+  the own counts that are kept for nodes, the record of which links have changed, or the memory that
+  a query uses while it runs.
+- **Patterns.** Every pattern's node types connect. `Pattern.of` accepts a list of steps just when
+  it isn't empty, its types connect, and its second half retraces its first. So an odd number of
+  steps is refused. A pattern made from node types visits just those.
+- **Blends.** `Blend.of` accepts a list just when all its patterns compare the same type of node,
+  and its weights are finite, none is negative and at least one is above 0.
 
 The network's claims are in alike.stet, and those that compare two calls are in proved.stet.
 
