@@ -34,3 +34,56 @@ Bo 0.8
 venue VLDB: 2 paths
 Ann - p1 - VLDB - p3 - Bo
 END
+
+calls='network.add_node("author", "Ann")
+network.remove_node("author", "Ann")
+network.merge_nodes("author", "Ann", ["Bo"])
+_ = network.nodes("author")
+_ = network.add_relation("cites", "paper", "paper")
+_ = network.relations()
+network.set_link(writes, "Ann", "p1")
+network.remove_link(writes, "Ann", "p1")
+_ = network.link_count(writes, "Ann", "p1")
+_ = network.links("author", "Ann")
+_ = network.pattern(["author", "paper", "author"])
+_ = alike.Pattern.of([writes.forward(), writes.backward()])
+_ = alike.Pattern.round_trip([writes.forward()])
+_ = alike.Blend.of([(by_paper, 1.0)])
+_ = network.peers(by_paper, "Ann")
+_ = network.blended_peers(mixture, "Ann")
+_ = network.likeness(by_paper, "Ann", "Bo")
+_ = network.blended_likeness(mixture, "Ann", "Bo")
+_ = network.explain(by_paper, "Ann", "Bo")
+_ = network.count_paths(by_paper, "Ann", "Bo")
+_ = network.overlap(by_paper, "Ann", "Bo")
+network.clear_cache()'
+
+for name in $(sed -n 's/^pub fn Network\.\([a-z_]*\)(.*/\1/p' "$package/alike.stet"); do
+  case "network.new( $calls" in
+    *"network.$name("*) ;;
+    *) echo "no caller here tries $name"; exit 1 ;;
+  esac
+done
+
+# Prints a program that makes these calls, and only the others that their arguments need.
+program() {
+  body=$1
+  for definition in \
+    'mixture = alike.Blend.of([(by_paper, 1.0)])' \
+    'by_paper = alike.Pattern.round_trip([writes.forward()])' \
+    'writes = alike.Relation { name: "writes", from: "author", to: "paper" }'
+  do
+    case $body in *"${definition%% *}"*) body=$(printf '%s\n' "$definition" "$body") ;; esac
+  done
+
+  printf 'import local/alike\n\nfn main() {\n  var network = alike.Network()\n'
+  echo "$body" | sed 's/^/  /'
+  echo '}'
+}
+
+program "$calls" | release "every call"
+
+# What a caller has to prove depends on the code that it reaches, so each call is also tried alone.
+echo "$calls" | while read -r call; do
+  program "$call" | release "$call"
+done
