@@ -147,8 +147,13 @@ pub fn Catalog.outward_hops(self, pattern: Pattern) -> List<Hop> fails NameError
 
 // Claims use the definitions below. A number means nothing unless the catalog has the name.
 
+// A proof's strings can be of any size, but a node's can't.
+spec fn fit_in_node(node_type: Str, name: Str) -> Bool {
+  node_type.size <= Size.max_items() and name.size <= Size.max_items()
+}
+
 pub spec fn Catalog.has_node(self, node_type: Str, name: Str) -> Bool {
-  @slots.has(Slot { node: Node { node_type, name } })
+  fit_in_node(node_type, name) and @slots.has(Slot { node: Node { node_type, name } })
 }
 
 pub spec fn Catalog.has_relation(self, relation: Relation) -> Bool {
@@ -164,6 +169,7 @@ pub spec fn Catalog.has_relations(self, pattern: Pattern) -> Bool {
 }
 
 pub spec fn Catalog.id_of(self, node_type: Str, name: Str) -> NodeId {
+  if not fit_in_node(node_type, name) { return 0 }
   @slots.position(Slot { node: Node { node_type, name } }) else 0
 }
 

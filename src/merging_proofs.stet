@@ -13,6 +13,33 @@ pub proof fn Merge.by_names(self, catalog: Catalog, node_type: Str, keep: Str, n
   }
 }
 
+// A node's links go to the number that its new name has after the merge.
+pub proof fn Merge.renaming(
+  self,
+  before: Catalog,
+  after: Catalog,
+  node_type: Str,
+  keep: Str,
+  names: [Str],
+  other_type: Str,
+  name: Str,
+) {
+  spec id = before.id_of(other_type, name)
+
+  require @is_of(before, node_type, keep, names), after.is_without(before, @others.keys())
+
+  claim if before.has_node(other_type, name) {
+    if other_type == node_type and (name == keep or names.has(name)) {
+      @target(id) == @kept and after.id_of(other_type, keep) == @kept
+    } else {
+      @target(id) == id and id != @kept and after.id_of(other_type, name) == id
+    }
+  }
+
+  after.remaining_names(before, @others.keys())
+  @by_names(before, node_type, keep, names)
+}
+
 // A link's count partway through a merge, when only the links that are `done` have moved.
 spec fn count_so_far(
   links: Links,

@@ -210,6 +210,8 @@ proof fn Network.merged_links(
     @has_moved_link(earlier, node_type, keep, others, relation, from, to)
   } by {
     spec link = earlier.catalog.link_id(relation, from, to)
+    merge.renaming(earlier.catalog, @catalog, node_type, keep, others, relation.from, from)
+    merge.renaming(earlier.catalog, @catalog, node_type, keep, others, relation.to, to)
     prove earlier.true_links(relation, from, to) == links.count_of(link)
     prove @counter.links.count_of(merge.moved(link)) >= links.count_of(link)
     prove if merge.moved(link).from != merge.kept and merge.moved(link).to != merge.kept {
@@ -227,7 +229,4 @@ proof fn Network.merged_links(
       link => merge.count_after(links, counts, link),
     )
   }
-
-  @catalog.remaining_names(earlier.catalog, merge.others.keys())
-  merge.by_names(earlier.catalog, node_type, keep, others)
 }
