@@ -61,12 +61,12 @@ pub type Network { catalog: Catalog, counter: Counter }
     remove_link,
   ] { @has_same_graph(old self) }
 
-  // The cached rows stay within the limit that the network was made with.
+  // The cache stays within the limit that the network was made with.
   claim @counter.cached_counts() <= @counter.cache_limit
   claim every method { @counter.cache_limit == old @counter.cache_limit }
 
-// `cache_limit` is the most counts that cached rows of products may hold. They start over when
-// they're full.
+// `cache_limit` is the most counts that the cache may hold, apart from each node's own. It starts
+// over when it's full.
 pub fn Network.new(cache_limit: Size = 20_000_000) -> Network {
   claim every hop: Hop, from: NodeId, to: NodeId { result.counter.links.count(hop, from, to) == 0 }
   claim result.counter.cache_limit == cache_limit
@@ -516,9 +516,11 @@ fn Network.add_evidence(
       and @is_evidence(peer.evidence[before.size], pattern, name, peer.name, detail)
   }
 
-  var near = @spread(pattern, name)
-  for edit peer in peers {
-    peer.evidence.push(@explain_from(edit near, pattern, name, peer.name, detail))
+  var overlaps = List<Overlap>()
+  for peer in peers { overlaps.push(@overlap(pattern, name, peer.name)) }
+  found = @connectors(pattern, name, peers.map(peer => peer.name[..]), detail)
+  for at, connectors in take found {
+    peers[at].evidence.push(Evidence { pattern, overlap: overlaps[at], connectors })
   }
 }
 
@@ -539,46 +541,47 @@ pub fn Network.explain(
     succeeds and @is_evidence(result, pattern, name, peer, detail)
   }
 
-  var near = @spread(pattern, name)
-  @explain_from(edit near, pattern, name, peer, detail)
+  overlap = @overlap(pattern, name, peer)
+  var found = @connectors(pattern, name, [peer], detail)
+  Evidence { pattern, overlap, connectors: found.remove(0) }
 }
 
-// `near` is the named node's spread, which all of its peers can share.
-fn Network.explain_from(
+// Lists the connectors between a node and each of some others. Whichever of a pair is busy beside
+// the other has its spread cached, so a pair's time goes by the paths of its quieter node.
+fn Network.connectors(
   edit self,
-  edit near: Spread,
   pattern: Pattern,
   name: Str,
-  peer: Str,
+  peers: [Str],
   detail: Detail,
-) -> Evidence fails NameError | Overflow {
-  proved require @is_spread(near, pattern, name)
-  claim @has_same_graph(old self) and @is_spread(near, pattern, name)
-  claim if not @knows(pattern, name, peer) {
-    fails NameError
-  } else if not @counts_fit(pattern, name, peer) {
-    fails Overflow
-  } else {
-    succeeds and @is_evidence(result, pattern, name, peer, detail)
+) -> List<List<Connector>> fails NameError {
+  proved require @knows(pattern, name, name)
+  proved require every peer in peers { @knows(pattern, name, peer) }
+  claim succeeds and @has_same_graph(old self) and result.size == peers.size
+  claim if succeeds {
+    every at, listed in result { @are_connectors(listed, pattern, name, peers[at], detail) }
   }
 
-  overlap = @overlap(pattern, name, peer)
-  far = @spread(pattern, peer)
-  spec pair = @pair(pattern, name, peer)
-  connectors =
-    evidence.connectors(@catalog, @counter.links, edit near, far, detail, proof_only(pair))
-  Evidence { pattern, overlap, connectors }
-}
+  outward = @catalog.outward_hops(pattern)
+  var near = @counter.take_spread(outward, @catalog.node_id(pattern.node_type(), name))
+  var found = List<List<Connector>>(), is_near_busy = false
+  for at, peer in peers {
+    invariant @has_same_graph(old self) and @counter.cache_limit == old @counter.cache_limit
+    invariant @is_spread(near, pattern, name) and found.size == at
+    invariant every i, listed in found { @are_connectors(listed, pattern, name, peers[i], detail) }
 
-fn Network.spread(self, pattern: Pattern, name: Str) -> Spread fails NameError {
-  claim succeeds == @knows(pattern, name, name)
-  claim if succeeds { @is_spread(result, pattern, name) }
+    var far = @counter.take_spread(outward, @catalog.node_id(pattern.node_type(), peer))
+    spec pair = @pair(pattern, name, peer)
+    found.push(
+      evidence.connectors(@catalog, @counter.links, edit near, edit far, detail, proof_only(pair))
+    )
 
-  Spread(
-    @counter.links,
-    @catalog.outward_hops(pattern),
-    @catalog.node_id(pattern.node_type(), name),
-  )
+    if near.is_busy_beside(far) { is_near_busy = true }
+    if far.is_busy_beside(near) { @counter.keep_spread(far) }
+  }
+
+  if is_near_busy { @counter.keep_spread(near) }
+  found
 }
 
 fn Network.find_link(self, relation: Relation, from: Str, to: Str) -> (Hop, NodeId, NodeId)
@@ -770,11 +773,22 @@ pub spec fn Network.is_evidence(
   peer: Str,
   detail: Detail,
 ) -> Bool {
-  pair = @pair(pattern, name, peer)
   given.pattern == pattern
     and given.overlap == @true_overlap(pattern, name, peer)
-    and pair.are_busiest(given.connectors, detail.connectors)
-    and every connector in given.connectors { pair.has_real_examples(connector, detail.examples) }
+    and @are_connectors(given.connectors, pattern, name, peer, detail)
+}
+
+pub spec fn Network.are_connectors(
+  self,
+  listed: [Connector],
+  pattern: Pattern,
+  name: Str,
+  peer: Str,
+  detail: Detail,
+) -> Bool {
+  pair = @pair(pattern, name, peer)
+  pair.are_busiest(listed, detail.connectors)
+    and every connector in listed { pair.has_real_examples(connector, detail.examples) }
 }
 
 spec fn Network.pair(self, pattern: Pattern, name: Str, peer: Str) -> Pair {

@@ -11,6 +11,7 @@ import ./hubs { Hubs }
 import ./links { Hop, Links, Worked, is_product_row, is_set, way_back }
 import ./paths { joined, meeting, paths, pattern_paths, retraced }
 import ./rows { Count, NodeId, Row, add_scaled, count_at, dot, has_no_zeros }
+import ./spread { Spread }
 import ./sums { all_nodes, capped, capped_dot, sparse_sum }
 
 // The parts of a product of matrices that have been needed so far.
@@ -23,14 +24,17 @@ type Product {
 
   // The links that were followed to work these out, less those that sweeps have followed since.
   budget: Int = 0,
+
+  // The spreads of busy nodes, which may be in the evidence of a great many others.
+  spreads: Map<NodeId, Spread> = Map(),
 }
 
 fn Product.nodes(self) -> Set<NodeId> {
   claim every node: NodeId {
-    result.has(node) == (@rows.has(node) or @round_trips.has(node))
+    result.has(node) == (@rows.has(node) or @round_trips.has(node) or @spreads.has(node))
   }
 
-  Set.of(@rows.keys() + @round_trips.keys())
+  Set.of(@rows.keys() + @round_trips.keys() + @spreads.keys())
 }
 
 pub type Counter {
@@ -41,7 +45,7 @@ pub type Counter {
   changed: Set<(Hop, NodeId)>,
   links_then: ProofOnly<Links>,
 
-  // The most counts that the cached rows may hold, and how many more can be added to them.
+  // The most counts that the cached rows and spreads may hold, and how many more can be added.
   pub readonly cache_limit: Size,
   room: Size,
 }
@@ -50,7 +54,7 @@ pub type Counter {
   claim differ_only_at(@links, @links_then, @changed)
   claim if @changed.is_empty() { identical(@links, @links_then) }
 
-  // The cached rows and the room that's left add up to the limit, which never changes.
+  // The cached rows and spreads and the room that's left add up to the limit, which never changes.
   claim @products.values().sum(room_taken) + @room == @cache_limit
   claim every method { @cache_limit == old @cache_limit }
 
@@ -58,7 +62,11 @@ pub type Counter {
 spec fn room_taken(product: Product) -> Int {
   claim result >= 0
 
-  product.rows.values().sum(row => row.value.size + 1)
+  product.rows.values().sum(row => row.value.size + 1) + in_spreads(product)
+}
+
+spec fn in_spreads(product: Product) -> Int {
+  product.spreads.values().sum(spread => spread.room_taken())
 }
 
 // At most the cache has changed.
@@ -66,15 +74,17 @@ pub spec fn Counter.has_same_setup(self, earlier: Counter) -> Bool {
   identical(@links, earlier.links) and @cache_limit == earlier.cache_limit
 }
 
-// The counts in all the cached rows.
+// The counts in all the cached rows and spreads.
 pub spec fn Counter.cached_counts(self) -> Int {
   claim result <= @cache_limit
 
-  @products.values().sum(product => product.rows.values().sum(row => row.value.size))
+  @products.values()
+    .sum(product => product.rows.values().sum(row => row.value.size) + in_spreads(product))
 }
 
 spec fn is_right(product: Product, links: Links, hops: [Hop]) -> Bool {
   (every node, row in product.rows { is_product_row(row.value, links, hops, node) })
+    and (every node, spread in product.spreads { spread.is_from(links, hops, node) })
     and every node, count in product.round_trips {
       count == capped(pattern_paths(links, hops, node, node))
     }
@@ -239,6 +249,7 @@ pub fn Counter.all_round_trips(edit self, outward: [Hop], nodes: [NodeId]) -> Li
   for at, node in nodes {
     invariant hubs.is_for(@links, outward) and counts.size == at
     invariant is_right(product, @links, outward) and identical(product.rows, before.rows)
+    invariant identical(product.spreads, before.spreads)
 
     counts.push(product.round_trips.get_or_insert_by(node, () => hubs.round_trips(@links, node)))
   }
@@ -271,7 +282,7 @@ fn Counter.row_and_effort(edit self, hops: [Hop], from: NodeId) -> (Frozen<Row>,
   // An empty row takes memory too.
   size = row.value.size + 1
   if size > @cache_limit { return (row, worked.effort) }
-  if size > @room { @forget_rows() }
+  if size > @room { @start_over() }
   @room -= size
   keep_row(edit @products, hops, from, row, worked.effort)
   (row, worked.effort)
@@ -295,6 +306,49 @@ fn keep_row(
   prove room_taken(product) == before + row.value.size + 1
 }
 
+// Takes a node's spread out of the cache, so that more of it can be traced, or else works it out.
+pub fn Counter.take_spread(edit self, outward: [Hop], node: NodeId) -> Spread {
+  claim result.is_from(@links, outward, node)
+  claim identical(@links, old @links)
+
+  @forget_stale()
+  spread = remove_spread(edit @products, outward, node) else return Spread(@links, outward, node)
+  @room += spread.size()
+  spread
+}
+
+// Caches a spread, along with what has been traced in it.
+pub fn Counter.keep_spread(edit self, take spread: Spread) {
+  proved require spread.is_from(@links, spread.outward, spread.start)
+  claim identical(@links, old @links)
+
+  @forget_stale()
+  size = spread.size()
+  if size > @cache_limit { return }
+  if size > @room { @start_over() }
+  if add_spread(edit @products, spread) { @room -= size }
+}
+
+fn remove_spread(edit products: Map<List<Hop>, Product>, hops: [Hop], node: NodeId) -> Spread? {
+  claim products.values().sum(room_taken)
+    == (old products).values().sum(room_taken) - (result?.room_taken() else 0)
+
+  edit product = products.get(hops) else return none
+  product.spreads.swap_remove(node)
+}
+
+// Returns false if the node already has one there.
+fn add_spread(edit products: Map<List<Hop>, Product>, take spread: Spread) -> Bool {
+  claim products.values().sum(room_taken)
+    == (old products).values().sum(room_taken) + if result { (old spread).room_taken() } else { 0 }
+
+  edit product = products.get_or_insert(spread.outward, Product {})
+  node = spread.start
+  if product.spreads.has(node) { return false }
+  product.spreads[node] = spread
+  true
+}
+
 pub fn Counter.clear_cache(edit self) {
   claim identical(@links, old @links) and @cached_counts() == 0
 
@@ -304,11 +358,16 @@ pub fn Counter.clear_cache(edit self) {
   @room = @cache_limit
 }
 
-fn Counter.forget_rows(edit self) {
+// Drops all that takes room.
+fn Counter.start_over(edit self) {
   claim identical(@links, old @links) and identical(@changed, old @changed)
-  claim every _, product in @products { product.rows.is_empty() }
+  claim every _, product in @products { product.rows.is_empty() and product.spreads.is_empty() }
 
-  for _, edit product in @products { product.rows = Map() }
+  for _, edit product in @products {
+    product.rows = Map()
+    product.spreads = Map()
+  }
+
   @room = @cache_limit
 }
 
@@ -337,7 +396,7 @@ fn Counter.forget_stale(edit self) {
   @links_then = proof_only(@links)
 }
 
-// Drops what a product holds for these nodes, and returns the room that their rows took.
+// Drops what a product holds for these nodes, and returns the room that it took.
 fn forget(edit product: Product, nodes: Set<NodeId>) -> Int {
   claim every node, row in product.rows {
     not nodes.has(node) and identical((old product).rows.get(node), some(row))
@@ -347,12 +406,17 @@ fn forget(edit product: Product, nodes: Set<NodeId>) -> Int {
     not nodes.has(node) and (old product).round_trips.get(node) == count
   }
 
+  claim every node, spread in product.spreads {
+    not nodes.has(node) and identical((old product).spreads.get(node), some(spread))
+  }
+
   claim result == room_taken(old product) - room_taken(product)
 
   var freed = 0
   for node in nodes {
     product.round_trips.swap_remove(node)
     if product.rows.swap_remove(node) is some(row) { freed += row.value.size + 1 }
+    if product.spreads.swap_remove(node) is some(spread) { freed += spread.size() }
   }
 
   freed

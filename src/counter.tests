@@ -117,3 +117,34 @@ test "a search soon gives up on ways back that all cross one hub" {
   expect count_at(counter.count_to_all(to_venue, 0), 1000) == 40
   expect counter.cached_ways_back(to_venue) == 1
 }
+
+fn Counter.cached_spreads(edit self) -> List<NodeId> {
+  @forget_stale()
+  product = @products.get(to_venue) else return []
+  product.spreads.keys().sorted()
+}
+
+test "a change drops only the spreads whose paths can reach it" {
+  var counter = three_authors()
+  for author in 0..3 { counter.keep_spread(counter.take_spread(to_venue, author)) }
+  counter.set_link(appears_in, 11, 20, 5)
+  expect counter.cached_spreads() == [0, 2]
+  expect count_at(counter.take_spread(to_venue, 1).middles(), 20) == 5
+}
+
+test "a spread takes room just while it's in the cache, and only once" {
+  // The three rows take 6, and so do a spread's three layers.
+  var counter = three_authors()
+  spread = counter.take_spread(to_venue, 0)
+  for _ in 0..2 { counter.keep_spread(copy spread) }
+  expect counter.room == 88
+  _ = counter.take_spread(to_venue, 0)
+  expect counter.room == 94
+}
+
+test "a full cache starts over for a spread, unless that's too large to keep" {
+  (cache_limit, rows, spreads) = each((12, 3, 1), (11, 0, 1), (5, 1, 0))
+  var counter = three_authors(cache_limit)
+  counter.keep_spread(counter.take_spread(to_venue, 0))
+  expect counter.cached_authors().size == rows and counter.cached_spreads().size == spreads
+}

@@ -26,7 +26,7 @@ pub fn connectors(
   catalog: Catalog,
   links: Links,
   edit near: Spread,
-  take far: Spread,
+  edit far: Spread,
   detail: Detail,
   pair: ProofOnly<Pair>,
 ) -> List<Connector> {
@@ -34,7 +34,7 @@ pub fn connectors(
   proved require catalog.covers(links) and pair.outward.size > 0
   proved require near.is_from(links, pair.outward, pair.from)
   proved require far.is_from(links, pair.outward, pair.to)
-  claim near.is_from(links, pair.outward, pair.from)
+  claim near.is_from(links, pair.outward, pair.from) and far.is_from(links, pair.outward, pair.to)
   claim pair.are_busiest(result, detail.connectors)
   claim every connector in result { pair.has_real_examples(connector, detail.examples) }
 
@@ -49,8 +49,8 @@ pub fn connectors(
         and pair.has_real_examples(connector, detail.examples)
     }
 
-    ways_out = near.trails(catalog, links, middle, detail.examples, proof_only(pair.from))
-    ways_back = far.trails(catalog, links, middle, detail.examples, proof_only(pair.to))
+    ways_out = near.trails(catalog, links, middle, detail.examples)
+    ways_back = far.trails(catalog, links, middle, detail.examples)
     examples = join_trails(catalog, ways_out, ways_back, detail.examples, pair, proof_only(middle))
     found.push(Connector { node: catalog.node(middle), paths: count, examples })
   }

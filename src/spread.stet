@@ -8,8 +8,12 @@ import ./selection { keep_first }
 
 // Where the outward paths from one node are at their start, and after each hop.
 pub type Spread {
-  outward: List<Hop>,
+  pub readonly outward: List<Hop>,
+  pub readonly start: NodeId,
   layers: List<Row>,
+
+  // The links that were followed to work out the layers.
+  effort: Int,
 
   // What has been traced back along each hop.
   traced: List<Traced>,
@@ -17,7 +21,8 @@ pub type Spread {
 
 // For a node and a limit, the first nodes of the layer before it that lead to it. A hub's are slow
 // to find, and the trails of many connectors and peers go through it.
-type Traced = Map<(NodeId, Size), List<NodeId>>
+type Traced { sources: Map<(NodeId, Size), List<NodeId>> = Map(), size: Int = 0 }
+  claim @size == @sources.values().sum(nodes => nodes.size + 1)
 
 // The end of an outward path, written from its middle node back toward its start.
 pub data Trail { nodes: List<NodeId>, paths: Int }
@@ -25,18 +30,33 @@ pub data Trail { nodes: List<NodeId>, paths: Int }
 pub fn Spread.new(links: Links, outward: [Hop], start: NodeId) -> Spread {
   claim result.is_from(links, outward, start)
 
-  var layers: List<Row> = [links.product_row([], start).row]
+  var layers: List<Row> = [links.product_row([], start).row], effort = 0
   for at, hop in outward {
     // Each layer counts the paths along the hops before it.
     invariant layers.size == at + 1
     invariant every i, layer in layers { is_product_row(layer, links, outward[..i], start) }
 
-    next = links.advance(layers[at], hop).row
-    proof links.advanced(layers[at], next, outward[..at], hop, start)
-    layers.push(next)
+    next = links.advance(layers[at], hop)
+    proof links.advanced(layers[at], next.row, outward[..at], hop, start)
+    effort += next.effort
+    layers.push(next.row)
   }
 
-  Spread { outward, layers, traced: List.filled(outward.size, Traced()) }
+  Spread { outward, start, layers, effort, traced: List.filled(outward.size, Traced {}) }
+}
+
+// The room that it takes in the cache, where a traced node is worth a count.
+pub fn Spread.size(self) -> Int {
+  claim result == @room_taken()
+
+  @layers.sum(layer => layer.size + 1) + @traced.sum(traced => traced.size)
+}
+
+// A node is busy beside another if its paths follow this many times more links.
+const busy_ratio = 8
+
+pub fn Spread.is_busy_beside(self, other: Spread) -> Bool {
+  @effort > busy_ratio * (other.effort + 1)
 }
 
 pub fn Spread.middles(self) -> read Row { @layers[@outward.size] }
@@ -49,9 +69,10 @@ pub fn Spread.trails(
   links: Links,
   middle: NodeId,
   limit: Size,
-  start: ProofOnly<NodeId>,
 ) -> List<Trail> {
-  proved require @is_from(links, @outward, start) and @middles().has(middle)
+  spec start = old @start
+
+  proved require @is_from(links, @outward, @start) and @middles().has(middle)
   claim @is_from(links, old @outward, start) and identical(@layers, old @layers)
   claim are_trails(result, links, @outward, start, middle, limit)
 
@@ -147,11 +168,12 @@ fn first_sources(
   proved require any last: NodeId { layer.has(last) and links.count(hop, last, target) > 0 }
   claim is_traced(traced, links, hop, layer) and are_sources(result, links, hop, layer, target)
 
-  if traced.get((target, limit)) is some(first) { return first }
+  if traced.sources.get((target, limit)) is some(first) { return first }
   var first = common_nodes(links.row(hop.reversed(), target), layer)
   prove are_sources(first, links, hop, layer, target)
   keep_first(edit first, limit, (a, b) => catalog.name(a) < catalog.name(b))
-  traced[(target, limit)] = first
+  traced.sources[(target, limit)] = first
+  traced.size += first.size + 1
   first
 }
 
@@ -159,15 +181,23 @@ pub fn Trail.end(self) -> NodeId { @nodes[@nodes.size - 1] }
 
 // Claims use the definitions below.
 
+// Each count and each traced node takes room, and so does each row or list of them.
+pub spec fn Spread.room_taken(self) -> Int {
+  claim result >= 0
+
+  @layers.sum(layer => layer.size + 1) + @traced.sum(traced => traced.size)
+}
+
 // The spread is this node's, along these links, and so is what it has traced.
 pub spec fn Spread.is_from(self, links: Links, outward: [Hop], start: NodeId) -> Bool {
   @outward == outward
+    and @start == start
     and (every at, layer in @layers { is_product_row(layer, links, outward[..at], start) })
     and every at, traced in @traced { is_traced(traced, links, outward[at], @layers[at]) }
 }
 
 spec fn is_traced(traced: Traced, links: Links, hop: Hop, layer: Row) -> Bool {
-  every key, nodes in traced { are_sources(nodes, links, hop, layer, key.0) }
+  every key, nodes in traced.sources { are_sources(nodes, links, hop, layer, key.0) }
 }
 
 spec fn are_sources(nodes: [NodeId], links: Links, hop: Hop, layer: Row, target: NodeId) -> Bool {

@@ -203,8 +203,12 @@ pub fn Model.connectors(self, outward: [Step], a: Str, b: Str, detail: Detail) -
 pub fn is_close(a: F64, b: F64) -> Bool { (a - b).abs() <= 1e-14 * b }
 
 // Builds a network from scratch. The order and the cache's size are random, and mustn't matter.
-pub fn Model.network(self, edit rng: random.Rng) -> Network {
-  var network = Network(cache_limit: pick(edit rng, [0, 8, 1000, 1000]))
+pub fn Model.network(
+  self,
+  edit rng: random.Rng,
+  cache_limits: [Int] = [0, 8, 1000, 1000],
+) -> Network {
+  var network = Network(cache_limit: pick(edit rng, cache_limits))
   var links = @links.keys()
   for node_type in node_types {
     var shuffled_names = @names_of(node_type)
