@@ -148,65 +148,128 @@ pub fn Counter.count_to_all(edit self, outward: [Hop], from: NodeId) -> Row {
   claim has_no_zeros(result)
   claim identical(@links, old @links)
 
-  spec links = @links
   back = way_back(outward)
   middles = @row(outward, from)
-  rows = @ways_back(back, middles.value)
-    else return @links.extend_row(middles.value, back, proof_only(outward), proof_only(from)).row
+  are_many = middles.value.size > few_middles
+  worked = @add_ways_back(middles.value, back, are_many, proof_only(outward), proof_only(from))
+    else @follow_back(middles.value, back, proof_only(outward), proof_only(from))
+  take worked.row
+}
 
+// A way back has come to a busy node if its next hop has this many times the links that it has had.
+const sudden_growth = 16
+
+// Follows the ways back from a row's nodes together, until they come to a busy node. Those of many
+// other searches may come to it too, so the rest is taken from the cache.
+// allow(deep-input): each way back that it asks for is at least one hop shorter.
+fn Counter.follow_back(
+  edit self,
+  take row: Row,
+  back: [Hop],
+  done: ProofOnly<List<Hop>>,
+  from: ProofOnly<NodeId>,
+) -> Worked {
+  proved require is_product_row(row, @links, done, from)
+  decreases (back.size, 0)
+  claim is_product_row(result.row, @links, done + back, from)
+  claim identical(@links, old @links)
+
+  var effort = 0
+  for at, hop in back {
+    invariant @has_same_setup(old self) and is_product_row(row, @links, done + back[..at], from)
+
+    // The last hop's rows are just its links, so there's nothing to save there.
+    if 0 < at < back.size - 1 and @links.links_from(hop, row) > sudden_growth * effort {
+      spec so_far = done + back[..at]
+      rest = @add_ways_back(row, back[at..], true, proof_only(so_far), from)
+        else @links.extend_row(row, back[at..], proof_only(so_far), from)
+      return Worked { row: take rest.row, effort: effort + rest.effort }
+    }
+
+    next = @links.advance(row, hop)
+    proof @links.advanced(row, next.row, done + back[..at], hop, from)
+    effort += next.effort
+    row = next.row
+  }
+
+  Worked { row, effort }
+}
+
+// Adds up the cached way back from each of a row's nodes, unless they're better followed together.
+fn Counter.add_ways_back(
+  edit self,
+  row: Row,
+  back: [Hop],
+  has_allowance: Bool,
+  done: ProofOnly<List<Hop>>,
+  from: ProofOnly<NodeId>,
+) -> Worked? {
+  proved require is_product_row(row, @links, done, from)
+  decreases (back.size, 3)
+  claim if result is some(worked) { is_product_row(worked.row, @links, done + back, from) }
+  claim identical(@links, old @links)
+
+  spec links = @links
+  rows = try @ways_back(back, row, has_allowance)
   var total: Row = Map()
   for at, ends in rows {
     invariant every to: NodeId {
-      so_far = middles.value.entry_list()[..at]
-        .sum(entry => entry.value * capped(paths(links, back, entry.key, to)))
+      so_far =
+        row.entry_list()[..at].sum(entry => entry.value * capped(paths(links, back, entry.key, to)))
       so_far >= 0 and count_at(total, to) == capped(so_far)
     }
 
-    add_scaled(edit total, ends.value, middles.value.value_at(at))
+    add_scaled(edit total, ends.value, row.value_at(at))
   }
 
   prove every to: NodeId {
-    count_at(total, to) == capped(pattern_paths(links, outward, from, to))
+    count_at(total, to) == capped(paths(links, done + back, from, to))
   } by {
-    there_and_back(links, outward, back, from, to, middles.value)
+    there_and_back(links, done, back, from, to, row)
   }
 
-  total
+  Worked { row: total, effort: rows.sum(ends => ends.value.size) }
 }
 
 // The way back from a middle node is worth caching, since many searches pass through it. But the
 // ways back from several can cross the same links again and again, and following them together
-// crosses each once. Either way their first links are followed. So with more than `few_middles`,
-// the rows get `max_growth` for each of those, to spend on their counts and on further links.
+// crosses each once. Either way their first links are followed. So with more than `few_middles`, or
+// partway back, the rows get `max_growth` for each of those, to spend on their counts and on
+// further links.
 const few_middles = 32
 const max_growth = 8
 
 // A row saves nothing if its node has fewer links than this.
 const few_links = 4
 
-// Returns the way back from each middle node, or none if they're better followed together.
-fn Counter.ways_back(edit self, back: [Hop], middles: Row) -> List<Frozen<Row>>? {
+// Returns the way back from each node, or none if they cost more than their allowance.
+fn Counter.ways_back(
+  edit self,
+  back: [Hop],
+  nodes: Row,
+  has_allowance: Bool,
+) -> List<Frozen<Row>>? {
+  decreases (back.size, 2)
   claim identical(@links, old @links)
   claim if result is some(rows) {
-    rows.size == middles.size
-      and every at, row in rows { is_product_row(row.value, @links, back, middles.key_at(at)) }
+    rows.size == nodes.size
+      and every at, row in rows { is_product_row(row.value, @links, back, nodes.key_at(at)) }
   }
 
   // A few costly rows at the start mustn't rule out the rest, so there's an allowance for them.
   var allowance = 0
-  are_many = middles.size > few_middles
-  if are_many {
+  if has_allowance {
     // One hop's rows are just the links, and rows that could overfill the cache may not last.
     if back.size < 2 { return none }
-    allowance = @links.links_from(back[0], middles)
-    if allowance < few_links * middles.size or max_growth * allowance > @cache_limit { return none }
+    allowance = @links.links_from(back[0], nodes)
+    if allowance < few_links * nodes.size or max_growth * allowance > @cache_limit { return none }
   }
 
   var rows = List<Frozen<Row>>()
-  for middle, _ in middles {
-    (row, effort) = @row_and_effort(back, middle)
-    if are_many {
-      allowance += max_growth * @links.row(back[0], middle).size - row.value.size - effort
+  for node, _ in nodes {
+    (row, effort) = @way_back_from(back, node)
+    if has_allowance {
+      allowance += max_growth * @links.row(back[0], node).size - row.value.size - effort
       if allowance < 0 { return none }
     }
 
@@ -214,6 +277,19 @@ fn Counter.ways_back(edit self, back: [Hop], middles: Row) -> List<Frozen<Row>>?
   }
 
   rows
+}
+
+// Returns a node's row and the effort that it took, which is 0 if it was cached.
+fn Counter.way_back_from(edit self, back: [Hop], node: NodeId) -> (Frozen<Row>, Int) {
+  decreases (back.size, 1)
+  claim is_product_row(result.0.value, @links, back, node)
+  claim identical(@links, old @links)
+
+  if @cached_row(back, node) is some(row) { return (row, 0) }
+  start = @links.product_row([], node).row
+  worked = @follow_back(start, back, proof_only([]), proof_only(node))
+  effort = worked.effort
+  (@cache_row(back, node, worked), effort)
 }
 
 // Counts the paths that follow `outward` from a node, and then come back to that node.
@@ -263,29 +339,34 @@ pub fn Counter.row(edit self, hops: [Hop], from: NodeId) -> Frozen<Row> {
   claim is_product_row(result.value, @links, hops, from)
   claim identical(@links, old @links)
 
-  @row_and_effort(hops, from).0
+  @cached_row(hops, from) else @cache_row(hops, from, @links.product_row(hops, from))
 }
 
-// The effort is the number of links that were followed, so it's 0 if the row was cached.
-fn Counter.row_and_effort(edit self, hops: [Hop], from: NodeId) -> (Frozen<Row>, Int) {
-  claim is_product_row(result.0.value, @links, hops, from)
+fn Counter.cached_row(edit self, hops: [Hop], from: NodeId) -> Frozen<Row>? {
+  claim if result is some(row) { is_product_row(row.value, @links, hops, from) }
   claim identical(@links, old @links)
 
   @forget_stale()
-  if @products.get(hops) is some(product) and product.rows.get(from) is some(row) {
-    return (row, 0)
-  }
+  product = try @products.get(hops)
+  product.rows.get(from)
+}
 
-  worked = @links.product_row(hops, from)
+// Returns the row, and caches it if it's new and fits.
+fn Counter.cache_row(edit self, hops: [Hop], from: NodeId, take worked: Worked) -> Frozen<Row> {
+  proved require is_product_row(worked.row, @links, hops, from)
+  claim is_product_row(result.value, @links, hops, from)
+  claim identical(@links, old @links)
+
+  if @cached_row(hops, from) is some(row) { return row }
   row = Frozen.of(worked.row)
 
   // An empty row takes memory too.
   size = row.value.size + 1
-  if size > @cache_limit { return (row, worked.effort) }
+  if size > @cache_limit { return row }
   if size > @room { @start_over() }
   @room -= size
   keep_row(edit @products, hops, from, row, worked.effort)
-  (row, worked.effort)
+  row
 }
 
 fn keep_row(

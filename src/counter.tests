@@ -118,6 +118,21 @@ test "a search soon gives up on ways back that all cross one hub" {
   expect counter.cached_ways_back(to_venue) == 1
 }
 
+test "ways back share the rest of the way from a busy node, if the cache has room" {
+  // Author 0 has 99 more papers in the venue, which is in the fields 30 and 31.
+  (cache_limit, shared) = each((1000, 1), (100, 0))
+  is_in = Hop { relation: 3, is_backward: false }
+  var counter = three_authors(cache_limit)
+  for paper in 100..199 {
+    counter.set_link(writes, 0, paper, 1)
+    counter.set_link(appears_in, paper, 20, 1)
+  }
+
+  for field in [30, 31] { counter.set_link(is_in, 20, field, 1) }
+  expect counter.count_to_all(to_venue + [is_in], 1) == Map.of_pairs([(0, 200), (1, 2), (2, 2)])
+  expect counter.cached_ways_back(to_venue) == shared
+}
+
 fn Counter.cached_spreads(edit self) -> List<NodeId> {
   @forget_stale()
   product = @products.get(to_venue) else return []

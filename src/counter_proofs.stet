@@ -96,10 +96,10 @@ proof fn there_and_back(
   to: NodeId,
   middles: Row,
 ) {
-  require back == retraced(outward), is_product_row(middles, links, outward, from)
+  require is_product_row(middles, links, outward, from)
   claim capped(
     middles.entry_list().sum(entry => entry.value * capped(paths(links, back, entry.key, to)))
-  ) == capped(pattern_paths(links, outward, from, to))
+  ) == capped(paths(links, outward + back, from, to))
 
   sparse_sum(middles, node => capped(paths(links, back, node, to)))
   joined(links, outward, back, from, to)
