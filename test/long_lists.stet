@@ -44,11 +44,43 @@ fn rank_papers(take network: Network) {
   if counts.sum(each => each.shared) != 491_436_801 { panic("the shared paths are wrong") }
 }
 
+// These have narrow and wide middles, with and without hubs on the way.
+const other_ways: List<Text> = [
+  "author-paper-term",
+  "author-paper-venue-paper",
+  "author-paper-term-paper-venue",
+  "author-paper-term-paper-author",
+  "paper-venue-paper-author",
+  "paper-term-paper-venue",
+  "term-paper-venue-paper",
+]
+
+fn time_search(take network: Network, way_out: Str, limit: Size) -> Duration {
+  start = Clock.monotonic()
+  _ = network.peers(round_trip(network, way_out), "{way_out[..1]}100", limit, no_connectors)
+  Clock.monotonic() - start
+}
+
+// The top ten are timed too, so that a slow or busy machine gets longer.
+fn compare_with_top_ten(network: Network, way_out: Str) {
+  (ten, all) = (time_search(network, way_out, 10), time_search(network, way_out, everyone))
+  if all > ten * 2 + 2s { panic("the top ten took {ten}, and the whole list {all}") }
+}
+
 fn main() -> u8 {
   network = bibliography()
   var results = List<Bool>()
   results.push(is_within(4s, "every author", () => rank_authors(network)))
   results.push(is_within(4s, "every author by a blend", () => rank_authors_by_a_blend(network)))
   results.push(is_within(4s, "every paper", () => rank_papers(network)))
+
+  uncached = bibliography(Network(cache_limit: 0))
+  for way_out in other_ways {
+    results.push(is_within(15s, way_out, () => compare_with_top_ten(network, way_out)))
+    results.push(is_within(15s, "{way_out}, uncached", () => {
+      compare_with_top_ten(uncached, way_out)
+    }))
+  }
+
   if results.has(false) { 1 } else { 0 }
 }
