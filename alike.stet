@@ -12,7 +12,7 @@ import ./src/links { Hop, LinkId, is_set }
 import ./src/merging { Merge }
 import ./src/paths { at_most_own, own_if_shared, pattern_paths, same_both_ways }
 import ./src/patterns
-import ./src/ranking { Search }
+import ./src/ranking { Reach, Search }
 import ./src/renumbering { Graph, same_counts }
 import ./src/rows { Count, NodeId }
 import ./src/scores { exact, part_score }
@@ -459,21 +459,21 @@ pub fn Network.blended_peers(
 
   claim if succeeds { @have_evidence(result, blend.parts, name, detail) }
 
-  var peers = @rank(blend, name, limit)
+  var (peers, reaches) = @rank(blend, name, limit)
   spec ranked = peers
   for at, part in blend.parts {
     invariant @have_evidence(peers, blend.parts[..at], name, detail)
     invariant @has_same_graph(old self) and @counter.cache_limit == old @counter.cache_limit
     invariant have_same_ranks(peers, ranked)
 
-    @add_evidence(edit peers, part.pattern, name, detail)
+    @add_evidence(edit peers, part.pattern, reaches[at], name, detail)
   }
 
   peers
 }
 
-// Lists the peers without their evidence.
-fn Network.rank(edit self, blend: Blend, name: Str, limit: Size) -> List<Peer>
+// Lists the peers without their evidence, and gives each pattern's reach.
+fn Network.rank(edit self, blend: Blend, name: Str, limit: Size) -> (List<Peer>, List<Reach>)
     fails NameError | Overflow {
   claim @has_same_graph(old self)
   claim if not blend.parts.all(part => @knows(part.pattern, name, name)) {
@@ -481,28 +481,33 @@ fn Network.rank(edit self, blend: Blend, name: Str, limit: Size) -> List<Peer>
   } else if not @can_score_all(blend, name) {
     fails Overflow
   } else {
-    succeeds and @are_best(result, blend, name, limit)
+    succeeds and @are_best(result.0, blend, name, limit)
   }
 
   claim if succeeds {
-    every peer in result { peer.evidence.is_empty() }
+    (peers, reaches) = result
+    (every peer in peers { peer.evidence.is_empty() })
+      and reaches.size == blend.parts.size
+      and every at, reach in reaches { @is_reach(reach, blend.parts[at].pattern, name) }
   }
 
   node = @catalog.node_id(blend.node_type(), name)
   proof @catalog.numbering(blend.node_type())
   proof @search_by_names(blend, name)
-  best = ranking.best_peers(@catalog, edit @counter, blend, node, limit)
-  best.map(peer => Peer { name: @catalog.name(peer.node), score: peer.score, evidence: [] })
+  (best, reaches) = ranking.best_peers(@catalog, edit @counter, blend, node, limit)
+  peers = best.map(peer => Peer { name: @catalog.name(peer.node), score: peer.score, evidence: [] })
+  (peers, reaches)
 }
 
 fn Network.add_evidence(
   edit self,
   edit peers: List<Peer>,
   pattern: Pattern,
+  reach: Reach,
   name: Str,
   detail: Detail,
-) fails NameError | Overflow {
-  proved require @knows(pattern, name, name)
+) fails NameError {
+  proved require @knows(pattern, name, name) and @is_reach(reach, pattern, name)
   proved require every peer in peers {
     @knows(pattern, name, peer.name) and @counts_fit(pattern, name, peer.name)
   }
@@ -516,11 +521,13 @@ fn Network.add_evidence(
       and @is_evidence(peer.evidence[before.size], pattern, name, peer.name, detail)
   }
 
-  var overlaps = List<Overlap>()
-  for peer in peers { overlaps.push(@overlap(pattern, name, peer.name)) }
+  spec node = @catalog.id_of(pattern.node_type(), name)
   found = @connectors(pattern, name, peers.map(peer => peer.name[..]), detail)
   for at, connectors in take found {
-    peers[at].evidence.push(Evidence { pattern, overlap: overlaps[at], connectors })
+    edit peer = peers[at]
+    peer_id = @catalog.node_id(pattern.node_type(), peer.name)
+    overlap = reach.overlap(edit @counter, proof_only(node), peer_id)
+    peer.evidence.push(Evidence { pattern, overlap, connectors })
   }
 }
 
@@ -562,6 +569,7 @@ fn Network.connectors(
     every at, listed in result { @are_connectors(listed, pattern, name, peers[at], detail) }
   }
 
+  if detail.connectors == 0 { return List.filled(peers.size, List<Connector>()) }
   outward = @catalog.outward_hops(pattern)
   var near = @counter.take_spread(outward, @catalog.node_id(pattern.node_type(), name))
   var found = List<List<Connector>>(), is_near_busy = false
@@ -799,6 +807,14 @@ spec fn Network.pair(self, pattern: Pattern, name: Str, peer: Str) -> Pair {
     from: @catalog.id_of(pattern.node_type(), name),
     to: @catalog.id_of(pattern.node_type(), peer),
   }
+}
+
+spec fn Network.is_reach(self, reach: Reach, pattern: Pattern, name: Str) -> Bool {
+  reach.is_from(
+    @counter.links,
+    @catalog.hops_of(pattern),
+    @catalog.id_of(pattern.node_type(), name),
+  )
 }
 
 spec fn Network.is_spread(self, spread: Spread, pattern: Pattern, name: Str) -> Bool {

@@ -14,16 +14,32 @@ import ./sums { capped }
 pub data Scored { node: NodeId, score: F64 }
 
 // The paths that one of a blend's patterns gives, from the node whose peers are wanted.
-type Reach { pattern: Pattern, outward: List<Hop>, own: Int, shared: Row }
+pub type Reach { pattern: Pattern, outward: List<Hop>, own: Int, shared: Row }
 
-// Returns the best of the nodes that share a path with `node`, in order.
+// The counts that a peer was scored by. The counter has kept its own, so no path is followed again.
+pub fn Reach.overlap(
+  self,
+  edit counter: Counter,
+  node: ProofOnly<NodeId>,
+  peer: NodeId,
+) -> Overlap {
+  proved require is_reach(self, counter.links, node)
+  proved require counts_fit(counter.links, @outward, node, peer)
+  claim counter.has_same_setup(old counter)
+  claim result == true_overlap(counter.links, @outward, node, peer)
+
+  peer_own = counter.round_trips(@outward, peer)
+  Overlap { shared: Int(count_at(@shared, peer)), own: @own, peer_own: Int(peer_own) }
+}
+
+// Returns the best of the nodes that share a path with `node`, in order, and each pattern's reach.
 pub fn best_peers(
   catalog: Catalog,
   edit counter: Counter,
   blend: Blend,
   node: NodeId,
   limit: Size,
-) -> List<Scored> fails NameError | Overflow {
+) -> (List<Scored>, List<Reach>) fails NameError | Overflow {
   spec search = Search { catalog, links: old counter.links, blend, node }
 
   proved require catalog.covers(counter.links), catalog.has_id(node, blend.node_type())
@@ -33,7 +49,7 @@ pub fn best_peers(
   } else if not search.can_score_all() {
     fails Overflow
   } else {
-    succeeds and search.are_best(result, limit)
+    succeeds and search.are_best(result.0, limit) and search.are_reaches(result.1)
   }
 
   (reaches, peers) = find_candidates(catalog, edit counter, blend, node)
@@ -57,7 +73,7 @@ pub fn best_peers(
   }
 
   keep_best(catalog, edit scored, limit, proof_only(search))
-  scored
+  (scored, reaches)
 }
 
 // Keeps the highest scores, in order, and goes by name where they tie.
@@ -99,11 +115,7 @@ fn find_candidates(
 
   claim if succeeds {
     (reaches, peers) = result
-    reaches.size == blend.parts.size
-      and (every at, reach in reaches {
-        is_reach(reach, search.links, node)
-          and reach.outward == catalog.hops_of(blend.parts[at].pattern)
-      })
+    search.are_reaches(reaches)
       and peers.all_distinct(peer => peer)
       and every peer: NodeId { peers.has(peer) == search.is_candidate(peer) }
   }
@@ -216,6 +228,10 @@ spec fn is_reach(reach: Reach, links: Links, node: NodeId) -> Bool {
     }
 }
 
+pub spec fn Reach.is_from(self, links: Links, outward: [Hop], node: NodeId) -> Bool {
+  @outward == outward and is_reach(self, links, node)
+}
+
 spec fn are_scores(
   scores: [F64?],
   links: Links,
@@ -235,6 +251,12 @@ pub data Search { catalog: Catalog, links: Links, blend: Blend, node: NodeId }
 
 pub spec fn Search.knows_relations(self) -> Bool {
   every part in @blend.parts { @catalog.has_relations(part.pattern) }
+}
+
+pub spec fn Search.are_reaches(self, reaches: [Reach]) -> Bool {
+  reaches.size == @blend.parts.size and every at, reach in reaches {
+    reach.is_from(@links, @catalog.hops_of(@blend.parts[at].pattern), @node)
+  }
 }
 
 spec fn Search.shares(self, pattern: Pattern, peer: NodeId) -> Bool {
