@@ -326,6 +326,9 @@ pub fn Counter.all_round_trips(edit self, outward: [Hop], nodes: [NodeId]) -> Li
     invariant hubs.is_for(@links, outward) and counts.size == at
     invariant is_right(product, @links, outward) and identical(product.rows, before.rows)
     invariant identical(product.spreads, before.spreads)
+    invariant every i, count in counts {
+      count == capped(pattern_paths(@links, outward, nodes[i], nodes[i]))
+    }
 
     counts.push(product.round_trips.get_or_insert_by(node, () => hubs.round_trips(@links, node)))
   }
@@ -495,6 +498,15 @@ fn forget(edit product: Product, nodes: Set<NodeId>) -> Int {
 
   var freed = 0
   for node in nodes {
+    // Each node that's done has gone. A caller's compiler is slow to work that out.
+    invariant every done: NodeId {
+      if nodes.has(done) and not _rest.has(done) {
+        not product.rows.has(done)
+          and not product.round_trips.has(done)
+          and not product.spreads.has(done)
+      }
+    }
+
     product.round_trips.swap_remove(node)
     if product.rows.swap_remove(node) is some(row) { freed += row.value.size + 1 }
     if product.spreads.swap_remove(node) is some(spread) { freed += spread.size() }

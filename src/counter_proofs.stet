@@ -33,6 +33,60 @@ proof fn unaffected(
   }
 }
 
+// If no path meets a change, then none does on its first few hops, or at the node where those end.
+proof fn unaffected_partway(
+  links: Links,
+  changed: Set<(Hop, NodeId)>,
+  hops: [Hop],
+  at: Int,
+  from: NodeId,
+  to: NodeId,
+) {
+  require not meets_change(links, changed, hops, from), 0 <= at <= hops.size
+  decreases at
+  claim not meets_change(links, changed, hops[..at], from)
+  claim if at < hops.size and changed.has((hops[at], to)) {
+    paths(links, hops[..at], from, to) == 0
+  }
+
+  if at == 0 { return }
+  spec rest = hops[1..][..at - 1]
+  prove hops[..at][1..] == rest
+  prove every next: NodeId {
+    if links.count(hops[0], from, next) > 0 {
+      not meets_change(links, changed, rest, next)
+        and if at < hops.size and changed.has((hops[at], to)) { paths(links, rest, next, to) == 0 }
+    }
+  } by {
+    unaffected_partway(links, changed, hops[1..], at - 1, next, to)
+  }
+}
+
+proof fn spread_still_right(
+  spread: Spread,
+  now: Links,
+  then: Links,
+  changed: Set<(Hop, NodeId)>,
+  hops: [Hop],
+  from: NodeId,
+) {
+  require differ_only_at(now, then, changed), not meets_change(now, changed, hops, from)
+  require spread.is_from(then, hops, from)
+  claim spread.is_from(now, hops, from)
+
+  prove every at in 0..=hops.size {
+    every to: NodeId {
+      paths(now, hops[..at], from, to) == paths(then, hops[..at], from, to)
+        and if at < hops.size and changed.has((hops[at], to)) {
+          paths(now, hops[..at], from, to) == 0
+        }
+    }
+  } by {
+    unaffected_partway(now, changed, hops, at, from, to)
+    unaffected(now, then, changed, hops[..at], from, to)
+  }
+}
+
 proof fn still_right(
   before: Product,
   after: Product,
@@ -50,7 +104,15 @@ proof fn still_right(
     not meets_change(now, changed, hops, node) and before.round_trips.get(node) == count
   }
 
+  require every node, spread in after.spreads {
+    not meets_change(now, changed, hops, node) and identical(before.spreads.get(node), some(spread))
+  }
+
   claim is_right(after, now, hops)
+
+  prove every node, spread in after.spreads { spread.is_from(now, hops, node) } by {
+    spread_still_right(spread, now, then, changed, hops, node)
+  }
 
   prove every node: NodeId, to: NodeId {
     meets_change(now, changed, hops, node)

@@ -185,7 +185,8 @@ pub fn Trail.end(self) -> NodeId { @nodes[@nodes.size - 1] }
 pub spec fn Spread.room_taken(self) -> Int {
   claim result >= 0
 
-  @layers.sum(layer => layer.size + 1) + @traced.sum(traced => traced.size)
+  @layers.sum(layer => layer.size + 1)
+    + @traced.sum(traced => traced.sources.values().sum(nodes => nodes.size + 1))
 }
 
 // The spread is this node's, along these links, and so is what it has traced.
