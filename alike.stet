@@ -574,9 +574,7 @@ fn Network.connectors(
   var near = @counter.take_spread(outward, @catalog.node_id(pattern.node_type(), name))
   var found = List<List<Connector>>(), is_near_busy = false
   for at, peer in peers {
-    invariant @has_same_graph(old self) and @counter.cache_limit == old @counter.cache_limit
     invariant @is_spread(near, pattern, name) and found.size == at
-    invariant every i, listed in found { @are_connectors(listed, pattern, name, peers[i], detail) }
 
     var far = @counter.take_spread(outward, @catalog.node_id(pattern.node_type(), peer))
     spec pair = @pair(pattern, name, peer)

@@ -176,6 +176,7 @@ fn Counter.follow_back(
 
   var effort = 0
   for at, hop in back {
+    // The row counts the paths along the hops so far, and each hop extends them.
     invariant @has_same_setup(old self) and is_product_row(row, @links, done + back[..at], from)
 
     // The last hop's rows are just its links, so there's nothing to save there.
@@ -498,7 +499,7 @@ fn forget(edit product: Product, nodes: Set<NodeId>) -> Int {
 
   var freed = 0
   for node in nodes {
-    // Each node that's done has gone. A caller's compiler is slow to work that out.
+    // Each node that's done has gone. The prover is slow to find that by itself.
     invariant every done: NodeId {
       if nodes.has(done) and not _rest.has(done) {
         not product.rows.has(done)

@@ -51,7 +51,6 @@ proof fn unaffected_partway(
 
   if at == 0 { return }
   spec rest = hops[1..][..at - 1]
-  prove hops[..at][1..] == rest
   prove every next: NodeId {
     if links.count(hops[0], from, next) > 0 {
       not meets_change(links, changed, rest, next)
