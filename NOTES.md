@@ -1,13 +1,5 @@
 # Notes
 
-## Open question
-Should a blend leave a pattern out when just one of the two nodes has no paths by it? The ticket
-says to when that's the node that I ask about, and doesn't say what happens when it's the other. To
-count the pattern then would break rule 3, so it's left out whichever node has no paths. A peer
-without terms can therefore outrank one whose terms partly match mine. The other way to keep rule 3
-is to leave a pattern out only if neither node has paths, but missing data would then still drag
-such a pair down, against the ticket's words.
-
 ## Rules that must always hold
 1. A path count that I'm given is exact.
 2. I'm told of an overflow when a count that I need is too large, and only then.

@@ -60,6 +60,26 @@ pattern, as when an author's papers have no terms, the pair's score is the weigh
 patterns, or 0 if none remains. A pattern by which both have paths, but share none, counts as 0. A
 peer has evidence even for a pattern that was left out, where `own` or `peer_own` is then 0.
 
+**Peers with missing data can outrank those with full records,** since a pattern that would have
+lowered their score doesn't count. In one equal blend of venues and terms, the 7% of authors without
+terms took 52% of the top-ten places of the others. Such a peer has evidence whose `peer_own` is 0
+though its `own` isn't. (Where `own` is 0, the pattern is left out for every peer alike.) To drop
+them, filter the whole ranking, since filtering a top ten would leave it short:
+
+    ranked = network.blended_peers(blend, "Ann", Size.max_items(), alike.Detail { connectors: 0 })
+    full = ranked.filter(peer => {
+      peer.evidence.all(each => each.overlap.own == 0 or each.overlap.peer_own > 0)
+    })
+
+    top_ten = full.first_items(10)
+
+`explain` then gives the connectors of those that you keep.
+
+**A pattern that's left out still takes time, and can still overflow.** Its paths are counted for
+the node and every candidate, even if it's left out of all their scores. So a slow pattern makes the
+whole blend slow, and a count by it that's too large fails the call with `Overflow`. To skip a
+pattern altogether, give it a weight of 0.
+
 A *connector* is a node in the middle of the pattern, such as a venue. The default detail is
 `Detail { connectors: 3, examples: 1 }`, and `examples` is for each connector.
 

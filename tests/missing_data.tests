@@ -1,6 +1,6 @@
 // A blend leaves out of a pair's score each pattern by which either node has no paths.
 
-import alike { Blend, Network, Overflow, Overlap, Pattern, Relation }
+import alike { Blend, Detail, Network, Overflow, Overlap, Pattern, Relation }
 import ./samples { appears_in, by_paper, by_venue, library, writes }
 
 const has_term = Relation { name: "has", from: "paper", to: "term" }
@@ -118,6 +118,23 @@ test "a pattern is left out in both directions if just one of the nodes has path
   // Now terms count between Bo and Ann, but still not between Bo and Cy.
   network.set_link(has_term, "p1", "search")
   expect ranking(edit network, blend(), "Bo") == "Cy 0.500000, Di 0.500000, Ann 0.375000"
+}
+
+test "README.md's filter drops the peers that lack a pattern by which the node has paths" {
+  var network = patchy_library()
+  network.set_link(has_term, "p3", "graphs")
+  network.set_link(has_term, "p1", "search")
+
+  // Cy and Gus have no terms. That lifts them in Bo's list, but lifts nobody in Cy's.
+  network.set_link(appears_in, "p7", "KDD")
+  (name, all, kept) = each(("Bo", "Cy Di Gus Ann", "Di Ann"), ("Cy", "Gus Ann Bo", "Gus Ann Bo"))
+  ranked = network.blended_peers(blend(), name, Size.max_items(), Detail { connectors: 0 })
+  full = ranked.filter(peer => {
+    peer.evidence.all(each => each.overlap.own == 0 or each.overlap.peer_own > 0)
+  })
+
+  expect ranked.map(peer => peer.name).join(" ") == all
+  expect full.map(peer => peer.name).join(" ") == kept
 }
 
 test "a pattern whose relation is missing is refused, even for a node without links" {
