@@ -95,11 +95,8 @@ would have cost more than working out a pattern's rows did, it drops them all.
 count is kept as well, at about 40 bytes for each pattern, and that limit doesn't cover it. No other
 count is kept from one query to the next, and `clear_cache()` frees both.
 
-test/large.stet loads a million papers, 300,000 authors and four million links in about 6 s and
-1.1 GB. Finding an author's peers by venue then takes about 25 ms at first, and 8 ms once the cache
-is warm, even after a new paper.
-
-The times below are for the 60,000 papers of test/papers.stet. A pattern is named by its way out.
+A pattern is named here by its way out. Unless they say otherwise, the times are for the 60,000
+papers of test/papers.stet. They come from machines whose speeds differ about twofold.
 
 `links`, `remove_node` and `merge_nodes` take time in line with those nodes' own links. A thousand
 merges and a thousand removals take about 25 ms in all, and the cache sees them as changes to those
@@ -131,6 +128,35 @@ Two kinds of search are still quadratic, or worse:
   of the number of hubs for each middle node, and nodes that it has no room for are followed for
   each candidate. Through hundreds of terms, paper-term-paper-term-paper takes 8 s, and
   paper-term-paper-author-paper takes 27 s, both at first and after a new paper.
+  paper-author-paper-term-paper takes about a minute at first.
+
+### A million papers
+**Those times don't grow in line with the network.** These are for a million papers that are drawn in
+the same way, with 333,333 authors, 2,500 venues and 50,000 terms. Each search is for the top ten of
+a1000 or p1000, from an empty cache and then again. slow/million_papers.stet times any way out.
+
+| Kind of pattern | Way out | First search | Again |
+|-|-|-|-|
+| Stays quick: each candidate has few paths | author-paper, paper-author, paper-venue | under 1 ms | under 1 ms |
+| | paper-term | 80 ms | 13 ms |
+| | paper-author-paper | 15 ms | under 1 ms |
+| | author-paper-author | 70 ms | 1 ms |
+| Stays quick: they all go through one hub | paper-venue-paper | 1 ms | under 1 ms |
+| Seconds: few paths each, but very many candidates | author-paper-venue | 1.1 s | 40 ms |
+| | author-paper-term | 5 s | 0.5 s |
+| Slow: spreads again after thousands of hubs | author-paper-venue-paper | 7 s | 0.1 s |
+| | author-paper-venue-paper-author | 20 s | 3 s |
+| | paper-term-paper | 120 s | 1.3 s |
+| | paper-term-paper-venue | 160 s | 3 s |
+| | author-paper-term-paper-author | stopped after 3 minutes | |
+| | paper-author-paper-term-paper | stopped after 3 minutes | |
+| Slow: spreads widely without hubs | author-paper-author-paper | 8 s | 0.1 s |
+| | paper-author-paper-author-paper | 170 s | 0.4 s |
+
+So at this size, keep to ways out of one or two steps, and end them at the first venue or term. A
+search from another node is only as quick as "Again" once its candidates' own paths have been
+counted. test/large.stet has another million papers, without terms, which load in about 6 s and
+1.1 GB. Its first hundred searches by author-paper-venue average 25 ms, and then 8 ms.
 
 ## What's proved
 These hold for every network, whatever was cached or changed before. They don't rule out a slow call

@@ -19,24 +19,34 @@ fn Dice.skewed(edit self, count: Int, draws: Int) -> Int {
   number
 }
 
-// Adds the authors a0 to a19999, venues v0 to v149, terms t0 to t2999 and papers p0 to p59999.
-pub fn bibliography(take network: Network = Network()) -> Network {
+pub data Sizes {
+  papers: Int = 60_000,
+  authors: Int = 20_000,
+  venues: Int = 150,
+  terms: Int = 3_000,
+}
+
+// Adds papers, authors, venues and terms whose names start from p0, a0, v0 and t0.
+pub fn bibliography(take network: Network = Network(), sizes: Sizes = Sizes {}) -> Network {
   for relation in [writes, appears_in, mentions] {
     _ = network.add_relation(relation.name, relation.from, relation.to)
   }
 
-  for author in 0..20_000 { network.add_node("author", "a{author}") }
-  for venue in 0..150 { network.add_node("venue", "v{venue}") }
-  for term in 0..3_000 { network.add_node("term", "t{term}") }
+  for author in 0..sizes.authors { network.add_node("author", "a{author}") }
+  for venue in 0..sizes.venues { network.add_node("venue", "v{venue}") }
+  for term in 0..sizes.terms { network.add_node("term", "t{term}") }
 
   var dice = Dice {}
-  for number in 0..60_000 {
+  for number in 0..sizes.papers {
     paper = "p{number}"
     network.add_node("paper", paper)
-    network.set_link(appears_in, paper, "v{dice.skewed(150, 2)}")
-    for _ in 0..3 { network.set_link(writes, "a{dice.skewed(20_000, 2)}", paper) }
+    network.set_link(appears_in, paper, "v{dice.skewed(sizes.venues, 2)}")
+    for _ in 0..3 {
+      network.set_link(writes, "a{dice.skewed(sizes.authors, 2)}", paper)
+    }
+
     for _ in 0..6 {
-      network.set_link(mentions, paper, "t{dice.skewed(3_000, 5)}")
+      network.set_link(mentions, paper, "t{dice.skewed(sizes.terms, 5)}")
     }
   }
 

@@ -1,0 +1,23 @@
+// Prints README.md's times for a million papers. It takes the ways out to time as arguments.
+
+import alike { Network }
+import /test/papers { Sizes, bibliography, round_trip }
+import /test/timing { is_within }
+
+const sizes = Sizes { papers: 1_000_000, authors: 333_333, venues: 2_500, terms: 50_000 }
+
+fn time_searches(take network: Network, way_out: Str) {
+  pattern = round_trip(network, way_out)
+  for round in ["first", "again"] {
+    start = Clock.monotonic()
+    _ = network.peers(pattern, "{way_out[..1]}1000")
+    Console.print("{way_out}, {round}: {(Clock.monotonic() - start).ms()} ms")
+  }
+}
+
+fn main() {
+  network = bibliography(sizes: sizes)
+  for way_out in Env.args().map(arg => "{arg}") {
+    _ = is_within(3m, way_out, () => time_searches(network, way_out))
+  }
+}
