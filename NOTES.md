@@ -17,6 +17,7 @@
 12. A removal or a merge that fails changes nothing.
 13. A listed peer's score is the one that the pair gets by itself.
 14. Two nodes that each have paths by every pattern of a blend get the weighted mean of them all.
+15. A program that adds this package can be proved and released, whichever calls it makes.
 
 ## Other rules
 - A pattern with an odd number of steps is refused. Every relation has a direction, and a pattern

@@ -8,7 +8,8 @@ match, and scores each pair by PathSim:
     likeness(a, b) = 2 × paths(a, b) / (paths(a, a) + paths(b, b))
 
 ## Using it
-Add this folder to your project with `stet add FOLDER local/alike`.
+Add this folder to your project with `stet add FOLDER local/alike`. Your first `stet prove` or
+`stet release` takes a minute or two, since it proves some of this package's claims again.
 
 ```stet
 import local/alike { Network }
@@ -91,9 +92,10 @@ fails with `LinkOverflow` if it would add a link's count up to more than that, a
 Rows of the sparse products are worked out when they're first needed, and cached, so queries need a
 `var` network. A change to a link drops only the rows that can reach it. But once finding those
 would have cost more than working out a pattern's rows did, it drops them all.
-`Network(cache_limit: n)` bounds the counts in cached rows (20 million by default). Each node's own
-count is kept as well, at about 40 bytes for each pattern, and that limit doesn't cover it. No other
-count is kept from one query to the next, and `clear_cache()` frees both.
+`Network(cache_limit: n)` bounds the counts in cached rows, and what's kept for busy peers (20
+million in all by default). Each node's own count is kept as well, at about 40 bytes for each
+pattern, and that limit doesn't cover it. No other count is kept from one query to the next, and
+`clear_cache()` frees them all.
 
 A pattern is named here by its way out. Unless they say otherwise, the times are for the 60,000
 papers of test/papers.stet. They come from machines whose speeds differ about twofold.
@@ -129,6 +131,27 @@ Two kinds of search are still quadratic, or worse:
   each candidate. Through hundreds of terms, paper-term-paper-term-paper takes 8 s, and
   paper-term-paper-author-paper takes 27 s, both at first and after a new paper.
   paper-author-paper-term-paper takes about a minute at first.
+
+### Long lists
+With `Detail { connectors: 0 }`, a whole ranking takes about as long as its top ten, by a pattern or
+a blend. **Connectors cost time for each listed peer,** even without examples, since finding them
+follows that peer's paths to the middle. These are from a1000 or p1000, with an empty cache:
+
+| Way out | Peers | Top ten | All, with no connectors | With the default connectors |
+|-|-|-|-|-|
+| author-paper-venue-paper-author | 17,988 | 0.6 s | 0.6 s | 10 s for 1,000, and 120 s for all |
+| author-paper-term-paper-author | 17,988 | 3 s | 3 s | 46 s for 1,000 |
+| paper-term-paper | 59,999 | 0.8 s | 0.8 s | not timed |
+
+### Busy peers
+A bot, or an author named "Anonymous", can be a peer of everyone. Its paths are followed once and
+cached, so a pair's evidence takes time in line with the paths of its quieter node. In
+test/busy_peers.stet, 100,000 users share 50,000 repos with a bot. Listing everyone's peers takes
+0.8 s by user-repo and 1.5 s by user-repo-team, and explaining each with the bot about 0.6 s.
+
+The cache needs room for about three counts for each node that the bot's way out reaches, and a change
+that those paths can reach has them followed again. A way out that goes on *through* the bot, such
+as user-repo-user-repo, makes every user as busy as it is.
 
 ### A million papers
 **Those times don't grow in line with the network.** These are for a million papers that are drawn in
@@ -196,9 +219,9 @@ or a panic.
   gives their links to the kept node. No link's count goes down, and a link that touches none of the
   merged nodes doesn't change. A merge that adds counts leaves each relation's total as it was. An
   unknown node is refused before any overflow, and a merge that fails changes nothing.
-- **The cache.** The cached rows never hold more counts than `cache_limit`. The limit doesn't cover
-  the own counts that are kept for nodes, the record of which links have changed, or the memory that
-  a query uses while it runs.
+- **The cache.** The cached rows, and what's kept for busy peers, never hold more counts than
+  `cache_limit` between them. The limit doesn't cover the own counts that are kept for nodes, the
+  record of which links have changed, or the memory that a query uses while it runs.
 - **Patterns.** Every pattern's node types connect. `Pattern.of` accepts a list of steps just when
   it isn't empty, its types connect, and its second half retraces its first. So an odd number of
   steps is refused. A pattern made from node types visits just those.
@@ -217,14 +240,19 @@ The network's claims are in alike.stet, and those that compare two calls are in 
 - That a pair's score is, to the last bit, the one from a blend of just its remaining patterns. That
   a node has no peers if no pattern remains, and which blends are equal.
 - Which nodes an overflow names. That a changed network names the same ones as a fresh network, and
-  lists the same evidence.
+  lists the same evidence, even for a busy peer.
 - The default limit and detail, when `pattern(node_types)` is accepted, which `NameError`,
   `PatternError` or `BlendError` a refusal gives, and the messages. These have example tests.
 - Which rows a change drops from the cache, and speed. test/hubs.stet puts a limit on the time for
   networks with hubs in every position, and test/long_patterns.stet on searches by long patterns.
   test/repeats.stet checks that the cache speeds up a run of searches. The limit on the table of
   hubs has an example test. test/cleaning.stet limits the time for removals and merges, and
-  test/rolling_window.stet the memory while a million papers come and go.
+  test/rolling_window.stet the memory while a million papers come and go. test/long_lists.stet
+  limits the time for whole rankings, and test/busy_peers.stet and test/busy_shapes.stet for busy
+  peers.
+- That a separate project can prove and release, with the example above, with each call alone and
+  with them all. slow/callers.sh checks that. It takes minutes at first, so `stet test` doesn't run
+  it. Run it after any change to the package's code or proofs.
 
 ## What's checked at run time
 The proofs are about calls that return, and don't rule out a panic. Indexes, sums and conversions
