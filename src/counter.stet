@@ -159,9 +159,12 @@ pub fn Counter.count_to_all(edit self, outward: [Hop], from: NodeId) -> Row {
 // A way back has come to a busy node if its next hop has this many times the links that it has had.
 const sudden_growth = 16
 
+// The rest of a way back is only shared if it's this short, which bounds the depth of the calls.
+const few_hops = 16
+
 // Follows the ways back from a row's nodes together, until they come to a busy node. Those of many
 // other searches may come to it too, so the rest is taken from the cache.
-// allow(deep-input): each way back that it asks for is at least one hop shorter.
+// allow(deep-input): each way back that it asks for is shorter, and has at most `few_hops`.
 fn Counter.follow_back(
   edit self,
   take row: Row,
@@ -180,7 +183,8 @@ fn Counter.follow_back(
     invariant @has_same_setup(old self) and is_product_row(row, @links, done + back[..at], from)
 
     // The last hop's rows are just its links, so there's nothing to save there.
-    if 0 < at < back.size - 1 and @links.links_from(hop, row) > sudden_growth * effort {
+    can_share = at > 0 and 1 < back.size - at <= few_hops
+    if can_share and @links.links_from(hop, row) > sudden_growth * effort {
       spec so_far = done + back[..at]
       rest = @add_ways_back(row, back[at..], true, proof_only(so_far), from)
         else @links.extend_row(row, back[at..], proof_only(so_far), from)

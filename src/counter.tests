@@ -133,6 +133,16 @@ test "ways back share the rest of the way from a busy node, if the cache has roo
   expect counter.cached_ways_back(to_venue) == shared
 }
 
+test "a very long way back that keeps coming to a busy node doesn't run out of stack or time" {
+  // Paper 0 cites itself, paper 1 cites it, and fifty more cite paper 1.
+  var counter = Counter(1_000_000)
+  for paper in 0..52 {
+    counter.set_link(cites, paper, if paper < 2 { 0 } else { 1 }, 1)
+  }
+
+  expect counter.count_to_all(List.filled(20_000, cites), 0).size == 52
+}
+
 fn Counter.cached_spreads(edit self) -> List<NodeId> {
   @forget_stale()
   product = @products.get(to_venue) else return []
