@@ -141,7 +141,7 @@ follows that peer's paths to the middle. These are from a1000 or p1000, with an 
 |-|-|-|-|-|
 | author-paper-venue-paper-author | 17,988 | 0.6 s | 0.6 s | 10 s for 1,000, and 120 s for all |
 | author-paper-term-paper-author | 17,988 | 3 s | 3 s | 46 s for 1,000 |
-| paper-term-paper | 59,999 | 0.8 s | 0.8 s | not timed |
+| paper-term-paper | 59,999 | 0.8 s | 0.8 s | 2.5 s for 1,000, and 160 s for all |
 
 ### Busy peers
 A bot, or an author named "Anonymous", can be a peer of everyone. Its paths are followed once and
@@ -160,12 +160,12 @@ a1000 or p1000, from an empty cache and then again. slow/million_papers.stet tim
 
 | Kind of pattern | Way out | First search | Again |
 |-|-|-|-|
-| Stays quick: each candidate has few paths | author-paper, paper-author, paper-venue | under 1 ms | under 1 ms |
+| Stays quick: one step, or two without hubs | author-paper, paper-author, paper-venue | under 1 ms | under 1 ms |
 | | paper-term | 80 ms | 13 ms |
 | | paper-author-paper | 15 ms | under 1 ms |
 | | author-paper-author | 70 ms | 1 ms |
-| Stays quick: they all go through one hub | paper-venue-paper | 1 ms | under 1 ms |
-| Seconds: few paths each, but very many candidates | author-paper-venue | 1.1 s | 40 ms |
+| Stays quick: every path goes through one hub | paper-venue-paper | 1 ms | under 1 ms |
+| Seconds: ends at hubs, so has very many candidates | author-paper-venue | 1.1 s | 40 ms |
 | | author-paper-term | 5 s | 0.5 s |
 | Slow: spreads again after thousands of hubs | author-paper-venue-paper | 7 s | 0.1 s |
 | | author-paper-venue-paper-author | 20 s | 3 s |
