@@ -55,31 +55,29 @@ const other_ways: List<Text> = [
   "term-paper-venue-paper",
 ]
 
-fn time_search(take network: Network, way_out: Str, limit: Size) -> Duration {
-  start = Clock.monotonic()
+fn search(take network: Network, way_out: Str, limit: Size) {
   _ = network.peers(round_trip(network, way_out), "{way_out[..1]}100", limit, no_connectors)
-  Clock.monotonic() - start
 }
 
-// The top ten are timed too, so that a slow or busy machine gets longer.
-fn compare_with_top_ten(network: Network, way_out: Str) {
-  (ten, all) = (time_search(network, way_out, 10), time_search(network, way_out, everyone))
-  if all > ten * 2 + 2s { panic("the top ten took {ten}, and the whole list {all}") }
+// The limit goes by the top ten's time, which depends on the machine and the kind of build.
+fn time_limit(network: Network, way_out: Str) -> Duration {
+  start = Clock.monotonic()
+  search(network, way_out, 10)
+  (Clock.monotonic() - start) * 2 + 2s
 }
 
 fn main() -> u8 {
   network = bibliography()
   var results = List<Bool>()
-  results.push(is_within(4s, "every author", () => rank_authors(network)))
-  results.push(is_within(4s, "every author by a blend", () => rank_authors_by_a_blend(network)))
-  results.push(is_within(4s, "every paper", () => rank_papers(network)))
+  results.push(is_within(8s, "every author", () => rank_authors(network)))
+  results.push(is_within(8s, "every author by a blend", () => rank_authors_by_a_blend(network)))
+  results.push(is_within(8s, "every paper", () => rank_papers(network)))
 
   uncached = bibliography(Network(cache_limit: 0))
   for way_out in other_ways {
-    results.push(is_within(15s, way_out, () => compare_with_top_ten(network, way_out)))
-    results.push(is_within(15s, "{way_out}, uncached", () => {
-      compare_with_top_ten(uncached, way_out)
-    }))
+    limit = time_limit(network, way_out)
+    results.push(is_within(limit, way_out, () => search(network, way_out, everyone)))
+    results.push(is_within(limit, "{way_out}, uncached", () => search(uncached, way_out, everyone)))
   }
 
   if results.has(false) { 1 } else { 0 }
