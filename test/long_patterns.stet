@@ -94,9 +94,9 @@ fn main() -> u8 {
   results.push(is_within(3s, "terms to venues", () => search_through_terms_to_venues(network)))
   results.push(is_within(3s, "a blend", () => search_by_a_blend(network)))
 
-  // The slowest of these takes about 2 s.
+  // The slowest of these takes about 3 s, or over 10 s in a development build on a slow machine.
   for way_out in other_ways {
-    results.push(is_within(10s, way_out, () => search_and_score_each_pair(network, way_out)))
+    results.push(is_within(25s, way_out, () => search_and_score_each_pair(network, way_out)))
   }
 
   if results.has(false) { 1 } else { 0 }
