@@ -1,8 +1,9 @@
 // Prints README.md's times for a million papers. It takes the ways out to time as arguments.
 
 import alike { Network }
-import /test/papers { Sizes, bibliography, round_trip }
+import /test/papers { Sizes, bibliography }
 import /test/timing { is_within }
+import /test/ways_out { round_trip }
 
 const sizes = Sizes { papers: 1_000_000, authors: 333_333, venues: 2_500, terms: 50_000 }
 

@@ -1,8 +1,9 @@
 // Checks that a bot, which is a peer of every user, doesn't make their searches slow.
 
 import alike { Evidence, Network, Relation }
-import ./papers { round_trip }
+import ./checks { check, ranking }
 import ./timing { is_within }
+import ./ways_out { round_trip }
 
 const user_count = 100_000
 const commits_to = Relation { name: "commits to", from: "user", to: "repo" }
@@ -28,10 +29,6 @@ fn commits(take network: Network = Network()) -> Network {
   network
 }
 
-fn check(found: Str, expected: Str) {
-  if found != expected { panic("found {found}, and not {expected}") }
-}
-
 // Gives the shared paths, each node's own, and then the connectors with their paths and examples.
 fn describe(evidence: Evidence) -> Text {
   counts = evidence.overlap
@@ -42,9 +39,9 @@ fn describe(evidence: Evidence) -> Text {
   "{counts.shared}, {counts.own}, {counts.peer_own}: {connectors.join(", ")}"
 }
 
-fn check_u7(edit network: Network, way_out: Str, ranking: Str, with_bot: Str) {
+fn check_u7(edit network: Network, way_out: Str, expected: Str, with_bot: Str) {
   peers = network.peers(round_trip(network, way_out), "u7")
-  check(peers.map(peer => "{peer.name} {peer.score.to_fixed(6)}").join(", "), ranking)
+  check(ranking(peers), expected)
   check(describe(peers[peers.size - 1].evidence[0]), with_bot)
 }
 

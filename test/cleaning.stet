@@ -2,8 +2,10 @@
 // includes that of copying the network.
 
 import alike { Network }
-import ./papers { appears_in, bibliography, check_first, round_trip }
+import ./checks { check_first }
+import ./papers { appears_in, bibliography }
 import ./timing { is_within }
+import ./ways_out { round_trip }
 
 fn clean(take network: Network) -> Network {
   for number in 0..1000 {

@@ -1,8 +1,10 @@
 // Checks that a whole ranking without connectors takes little longer than its top ten.
 
 import alike { Blend, Detail, Network, Peer }
-import ./papers { bibliography, round_trip }
+import ./checks { check, ranking }
+import ./papers { bibliography }
 import ./timing { is_within }
+import ./ways_out { round_trip }
 
 const everyone = 100_000
 const no_connectors = Detail { connectors: 0 }
@@ -15,8 +17,7 @@ fn check_peer(peer: Peer, expected: Str) {
     (each.overlap.shared, each.overlap.own, each.overlap.peer_own)
   })
 
-  found = "{peer.name} {peer.score.to_fixed(6)} {counts}"
-  if found != expected { panic("a peer is {found}, and not {expected}") }
+  check("{ranking([peer])} {counts}", expected)
 }
 
 fn rank_authors(take network: Network) {
@@ -32,7 +33,7 @@ fn rank_authors_by_a_blend(take network: Network) {
   blend = Blend.of([long_way, "author-paper-venue"].map(way => (round_trip(network, way), 1.0)))
   peers = network.blended_peers(blend, "a1000", everyone, no_connectors)
   if peers.size != 17_988 { panic("there are {peers.size} peers") }
-  papers.check_first(peers[..1], "a1955 0.679376")
+  check(ranking(peers[..1]), "a1955 0.679376")
   check_peer(peers[17_987], "a18894 0.000834 [(186, 222889, 45), (0, 29, 1)]")
 }
 

@@ -2,8 +2,10 @@
 // spreads again.
 
 import alike { Blend, Network, Overlap }
-import ./papers { appears_in, bibliography, check_first, mentions, round_trip, writes }
+import ./checks { check_first }
+import ./papers { appears_in, bibliography, mentions, writes }
 import ./timing { is_within }
+import ./ways_out { round_trip }
 
 const long_way = "author-paper-venue-paper-author"
 

@@ -1,6 +1,6 @@
 // A bibliography of 60,000 papers, in which a few authors, venues and terms are far the busiest.
 
-import alike { Network, Pattern, Peer, Relation }
+import alike { Network, Relation }
 
 pub const writes = Relation { name: "writes", from: "author", to: "paper" }
 pub const appears_in = Relation { name: "appears in", from: "paper", to: "venue" }
@@ -51,16 +51,4 @@ pub fn bibliography(take network: Network = Network(), sizes: Sizes = Sizes {}) 
   }
 
   network
-}
-
-// Makes a pattern from its way out, such as "author-paper-venue".
-pub fn round_trip(network: Network, way_out: Str) -> Pattern {
-  types = way_out.split('-').list()
-  network.pattern(types + types.reversed()[1..])
-}
-
-// Panics unless these are the first three peers, as in "a2 0.913083, a3 0.909472, a6 0.899377".
-pub fn check_first(peers: [Peer], expected: Str) {
-  found = peers.first_items(3).map(peer => "{peer.name} {peer.score.to_fixed(6)}").join(", ")
-  if found != expected { panic("the first peers are {found}, and not {expected}") }
 }

@@ -2,7 +2,9 @@
 // cache, so a slow or busy machine affects both alike.
 
 import alike { Network, Pattern }
-import ./papers { bibliography, check_first, round_trip }
+import ./checks { check_first }
+import ./papers { bibliography }
+import ./ways_out { round_trip }
 
 // Returns the time that a search takes, in microseconds.
 fn time_search(edit network: Network, pattern: Pattern, name: Str) -> Int {

@@ -2,7 +2,9 @@
 
 import alike { Network }
 import tasks
-import ./papers { appears_in, check_first, round_trip, writes }
+import ./checks { check_first }
+import ./papers { appears_in, writes }
+import ./ways_out { round_trip }
 
 const rounds = 1_000_000
 

@@ -1,11 +1,8 @@
 // Listing, removing and merging nodes.
 
 import alike { Combine, Link, LinkOverflow, Network, Node, Overlap, Relation }
+import /test/checks { ranking }
 import ./samples { appears_in, by_venue, cites, untidy_library, writes }
-
-fn peers_of_bo(edit network: Network) -> List<Text> {
-  network.peers(by_venue(), "Bo").map(peer => "{peer.name} {peer.score.to_fixed(6)}")
-}
 
 fn links_of(network: Network, node_type: Str, name: Str) -> List<Text> {
   network.links(node_type, name).map(link => {
@@ -24,7 +21,7 @@ test "a type's nodes are listed by the bytes of their names" {
   var network = untidy_library()
   expect network.nodes("author") == ["Ann", "Ann L.", "Bo", "Cy"]
   expect network.nodes("term") == []
-  expect peers_of_bo(edit network) == ["Ann L. 1.000000", "Ann 0.666667", "Cy 0.666667"]
+  expect ranking(network.peers(by_venue(), "Bo")) == "Ann L. 1.000000, Ann 0.666667, Cy 0.666667"
 
   for term in ["é", "b", "9", "Z", "10", ""] { network.add_node("term", term) }
   expect network.nodes("term") == ["", "10", "9", "Z", "b", "é"]
@@ -51,16 +48,16 @@ test "a removed node takes its links with it, and a new one starts without any" 
   var network = untidy_library()
   network.remove_node("venue", "KDD")
   expect links_of(network, "paper", "p6") == ["writes: Cy to p6 (1)"]
-  expect peers_of_bo(edit network) == ["Ann L. 1.000000", "Ann 0.800000"]
+  expect ranking(network.peers(by_venue(), "Bo")) == "Ann L. 1.000000, Ann 0.800000"
 
   network.add_node("venue", "KDD")
   expect network.links("venue", "KDD") == []
-  expect peers_of_bo(edit network) == ["Ann L. 1.000000", "Ann 0.800000"]
+  expect ranking(network.peers(by_venue(), "Bo")) == "Ann L. 1.000000, Ann 0.800000"
 
   network.remove_node("author", "Ann L.")
   network.add_node("author", "Di")
   network.set_link(writes, "Di", "p1", 3)
-  expect peers_of_bo(edit network) == ["Ann 0.800000", "Di 0.600000"]
+  expect ranking(network.peers(by_venue(), "Bo")) == "Ann 0.800000, Di 0.600000"
   expect network.overlap(by_venue(), "Bo", "Di") == Overlap { shared: 3, own: 1, peer_own: 9 }
 }
 
@@ -94,7 +91,7 @@ test "a removal doesn't touch a node of another type that has the name" {
 test "a pattern still works when one of its types has no nodes left" {
   var network = untidy_library()
   for venue in network.nodes("venue") { network.remove_node("venue", venue) }
-  expect network.nodes("venue") == [] and peers_of_bo(edit network) == []
+  expect network.nodes("venue") == [] and ranking(network.peers(by_venue(), "Bo")) == ""
   expect network.pattern(["author", "paper", "venue", "paper", "author"]) == by_venue()
 }
 
@@ -103,7 +100,7 @@ test "merging an author's two spellings adds their counts" {
   network.merge_nodes("author", "Ann", ["Ann L."])
   expect links_of(network, "author", "Ann")
     == ["writes: Ann to p1 (1)", "writes: Ann to p2 (2)", "writes: Ann to p3 (1)"]
-  expect peers_of_bo(edit network) == ["Ann 0.666667", "Cy 0.666667"]
+  expect ranking(network.peers(by_venue(), "Bo")) == "Ann 0.666667, Cy 0.666667"
   expect network.overlap(by_venue(), "Bo", "Ann") == Overlap { shared: 4, own: 2, peer_own: 10 }
   expect network.peers(by_venue(), "Ann L.") fails :unknown_node(Node { name: "Ann L.", .. })
 }
@@ -113,7 +110,7 @@ test "a merge can keep the largest count instead" {
   network.merge_nodes("author", "Ann", ["Ann L."], :largest)
   expect links_of(network, "author", "Ann")
     == ["writes: Ann to p1 (1)", "writes: Ann to p2 (1)", "writes: Ann to p3 (1)"]
-  expect peers_of_bo(edit network) == ["Ann 0.857143", "Cy 0.666667"]
+  expect ranking(network.peers(by_venue(), "Bo")) == "Ann 0.857143, Cy 0.666667"
   expect network.overlap(by_venue(), "Bo", "Ann") == Overlap { shared: 3, own: 2, peer_own: 5 }
 }
 

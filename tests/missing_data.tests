@@ -1,6 +1,7 @@
 // A blend leaves out of a pair's score each pattern by which either node has no paths.
 
 import alike { Blend, Detail, Network, Overflow, Overlap, Pattern, Relation }
+import /test/checks { ranking }
 import ./samples { appears_in, by_paper, by_venue, library, writes }
 
 const has_term = Relation { name: "has", from: "paper", to: "term" }
@@ -42,11 +43,6 @@ fn blend(paper: F64 = 1.0, venue: F64 = 3.0, term: F64 = 4.0) -> Blend {
   Blend.of([(by_paper(), paper), (by_venue(), venue), (by_term(), term)])
 }
 
-// Lists an author's peers, as in "Bo 0.750000, Cy 0.666667".
-fn ranking(edit network: Network, by: Blend, name: Str) -> Text {
-  network.blended_peers(by, name).map(peer => "{peer.name} {peer.score.to_fixed(6)}").join(", ")
-}
-
 test "authors without terms are scored by their papers and venues" {
   var network = patchy_library()
   expect network.blended_likeness(blend(), "Ann", "Bo") == 0.75
@@ -57,7 +53,7 @@ test "authors without terms are scored by their papers and venues" {
 
 test "a peer has evidence for a pattern that's left out of its score" {
   var network = patchy_library()
-  expect ranking(edit network, blend(), "Ann") == "Bo 0.750000, Cy 0.666667"
+  expect ranking(network.blended_peers(blend(), "Ann")) == "Bo 0.750000, Cy 0.666667"
 
   evidence = network.blended_peers(blend(), "Ann")[0].evidence
   expect evidence.map(piece => (piece.pattern, piece.overlap)) == [
@@ -70,7 +66,7 @@ test "a peer has evidence for a pattern that's left out of its score" {
 
 test "a pattern counts as 0 if both have paths by it, and share none" {
   var network = patchy_library()
-  expect ranking(edit network, blend(), "Di") == "Ed 0.375000"
+  expect ranking(network.blended_peers(blend(), "Di")) == "Ed 0.375000"
 }
 
 test "a node scores 1 with itself if any pattern remains, and else 0" {
@@ -86,7 +82,7 @@ test "a pattern counts once the authors have terms, and is left out again when t
   before = network.blended_peers(blend(), "Ann")
   network.add_node("term", "mining")
   for paper in ["p2", "p3"] { network.set_link(has_term, paper, "mining") }
-  expect ranking(edit network, blend(), "Ann") == "Bo 0.875000, Cy 0.833333"
+  expect ranking(network.blended_peers(blend(), "Ann")) == "Bo 0.875000, Cy 0.833333"
 
   network.remove_node("term", "mining")
   expect network.blended_peers(blend(), "Ann") == before
@@ -94,8 +90,8 @@ test "a pattern counts once the authors have terms, and is left out again when t
 
 test "only the ratios of the remaining weights matter" {
   var network = patchy_library()
-  expect ranking(edit network, blend(1.0, 3.0, 1e100), "Ann") == "Bo 0.750000, Cy 0.666667"
-  expect ranking(edit network, blend(3.0, 1.0, 4.0), "Ann") == "Cy 0.666667, Bo 0.250000"
+  expect ranking(network.blended_peers(blend(1.0, 3.0, 1e100), "Ann")) == "Bo 0.750000, Cy 0.666667"
+  expect ranking(network.blended_peers(blend(3.0, 1.0, 4.0), "Ann")) == "Cy 0.666667, Bo 0.250000"
 }
 
 test "a weight that's left out changes no bit of a score, however large it is" {
@@ -112,12 +108,12 @@ test "a pattern is left out in both directions if just one of the nodes has path
   network.set_link(has_term, "p3", "graphs")
   expect network.blended_likeness(blend(), "Ann", "Bo") == 0.75
   expect network.blended_likeness(blend(), "Bo", "Ann") == 0.75
-  expect ranking(edit network, blend(), "Ann") == "Bo 0.750000, Cy 0.666667"
-  expect ranking(edit network, blend(), "Bo") == "Ann 0.750000, Cy 0.500000, Di 0.500000"
+  expect ranking(network.blended_peers(blend(), "Ann")) == "Bo 0.750000, Cy 0.666667"
+  expect ranking(network.blended_peers(blend(), "Bo")) == "Ann 0.750000, Cy 0.500000, Di 0.500000"
 
   // Now terms count between Bo and Ann, but still not between Bo and Cy.
   network.set_link(has_term, "p1", "search")
-  expect ranking(edit network, blend(), "Bo") == "Cy 0.500000, Di 0.500000, Ann 0.375000"
+  expect ranking(network.blended_peers(blend(), "Bo")) == "Cy 0.500000, Di 0.500000, Ann 0.375000"
 }
 
 test "README.md's filter drops the peers that lack a pattern by which the node has paths" {
