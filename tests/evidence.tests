@@ -1,11 +1,5 @@
-import alike { Blend, Connector, Detail, Pattern }
-import ./samples { appears_in, by_output, by_paper, by_venue, library, outputs, writes }
-
-fn describe(connectors: [Connector]) -> List<Text> {
-  connectors.map(
-    each => "{each.node} x{each.paths}: {each.examples.map(path => "{path}").join(", ")}"
-  )
-}
+import alike { Blend, Detail, Pattern }
+import ./samples { appears_in, by_output, by_paper, by_venue, describe, library, outputs, writes }
 
 test "a peer comes with the venues that connect it, busiest first, and a path through each" {
   var network = library()

@@ -1,6 +1,6 @@
-// Networks that several files of tests use.
+// The networks, patterns and helpers that several files of example tests use.
 
-import alike { Network, Pattern, Relation }
+import alike { Connector, Network, Pattern, Relation }
 
 pub const writes = Relation { name: "writes", from: "author", to: "paper" }
 pub const appears_in = Relation { name: "appears in", from: "paper", to: "venue" }
@@ -100,4 +100,11 @@ pub fn pathsim_example() -> Network {
     ("Ann", "ICDE", 1),
     ("Ann", "KDD", 1),
   ])
+}
+
+// Gives each connector's paths and examples, as in "venue KDD x1: Ann - p3 - KDD - p5 - Bo".
+pub fn describe(connectors: [Connector]) -> List<Text> {
+  connectors.map(
+    each => "{each.node} x{each.paths}: {each.examples.map(path => "{path}").join(", ")}"
+  )
 }
