@@ -2,7 +2,7 @@
 
 import alike { Network }
 import /test/papers { Sizes, bibliography }
-import /test/timing { is_within }
+import /test/timing { Cases }
 import /test/ways_out { round_trip }
 
 const sizes = Sizes { papers: 1_000_000, authors: 333_333, venues: 2_500, terms: 50_000 }
@@ -18,7 +18,8 @@ fn time_searches(take network: Network, way_out: Str) {
 
 fn main() {
   network = bibliography(sizes: sizes)
+  var cases = Cases()
   for way_out in Env.args().map(arg => "{arg}") {
-    _ = is_within(3m, way_out, () => time_searches(network, way_out))
+    cases.run(way_out, 3m, () => time_searches(network, way_out))
   }
 }

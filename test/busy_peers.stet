@@ -2,7 +2,7 @@
 
 import alike { Evidence, Network, Relation }
 import ./checks { check, ranking }
-import ./timing { is_within }
+import ./timing { Cases }
 import ./ways_out { round_trip }
 
 const user_count = 100_000
@@ -92,17 +92,17 @@ fn main() -> u8 {
   check_answers(network)
   for cache_limit in [0, 1000] { check_answers(commits(Network(cache_limit))) }
 
-  var results = List<Bool>()
+  var cases = Cases()
   for way_out in ["user-repo", "user-repo-team"] {
-    results.push(is_within(5s, "peers by {way_out}", () => list_all_peers(network, way_out)))
-    results.push(is_within(5s, "each user with the bot by {way_out}", () => {
+    cases.run("peers by {way_out}", 5s, () => list_all_peers(network, way_out))
+    cases.run("each user with the bot by {way_out}", 5s, () => {
       explain_all(network, way_out, user => (user, "bot"))
-    }))
+    })
 
-    results.push(is_within(5s, "the bot with each user by {way_out}", () => {
+    cases.run("the bot with each user by {way_out}", 5s, () => {
       explain_all(network, way_out, user => ("bot", user))
-    }))
+    })
   }
 
-  if results.has(false) { 1 } else { 0 }
+  cases.exit_code()
 }

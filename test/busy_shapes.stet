@@ -1,7 +1,7 @@
 // Checks that busy peers cost a user nothing, wherever along the way out their paths spread.
 
 import alike { Network, Pattern, Relation }
-import ./timing { is_within }
+import ./timing { Cases }
 
 const wide = 10_000
 const bots: List<Text> = ["bot 1", "bot 2"]
@@ -90,19 +90,19 @@ fn Layered.list_all_peers(take self, count: Int) {
 }
 
 fn main() -> u8 {
-  var results = List<Bool>()
+  var cases = Cases()
   for shape in every_shape() {
     layered = Layered(shape)
-    results.push(is_within(time_limit, "evidence in {shape}", () => (copy layered).explain_all()))
+    cases.run("evidence in {shape}", time_limit, () => (copy layered).explain_all())
 
     // Where the users' paths meet, each search has to score them all.
     if shape.shared.has(1) { continue }
     for count in [1, 2] {
-      results.push(is_within(time_limit, "peers in {shape}, with counts of {count}", () => {
+      cases.run("peers in {shape}, with counts of {count}", time_limit, () => {
         (copy layered).list_all_peers(count)
-      }))
+      })
     }
   }
 
-  if results.has(false) { 1 } else { 0 }
+  cases.exit_code()
 }

@@ -4,7 +4,7 @@
 import alike { Network }
 import ./checks { check_first }
 import ./papers { appears_in, bibliography }
-import ./timing { is_within }
+import ./timing { Cases }
 import ./ways_out { round_trip }
 
 fn clean(take network: Network) -> Network {
@@ -63,15 +63,15 @@ fn merge_every_paper(take network: Network) {
 }
 
 fn main() -> u8 {
-  var network = bibliography(), results = List<Bool>()
+  var network = bibliography(), cases = Cases()
   for way_out in ["author-paper-venue", "author-paper-term"] {
     _ = network.peers(round_trip(network, way_out), "a0")
   }
 
   cleaned = clean(network)
-  results.push(is_within(1s, "2,002 changes", () => { _ = clean(network) }))
-  results.push(is_within(4s, "searches after them", () => check_cleaned(cleaned)))
-  results.push(is_within(3s, "papers imported twice", () => import_papers_twice(network)))
-  results.push(is_within(6s, "merging every paper", () => merge_every_paper(network)))
-  if results.has(false) { 1 } else { 0 }
+  cases.run("2,002 changes", 1s, () => { _ = clean(network) })
+  cases.run("searches after them", 4s, () => check_cleaned(cleaned))
+  cases.run("papers imported twice", 3s, () => import_papers_twice(network))
+  cases.run("merging every paper", 6s, () => merge_every_paper(network))
+  cases.exit_code()
 }

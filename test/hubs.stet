@@ -1,15 +1,11 @@
 // Checks that a hub's links aren't followed again for each middle node, candidate or change.
 
 import alike { Detail, Network, Pattern, Relation }
-import ./timing
+import ./timing { Cases }
 
 // The slowest case takes about half a second, and many times that if it repeats its work. It's CPU
 // time, so a busy machine doesn't use it up.
 const time_limit = 4s
-
-fn is_quick<E: Copy>(title: Str, work: fn() fails E) -> Bool fails E {
-  timing.is_within(time_limit, title, () => work())
-}
 
 const paper_count = 60_000
 
@@ -158,28 +154,28 @@ fn Layered.change_links(take self) {
 }
 
 fn main() -> u8 {
-  var results = List<Bool>()
-  results.push(is_quick("a peer through every paper", () => find_a_peer_through_every_paper()))
-  results.push(is_quick("every paper as a connector", () => list_every_paper_as_a_connector()))
-  results.push(is_quick("a count after each change", () => count_two_papers_after_each_change()))
-  results.push(is_quick("a long list for half of the papers", () => {
+  var cases = Cases()
+  cases.run("a peer through every paper", time_limit, () => find_a_peer_through_every_paper())
+  cases.run("every paper as a connector", time_limit, () => list_every_paper_as_a_connector())
+  cases.run("a count after each change", time_limit, () => count_two_papers_after_each_change())
+  cases.run("a long list for half of the papers", time_limit, () => {
     search_by_lists(paper => [if paper % 2 == 0 { "long" } else { "{paper}" }])
-  }))
+  })
 
-  results.push(is_quick("a long list beside short ones", () => {
+  cases.run("a long list beside short ones", time_limit, () => {
     search_by_lists(paper => ["long", "{paper}", "pair {paper / 2}"])
-  }))
+  })
 
-  results.push(is_quick("a long list after many others", () => {
+  cases.run("a long list after many others", time_limit, () => {
     search_by_lists(paper => [if paper < paper_count / 2 { "{paper / 16}" } else { "long" }])
-  }))
+  })
 
   for sizes in every_shape() {
     layered = Layered(sizes)
-    results.push(is_quick("evidence in {sizes}", () => (copy layered).list_connectors()))
-    results.push(is_quick("changes in {sizes}", () => (copy layered).change_links()))
-    results.push(is_quick("a search in {sizes}", () => (copy layered).search(sizes)))
+    cases.run("evidence in {sizes}", time_limit, () => (copy layered).list_connectors())
+    cases.run("changes in {sizes}", time_limit, () => (copy layered).change_links())
+    cases.run("a search in {sizes}", time_limit, () => (copy layered).search(sizes))
   }
 
-  if results.has(false) { 1 } else { 0 }
+  cases.exit_code()
 }

@@ -3,7 +3,7 @@
 import alike { Blend, Detail, Network, Peer }
 import ./checks { check, ranking }
 import ./papers { bibliography }
-import ./timing { is_within }
+import ./timing { Cases }
 import ./ways_out { round_trip }
 
 const everyone = 100_000
@@ -69,17 +69,17 @@ fn time_limit(network: Network, way_out: Str) -> Duration {
 
 fn main() -> u8 {
   network = bibliography()
-  var results = List<Bool>()
-  results.push(is_within(8s, "every author", () => rank_authors(network)))
-  results.push(is_within(8s, "every author by a blend", () => rank_authors_by_a_blend(network)))
-  results.push(is_within(8s, "every paper", () => rank_papers(network)))
+  var cases = Cases()
+  cases.run("every author", 8s, () => rank_authors(network))
+  cases.run("every author by a blend", 8s, () => rank_authors_by_a_blend(network))
+  cases.run("every paper", 8s, () => rank_papers(network))
 
   uncached = bibliography(Network(cache_limit: 0))
   for way_out in other_ways {
     limit = time_limit(network, way_out)
-    results.push(is_within(limit, way_out, () => search(network, way_out, everyone)))
-    results.push(is_within(limit, "{way_out}, uncached", () => search(uncached, way_out, everyone)))
+    cases.run(way_out, limit, () => search(network, way_out, everyone))
+    cases.run("{way_out}, uncached", limit, () => search(uncached, way_out, everyone))
   }
 
-  if results.has(false) { 1 } else { 0 }
+  cases.exit_code()
 }

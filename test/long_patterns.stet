@@ -4,7 +4,7 @@
 import alike { Blend, Network, Overlap }
 import ./checks { check_first }
 import ./papers { appears_in, bibliography, mentions, writes }
-import ./timing { is_within }
+import ./timing { Cases }
 import ./ways_out { round_trip }
 
 const long_way = "author-paper-venue-paper-author"
@@ -91,15 +91,15 @@ fn search_and_score_each_pair(take network: Network, way_out: Str) {
 
 fn main() -> u8 {
   network = bibliography()
-  var results = List<Bool>()
-  results.push(is_within(6s, "two long searches", () => search_before_and_after_a_change(network)))
-  results.push(is_within(3s, "terms to venues", () => search_through_terms_to_venues(network)))
-  results.push(is_within(3s, "a blend", () => search_by_a_blend(network)))
+  var cases = Cases()
+  cases.run("two long searches", 6s, () => search_before_and_after_a_change(network))
+  cases.run("terms to venues", 3s, () => search_through_terms_to_venues(network))
+  cases.run("a blend", 3s, () => search_by_a_blend(network))
 
   // The slowest of these takes about 3 s, or over 10 s in a development build on a slow machine.
   for way_out in other_ways {
-    results.push(is_within(25s, way_out, () => search_and_score_each_pair(network, way_out)))
+    cases.run(way_out, 25s, () => search_and_score_each_pair(network, way_out))
   }
 
-  if results.has(false) { 1 } else { 0 }
+  cases.exit_code()
 }
