@@ -1,6 +1,7 @@
 // Checks that a hub's links aren't followed again for each middle node, candidate or change.
 
-import alike { Detail, Network, Pattern, Relation }
+import alike { Detail, Network, Pattern }
+import ./layers { Group, Layered, every_shape }
 import ./timing { Cases }
 
 // The slowest case takes about half a second, and many times that if it repeats its work. It's CPU
@@ -72,85 +73,56 @@ fn search_by_lists(lists_of: fn(Int) -> List<Text>) {
 
 const wide = 30_000
 
-// A network with one layer of nodes for each type along a pattern's way out.
-type Layered { network: Network, relations: List<Relation>, pattern: Pattern }
-
-// Every way out of up to four steps whose layers are each a lone hub or wide.
-fn every_shape() -> List<List<Int>> {
-  var shapes = List<List<Int>>()
-  for layers in 2..=5 {
-    for bits in 0..1 << layers {
-      shapes.push(List.filled_by(layers, at => if (bits >> at) & 1 == 1 { wide } else { 1 }))
-    }
+// The first layer also has a twin of its node 0, and a loner without links.
+fn with_twin_and_loner(sizes: [Int]) -> Layered {
+  var layered = Layered(sizes.size - 1)
+  layered.add(sizes.map(size => Group { size }))
+  for name in ["twin", "loner"] { layered.network.add_node("0", name) }
+  for link in layered.network.links("0", "0") {
+    layered.network.set_link(link.relation, "twin", link.to)
   }
 
-  shapes
-}
-
-// Links a hub to every node of the layers beside it, and two wide layers node by node. The first
-// layer also has a twin of its node 0, and a loner without links.
-fn Layered.new(sizes: [Int]) -> Layered {
-  var network = Network(), relations = List<Relation>()
-  for at, size in sizes {
-    for node in 0..size { network.add_node("{at}", "{node}") }
-  }
-
-  for at in 1..sizes.size {
-    relation = network.add_relation("to {at}", "{at - 1}", "{at}")
-    for link in 0..max(sizes[at - 1], sizes[at]) {
-      network.set_link(relation, "{link % sizes[at - 1]}", "{link % sizes[at]}")
-    }
-
-    relations.push(relation)
-  }
-
-  for name in ["twin", "loner"] { network.add_node("0", name) }
-  for node in 0..sizes[1] {
-    network.set_link(
-      relations[0],
-      "twin",
-      "{node}",
-      network.link_count(relations[0], "0", "{node}"),
-    )
-  }
-
-  pattern = Pattern.round_trip(relations.map(relation => relation.forward()))
-  Layered { network, relations, pattern }
+  layered
 }
 
 // A hub makes all of a wide first layer alike. Otherwise a node's only peer is its twin.
-fn Layered.search(take self, sizes: [Int]) {
+fn search(take layered: Layered, sizes: [Int]) {
   expected = if sizes[0] == wide and sizes.has(1) {
     "1 10 100 1000 10000 10001 10002 10003 10004 10005"
   } else {
     "twin"
   }
 
-  peers = @network.peers(@pattern, "0")
+  peers = layered.network.peers(layered.pattern, "0")
   found = peers.map(peer => peer.name).join(" ")
   if found != expected or peers.any(peer => peer.score != 1.0) { panic("{found} are wrong") }
 }
 
-fn Layered.list_connectors(take self) {
-  evidence = @network.explain(@pattern, "0", "twin", Detail { connectors: wide, examples: 2 })
+fn list_connectors(take layered: Layered) {
+  evidence =
+    layered.network.explain(layered.pattern, "0", "twin", Detail { connectors: wide, examples: 2 })
   paths = evidence.connectors.sum(connector => connector.paths)
   if paths != evidence.overlap.shared { panic("the connectors should carry every shared path") }
 }
 
 // Queries that have nothing to count stay quick, whatever is cached and whichever link changes.
-fn Layered.change_links(take self) {
-  _ = @network.likeness(@pattern, "0", "twin")
-  one_step = Pattern.round_trip([@relations[0].forward()])
-  for pattern in [one_step, @pattern] {
-    for relation in @relations {
+fn change_links(take layered: Layered) {
+  _ = layered.network.likeness(layered.pattern, "0", "twin")
+  one_step = Pattern.round_trip([layered.relations[0].forward()])
+  for pattern in [one_step, layered.pattern] {
+    for relation in layered.relations {
       for change in 0..5_000 {
-        @network.set_link(relation, "0", "0", change % 2)
-        if @network.count_paths(pattern, "loner", "loner") != 0 { panic("a loner has no paths") }
+        layered.network.set_link(relation, "0", "0", change % 2)
+        if layered.network.count_paths(pattern, "loner", "loner") != 0 {
+          panic("a loner has no paths")
+        }
       }
     }
   }
 
-  if @network.likeness(@pattern, "0", "twin") != 1.0 { panic("the links are as they were") }
+  if layered.network.likeness(layered.pattern, "0", "twin") != 1.0 {
+    panic("the links are as they were")
+  }
 }
 
 fn main() -> u8 {
@@ -170,11 +142,12 @@ fn main() -> u8 {
     search_by_lists(paper => [if paper < paper_count / 2 { "{paper / 16}" } else { "long" }])
   })
 
-  for sizes in every_shape() {
-    layered = Layered(sizes)
-    cases.run("evidence in {sizes}", time_limit, () => (copy layered).list_connectors())
-    cases.run("changes in {sizes}", time_limit, () => (copy layered).change_links())
-    cases.run("a search in {sizes}", time_limit, () => (copy layered).search(sizes))
+  // These are all the ways out of up to four steps whose layers are each a lone hub or wide.
+  for sizes in [2, 3, 4, 5].flat_map(layers => every_shape(layers, wide)) {
+    layered = with_twin_and_loner(sizes)
+    cases.run("evidence in {sizes}", time_limit, () => list_connectors(layered))
+    cases.run("changes in {sizes}", time_limit, () => change_links(layered))
+    cases.run("a search in {sizes}", time_limit, () => search(layered, sizes))
   }
 
   cases.exit_code()
