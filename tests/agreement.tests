@@ -2,10 +2,10 @@
 
 import alike { Connector, Detail, Network, Overflow, Pattern }
 import random
-import ./model { Counts, Names, ask, blend_of, change_link, is_close, pathsim, pick }
-import ./model {
-  crowded_model, random_detail, random_model, random_outward, random_type, random_weighted,
-}
+import ./generators { Counts, Names, crowded_model, pick, random_detail, random_model }
+import ./generators { random_outward, random_type, random_weighted }
+import ./harness { ask, blend_of, change_link, is_close, network_of }
+import ./model { pathsim }
 
 test "counts are exact in both directions, and overflow only when they must" (
   seed: u64,
@@ -13,7 +13,7 @@ test "counts are exact in both directions, and overflow only when they must" (
   counts: Counts,
 ) {
   var rng = random.new(seed), model = random_model(edit rng, names, counts)
-  var network = model.network(edit rng)
+  var network = network_of(model, edit rng)
   outwards = List.filled_by(2, _ => random_outward(edit rng, random_type(edit rng)))
   for _ in 0..12 {
     outward = pick(edit rng, outwards)
@@ -37,7 +37,7 @@ test "likeness is PathSim, and is the same in both directions" (
   counts: Counts,
 ) {
   var rng = random.new(seed), model = random_model(edit rng, names, counts)
-  var network = model.network(edit rng)
+  var network = network_of(model, edit rng)
   outward = random_outward(edit rng, random_type(edit rng))
   pattern = Pattern.round_trip(outward)
   for _ in 0..8 {
@@ -62,7 +62,7 @@ test "a blend scores a pair by the patterns by which both have paths, in either 
   counts: Counts,
 ) {
   var rng = random.new(seed), model = random_model(edit rng, names, counts)
-  var network = model.network(edit rng)
+  var network = network_of(model, edit rng)
   weighted = random_weighted(edit rng)
   blend = blend_of(weighted)
   for _ in 0..8 {
@@ -88,7 +88,7 @@ test "a blend scores a pair by the patterns by which both have paths, in either 
 
 test "peers are the nodes that share a path, best first" (seed: u64, names: Names, counts: Counts) {
   var rng = random.new(seed), model = random_model(edit rng, names, counts)
-  var network = model.network(edit rng)
+  var network = network_of(model, edit rng)
   weighted = random_weighted(edit rng)
   blend = blend_of(weighted)
   for _ in 0..4 {
@@ -128,7 +128,7 @@ test "full evidence is every path once, and less is the start of it" (
   counts: Counts,
 ) {
   var rng = random.new(seed), model = random_model(edit rng, names, counts)
-  var network = model.network(edit rng)
+  var network = network_of(model, edit rng)
   outward = random_outward(edit rng, random_type(edit rng))
   pattern = Pattern.round_trip(outward)
   for _ in 0..6 {
@@ -173,12 +173,12 @@ test "after links change, every answer is a fresh network's" (
   counts: Counts,
 ) {
   var rng = random.new(seed), model = random_model(edit rng, names, counts)
-  var network = model.network(edit rng)
+  var network = network_of(model, edit rng)
   blends = List.filled_by(3, _ => blend_of(random_weighted(edit rng)))
   for _ in 0..20 {
     blend = pick(edit rng, blends)
     name = pick(edit rng, model.names)
-    var fresh = model.network(edit rng)
+    var fresh = network_of(model, edit rng)
     expect ask(edit network, blend, name) == ask(edit fresh, blend, name)
 
     for _ in 0..rng.below(4) { change_link(edit model, edit network, edit rng, counts) }
@@ -192,13 +192,13 @@ test "a search through hubs gives each peer the score that it gets by itself" (
   counts: Counts,
 ) {
   var rng = random.new(seed), model = crowded_model(edit rng, counts)
-  var network = model.network(edit rng)
+  var network = network_of(model, edit rng)
   node_type = random_type(edit rng)
   first = random_outward(edit rng, node_type)
   pattern = Pattern.round_trip(first + random_outward(edit rng, first[first.size - 1].end_type()))
   for _ in 0..2 {
     name = pick(edit rng, model.names)
-    var fresh = model.network(edit rng)
+    var fresh = network_of(model, edit rng)
     if score_each(edit fresh, pattern, name, model.names) is some(scores) {
       peers = network.peers(pattern, name, 1 << 56, Detail { connectors: 0 })
       expect Map.of(peers, peer => (peer.name, peer.score)) == scores

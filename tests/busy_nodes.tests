@@ -2,8 +2,9 @@
 
 import alike { Detail, Evidence, Network, Overflow, Pattern }
 import random
-import ./model { Counts, Link, Model, ask, blend_of, change_link, pick, relations }
-import ./model { random_detail, random_outward, random_type }
+import ./generators { Counts, pick, random_detail, random_outward, random_type, relations }
+import ./harness { ask, blend_of, change_link, network_of }
+import ./model { Link, Model }
 
 const bot = "0"
 
@@ -49,13 +50,13 @@ test "as links and names change, answers about a busy node are a fresh network's
 ) {
   set_time_limit(120s)
   var rng = random.new(seed), model = model_with_a_bot(edit rng)
-  var network = model.network(edit rng, cache_limits: [300, 100_000])
+  var network = network_of(model, edit rng, cache_limits: [300, 100_000])
   outward = random_outward(edit rng, random_type(edit rng))
   pattern = Pattern.round_trip(outward)
   name = pick(edit rng, model.names)
   details = [Detail {}, random_detail(edit rng)]
   for _ in 0..3 {
-    var fresh = model.network(edit rng, cache_limits: [0])
+    var fresh = network_of(model, edit rng, cache_limits: [0])
     blend = blend_of([(copy outward, 1.0)])
     expect ask(edit network, blend, name) == ask(edit fresh, blend, name)
     for detail in details {

@@ -2,8 +2,9 @@
 
 import alike { Combine, LinkOverflow, NameError, Network, Node }
 import random
-import ./model { Counts, Model, Names, ask, blend_of, change_link, node_types, pick }
-import ./model { random_model, random_type, random_weighted }
+import ./generators { Counts, Names, node_types, pick, random_model, random_type, random_weighted }
+import ./harness { ask, blend_of, change_link, network_of }
+import ./model { Model }
 
 fn expect_same_lists(network: Network, model: Model) {
   for node_type in node_types {
@@ -20,7 +21,7 @@ test "nodes and links are listed as the model lists them" (
   counts: Counts,
 ) {
   var rng = random.new(seed), model = random_model(edit rng, names, counts)
-  var network = model.network(edit rng)
+  var network = network_of(model, edit rng)
   for _ in 0..20 { change_link(edit model, edit network, edit rng, counts) }
   expect_same_lists(network, model)
 }
@@ -60,10 +61,10 @@ test "after removals and merges, the lists are the model's, and every answer is 
   counts: Counts,
 ) {
   var rng = random.new(seed), model = random_model(edit rng, names, counts)
-  var network = model.network(edit rng)
+  var network = network_of(model, edit rng)
   blends = List.filled_by(2, _ => blend_of(random_weighted(edit rng)))
   for _ in 0..12 {
-    var fresh = model.network(edit rng)
+    var fresh = network_of(model, edit rng)
     for blend in blends {
       for name in model.names_of(blend.node_type()).first_items(2) {
         expect ask(edit network, blend, name) == ask(edit fresh, blend, name)
@@ -88,7 +89,7 @@ test "after removals and merges, the lists are the model's, and every answer is 
 test "merges agree with the model when many of their sums overflow" (seed: u64) {
   var rng = random.new(seed), model = random_model(edit rng, :many, :small)
   for _, edit count in model.links { count *= Int.max_value() / 3 }
-  var network = model.network(edit rng)
+  var network = network_of(model, edit rng)
   for _ in 0..10 {
     merge_some_nodes(edit model, edit network, edit rng)
     expect_same_lists(network, model)

@@ -1,29 +1,8 @@
 // A slow, plain model of a network, which lists every path and counts with unlimited integers. It
-// uses the package's types for names, and none of its logic.
+// uses the package's records to state its answers, and calls none of the package's functions.
 
-import alike { Blend, Combine, Connector, Detail, Example, Network, Node }
-import alike { Overflow, Overlap, Pattern, Peer, Relation, Step }
+import alike { Combine, Connector, Detail, Example, Node, Overlap, Relation, Step }
 import big { Nat }
-import random
-
-// With few names, random links and queries often meet. With many, a node has more peers than the
-// default limit, and the names' bytes are in another order than their letters, numbers or lengths.
-pub type Names = few | many
-
-const few_names: List<Text> = ["a", "b", "c", "d"]
-
-const many_names: List<Text> = [
-  "", " ", "a", "A", "aa", "ab", "B", "b", "Z", "9", "10", "é", "É", "名",
-]
-
-pub const relations: List<Relation> = [
-  Relation { name: "writes", from: "author", to: "paper" },
-  Relation { name: "reviews", from: "author", to: "paper" },
-  Relation { name: "appears in", from: "paper", to: "venue" },
-  Relation { name: "cites", from: "paper", to: "paper" },
-]
-
-pub const node_types: List<Text> = ["author", "paper", "venue"]
 
 pub data Link { relation: Relation, from: Text, to: Text }
 
@@ -139,10 +118,6 @@ pub fn pathsim(overlap: Overlap) -> F64 {
 // The outward steps of some patterns, each with a weight above 0.
 pub type Weighted = List<(List<Step>, F64)>
 
-pub fn blend_of(weighted: Weighted) -> Blend {
-  Blend.of(weighted.map(((outward, weight)) => (Pattern.round_trip(outward), weight)))
-}
-
 // The weighted mean by the patterns by which both nodes have paths, or none if a count is too large
 // for an Int.
 pub fn Model.blended_score(self, weighted: Weighted, name: Str, peer: Str) -> F64? {
@@ -175,8 +150,8 @@ pub fn Model.peer_scores(self, weighted: Weighted, name: Str) -> Map<Text, F64>?
 // The evidence for two nodes whose counts fit, in the order that NOTES.md gives.
 pub fn Model.connectors(self, outward: [Step], a: Str, b: Str, detail: Detail) -> List<Connector> {
   middle = outward.size
-  types_out = outward.map(step => Text(step.start_type()))
-  types = types_out + [Text(outward[middle - 1].end_type())] + types_out.reversed()
+  types_out = outward.map(step => end_types(step).0)
+  types = types_out + [end_types(outward[middle - 1]).1] + types_out.reversed()
 
   var walks = @walks(outward, a).filter(walk => walk.names.last() == b)
   walks.sort_by(walk => walk.names[..middle].reversed() + walk.names[middle..])
@@ -199,131 +174,8 @@ pub fn Model.connectors(self, outward: [Step], a: Str, b: Str, detail: Detail) -
   connectors.first_items(detail.connectors)
 }
 
-// The model and the package may round their last bits differently.
-pub fn is_close(a: F64, b: F64) -> Bool { (a - b).abs() <= 1e-14 * b }
-
-// Builds a network from scratch. The order and the cache's size are random, and mustn't matter.
-pub fn Model.network(
-  self,
-  edit rng: random.Rng,
-  cache_limits: [Int] = [0, 8, 1000, 1000],
-) -> Network {
-  var network = Network(cache_limit: pick(edit rng, cache_limits))
-  var links = @links.keys()
-  for node_type in node_types {
-    var shuffled_names = @names_of(node_type)
-    rng.shuffle(edit shuffled_names)
-    for name in shuffled_names { network.add_node(node_type, name) }
-  }
-
-  // A network keeps track of its first few relations in another way than the rest.
-  for number in 0..pick(edit rng, [0, 14, 30]) {
-    _ = network.add_relation("unused {number}", "unused", "unused")
-  }
-
-  for relation in relations {
-    _ = network.add_relation(relation.name, relation.from, relation.to)
-  }
-
-  rng.shuffle(edit links)
-  for link in links {
-    network.set_link(link.relation, link.from, link.to, @links[link])
-  }
-
-  network
-}
-
-pub type Answer = peers(List<Peer>) | overflow(Overflow)
-
-pub fn ask(edit network: Network, blend: Blend, name: Str) -> Answer {
-  :peers(network.blended_peers(blend, name) catch Overflow(overflow) { return :overflow(overflow) })
-}
-
-// With huge counts, some paths overflow and others don't.
-pub type Counts = small | some_huge
-
-pub fn random_model(edit rng: random.Rng, names: Names, counts: Counts) -> Model {
-  var model = Model { names: if names is :few { few_names } else { many_names } }
-  for _ in 0..if names is :few { 10 + rng.below(30) } else { 80 + rng.below(140) } {
-    link = random_link(edit rng, model.names)
-    model.links[link] = random_count(edit rng, counts)
-  }
-
-  model
-}
-
-// By each relation, two nodes of each type are linked to about half of the other type's.
-pub fn crowded_model(edit rng: random.Rng, counts: Counts) -> Model {
-  var model = Model { names: List.filled_by(40, number => "{number}") }
-  for relation in relations {
-    for name in model.names {
-      hub = model.names[rng.below(2)]
-      model.links[Link { relation, from: name, to: hub }] = 1 + rng.below(2)
-      model.links[Link { relation, from: hub, to: name }] = 1
-      model.links[Link { relation, from: name, to: pick(edit rng, model.names) }] = 1
-    }
-  }
-
-  for _ in 0..10 {
-    link = random_link(edit rng, model.names)
-    model.links[link] = random_count(edit rng, counts)
-  }
-
-  model
-}
-
-// Makes the same random change to a model and a network, and adds the link's ends if they're gone.
-pub fn change_link(edit model: Model, edit network: Network, edit rng: random.Rng, counts: Counts) {
-  link = random_link(edit rng, model.names)
-  count = random_count(edit rng, counts)
-  for node in [link.start(), link.end()] {
-    if model.removed.swap_remove(node) { network.add_node(node.node_type, node.name) }
-  }
-
-  model.links[link] = count
-  network.set_link(link.relation, link.from, link.to, count)
-}
-
-// Up to three steps that connect, starting at the given type.
-pub fn random_outward(edit rng: random.Rng, node_type: Str) -> List<Step> {
-  all_steps = relations.flat_map(relation => [relation.forward(), relation.backward()])
-  var steps = List<Step>(), at: Text = node_type
-  for _ in 0..=rng.below(3) {
-    step = pick(edit rng, all_steps.filter(step => step.start_type() == at))
-    at = step.end_type()
-    steps.push(step)
-  }
-
-  steps
-}
-
-pub fn random_weighted(edit rng: random.Rng) -> Weighted {
-  node_type = random_type(edit rng)
-  List.filled_by(1 + rng.below(3), _ => {
-    outward = random_outward(edit rng, node_type)
-    (outward, pick(edit rng, [0.1, 1.0, 7.0]))
-  })
-}
-
-pub fn random_detail(edit rng: random.Rng) -> Detail {
-  Detail { connectors: rng.below(6), examples: rng.below(6) }
-}
-
-pub fn random_type(edit rng: random.Rng) -> Text { pick(edit rng, node_types) }
-
-pub fn pick<T: Copy>(edit rng: random.Rng, choices: [T]) -> T { choices[rng.below(choices.size)] }
-
-fn random_link(edit rng: random.Rng, names: [Text]) -> Link {
-  relation = pick(edit rng, relations)
-  from = pick(edit rng, names)
-  Link { relation, from, to: pick(edit rng, names) }
-}
-
-fn random_count(edit rng: random.Rng, counts: Counts) -> Int {
-  if counts is :some_huge and rng.below(8) == 0 {
-    // 3_037_000_499 is the largest number whose square fits in an Int.
-    return pick(edit rng, [1 << 16, 3_037_000_499, 3_037_000_500, Int.max_value()])
-  }
-
-  pick(edit rng, [0, 0, 1, 1, 1, 2, 3])
+// The node types that a step leaves from and arrives at.
+fn end_types(step: Step) -> (Text, Text) {
+  (from, to) = (step.relation.from, step.relation.to)
+  if step.is_backward { (to, from) } else { (from, to) }
 }
