@@ -395,8 +395,8 @@ pub fn Network.overlap(edit self, pattern: Pattern, name: Str, peer: Str) -> Ove
   hops = @catalog.outward_hops(pattern)
   node_id = @catalog.node_id(pattern.node_type(), name)
   peer_id = @catalog.node_id(pattern.node_type(), peer)
-  own = exact(@counter.round_trips(hops, node_id), pattern, name, name)
-  peer_own = exact(@counter.round_trips(hops, peer_id), pattern, peer, peer)
+  own = exact(@counter.own_count(hops, node_id), pattern, name, name)
+  peer_own = exact(@counter.own_count(hops, peer_id), pattern, peer, peer)
   shared = exact(@counter.count(hops, node_id, peer_id), pattern, name, peer)
   Overlap { shared, own, peer_own }
 }
@@ -793,7 +793,7 @@ pub spec fn Network.are_connectors(
   detail: Detail,
 ) -> Bool {
   pair = @pair(pattern, name, peer)
-  pair.are_busiest(listed, detail.connectors)
+  pair.are_top_connectors(listed, detail.connectors)
     and every connector in listed { pair.has_real_examples(connector, detail.examples) }
 }
 

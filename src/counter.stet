@@ -20,7 +20,7 @@ type Product {
 
   // The diagonal of the product times its transpose. Ranking a node's peers needs this of every
   // candidate, and it's far smaller than their rows.
-  round_trips: Map<NodeId, Count> = Map(),
+  own_counts: Map<NodeId, Count> = Map(),
 
   // The links that were followed to work these out, less those that sweeps have followed since.
   budget: Int = 0,
@@ -31,10 +31,10 @@ type Product {
 
 fn Product.nodes(self) -> Set<NodeId> {
   claim every node: NodeId {
-    result.has(node) == (@rows.has(node) or @round_trips.has(node) or @spreads.has(node))
+    result.has(node) == (@rows.has(node) or @own_counts.has(node) or @spreads.has(node))
   }
 
-  Set.of(@rows.keys() + @round_trips.keys() + @spreads.keys())
+  Set.of(@rows.keys() + @own_counts.keys() + @spreads.keys())
 }
 
 pub type Counter {
@@ -85,7 +85,7 @@ pub spec fn Counter.cached_counts(self) -> Int {
 spec fn is_right(product: Product, links: Links, hops: [Hop]) -> Bool {
   (every node, row in product.rows { is_product_row(row.value, links, hops, node) })
     and (every node, spread in product.spreads { spread.is_from(links, hops, node) })
-    and every node, count in product.round_trips {
+    and every node, count in product.own_counts {
       count == capped(pattern_paths(links, hops, node, node))
     }
 }
@@ -131,7 +131,7 @@ pub fn Counter.count(edit self, outward: [Hop], from: NodeId, to: NodeId) -> Cou
   to_row = @row(outward, to)
   proof rows_meet(@links, outward, from, to, from_row.value, to_row.value)
 
-  // A dot product takes time for each entry of its first row, and one of these may be a hub's.
+  // A dot product takes time for each entry of its first row, and one of these may be far larger.
   if from_row.value.size <= to_row.value.size {
     dot(from_row.value, to_row.value)
   } else {
@@ -156,14 +156,14 @@ pub fn Counter.count_to_all(edit self, outward: [Hop], from: NodeId) -> Row {
   take worked.row
 }
 
-// A way back has come to a busy node if its next hop has this many times the links that it has had.
+// A way back fans out where its next hop has this many times the links that it has had.
 const sudden_growth = 16
 
 // The rest of a way back is only shared if it's this short, which bounds the depth of the calls.
 const few_hops = 16
 
-// Follows the ways back from a row's nodes together, until they come to a busy node. Those of many
-// other searches may come to it too, so the rest is taken from the cache.
+// Follows the ways back from a row's nodes together, until they fan out. Those of many
+// other searches may fan out there too, so the rest is taken from the cache.
 // allow(deep-input): each way back that it asks for is shorter, and has at most `few_hops`.
 fn Counter.follow_back(
   edit self,
@@ -298,24 +298,24 @@ fn Counter.way_back_from(edit self, back: [Hop], node: NodeId) -> (Frozen<Row>, 
 }
 
 // Counts the paths that follow `outward` from a node, and then come back to that node.
-pub fn Counter.round_trips(edit self, outward: [Hop], node: NodeId) -> Count {
+pub fn Counter.own_count(edit self, outward: [Hop], node: NodeId) -> Count {
   claim result == capped(pattern_paths(@links, outward, node, node))
   claim identical(@links, old @links)
 
   @forget_stale()
   edit product = @products.get_or_insert(outward, Product {})
-  if product.round_trips.get(node) is some(count) { return count }
+  if product.own_counts.get(node) is some(count) { return count }
 
   Worked { row, effort } = @links.product_row(outward, node)
   proof rows_meet(@links, outward, node, node, row, row)
   count = dot(row, row)
-  product.round_trips[node] = count
+  product.own_counts[node] = count
   product.budget += effort
   count
 }
 
-// Does what `round_trips` does for each of these nodes, which share the work beyond their hubs.
-pub fn Counter.all_round_trips(edit self, outward: [Hop], nodes: [NodeId]) -> List<Count> {
+// Does what `own_count` does for each of these nodes, which share the work beyond their hubs.
+pub fn Counter.own_counts(edit self, outward: [Hop], nodes: [NodeId]) -> List<Count> {
   claim result.size == nodes.size
   claim every at, node in nodes {
     result[at] == capped(pattern_paths(@links, outward, node, node))
@@ -335,7 +335,7 @@ pub fn Counter.all_round_trips(edit self, outward: [Hop], nodes: [NodeId]) -> Li
       count == capped(pattern_paths(@links, outward, nodes[i], nodes[i]))
     }
 
-    counts.push(product.round_trips.get_or_insert_by(node, () => hubs.round_trips(@links, node)))
+    counts.push(product.own_counts.get_or_insert_by(node, () => hubs.own_count(@links, node)))
   }
 
   product.budget += hubs.effort
@@ -491,8 +491,8 @@ fn forget(edit product: Product, nodes: Set<NodeId>) -> Int {
     not nodes.has(node) and identical((old product).rows.get(node), some(row))
   }
 
-  claim every node, count in product.round_trips {
-    not nodes.has(node) and (old product).round_trips.get(node) == count
+  claim every node, count in product.own_counts {
+    not nodes.has(node) and (old product).own_counts.get(node) == count
   }
 
   claim every node, spread in product.spreads {
@@ -507,12 +507,12 @@ fn forget(edit product: Product, nodes: Set<NodeId>) -> Int {
     invariant every done: NodeId {
       if nodes.has(done) and not _rest.has(done) {
         not product.rows.has(done)
-          and not product.round_trips.has(done)
+          and not product.own_counts.has(done)
           and not product.spreads.has(done)
       }
     }
 
-    product.round_trips.swap_remove(node)
+    product.own_counts.swap_remove(node)
     if product.rows.swap_remove(node) is some(row) { freed += row.value.size + 1 }
     if product.spreads.swap_remove(node) is some(spread) { freed += spread.size() }
   }

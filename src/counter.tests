@@ -109,7 +109,7 @@ test "many ways back are followed together if they're short, or wouldn't fit in 
   expect counter.cached_ways_back(to_venue) == 0
 }
 
-test "a search soon gives up on ways back that all cross one hub" {
+test "a search soon gives up on ways back that all cross the same links" {
   // Each venue gets the same extra paper, which has a thousand authors.
   var counter = prolific_author(40, 5)
   for venue in 0..40 { counter.set_link(appears_in, 1000, venue, 1) }
@@ -118,7 +118,7 @@ test "a search soon gives up on ways back that all cross one hub" {
   expect counter.cached_ways_back(to_venue) == 1
 }
 
-test "ways back share the rest of the way from a busy node, if the cache has room" {
+test "ways back share the rest of the way from where they fan out, if the cache has room" {
   // Author 0 has 99 more papers in the venue, which is in the fields 30 and 31.
   (cache_limit, shared) = each((1000, 1), (100, 0))
   is_in = Hop { relation: 3, is_backward: false }
@@ -133,7 +133,7 @@ test "ways back share the rest of the way from a busy node, if the cache has roo
   expect counter.cached_ways_back(to_venue) == shared
 }
 
-test "a very long way back that keeps coming to a busy node doesn't run out of stack or time" {
+test "a very long way back that keeps fanning out doesn't run out of stack or time" {
   // Paper 0 cites itself, paper 1 cites it, and fifty more cite paper 1.
   var counter = Counter(1_000_000)
   for paper in 0..52 {

@@ -99,8 +99,8 @@ proof fn still_right(
     not meets_change(now, changed, hops, node) and identical(before.rows.get(node), some(row))
   }
 
-  require every node, count in after.round_trips {
-    not meets_change(now, changed, hops, node) and before.round_trips.get(node) == count
+  require every node, count in after.own_counts {
+    not meets_change(now, changed, hops, node) and before.own_counts.get(node) == count
   }
 
   require every node, spread in after.spreads {
@@ -120,7 +120,7 @@ proof fn still_right(
     if not meets_change(now, changed, hops, node) { unaffected(now, then, changed, hops, node, to) }
   }
 
-  prove every node, _ in after.round_trips {
+  prove every node, _ in after.own_counts {
     pattern_paths(now, hops, node, node) == pattern_paths(then, hops, node, node)
   } by {
     meeting(now, hops, node, node)

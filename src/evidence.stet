@@ -35,10 +35,10 @@ pub fn connectors(
   proved require near.is_from(links, pair.outward, pair.from)
   proved require far.is_from(links, pair.outward, pair.to)
   claim near.is_from(links, pair.outward, pair.from) and far.is_from(links, pair.outward, pair.to)
-  claim pair.are_busiest(result, detail.connectors)
+  claim pair.are_top_connectors(result, detail.connectors)
   claim every connector in result { pair.has_real_examples(connector, detail.examples) }
 
-  best = busiest(catalog, near.middles(), far.middles(), detail.connectors, pair)
+  best = top_middles(catalog, near.middles(), far.middles(), detail.connectors, pair)
   var found = List<Connector>()
   for at, (middle, count) in best {
     invariant near.is_from(links, pair.outward, pair.from) and found.size == at
@@ -60,7 +60,7 @@ pub fn connectors(
 }
 
 // Returns the middle nodes with the most paths through them, each with that number.
-fn busiest(
+fn top_middles(
   catalog: Catalog,
   near: Row,
   far: Row,
@@ -81,12 +81,12 @@ fn busiest(
   }
 
   claim every j in 0..result.size {
-    every i in 0..j { pair.is_busier(result[i].0, result[j].0) }
+    every i in 0..j { pair.outranks(result[i].0, result[j].0) }
   }
 
   claim every other: NodeId {
     if pair.through(other) > 0 and not result.any(each => each.0 == other) {
-      result.size == limit and every each in result { pair.is_busier(each.0, other) }
+      result.size == limit and every each in result { pair.outranks(each.0, other) }
     }
   }
 
@@ -172,25 +172,25 @@ pub spec fn Pair.through(self, middle: NodeId) -> Int {
   paths(@links, @outward, @from, middle) * paths(@links, @outward, @to, middle)
 }
 
-pub spec fn Pair.is_busier(self, a: NodeId, b: NodeId) -> Bool {
+pub spec fn Pair.outranks(self, a: NodeId, b: NodeId) -> Bool {
   @through(a) > @through(b)
     or (@through(a) == @through(b) and @catalog.node_of(a).name < @catalog.node_of(b).name)
 }
 
-// Each connector has its exact number of paths, they're in order, and none that's busier is missed.
-pub spec fn Pair.are_busiest(self, listed: [Connector], limit: Size) -> Bool {
+// Each connector has its exact number of paths, they're in order, and none with more is missed.
+pub spec fn Pair.are_top_connectors(self, listed: [Connector], limit: Size) -> Bool {
   ids = listed.map(connector => @id_of(connector.node))
   are_right = every at, connector in listed {
     @has(connector.node) and connector.paths == @through(ids[at]) > 0
   }
 
   are_in_order = every j in 0..ids.size {
-    every i in 0..j { @is_busier(ids[i], ids[j]) }
+    every i in 0..j { @outranks(ids[i], ids[j]) }
   }
 
   none_is_missed = every other: NodeId {
     if @through(other) > 0 and not ids.has(other) {
-      ids.size == limit and every id in ids { @is_busier(id, other) }
+      ids.size == limit and every id in ids { @outranks(id, other) }
     }
   }
 

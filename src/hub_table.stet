@@ -1,7 +1,7 @@
 // Keeps the number of paths between each two hubs, out to a pattern's middle and back.
 //
 // A node's outward paths may reach much of the network, and yet nearly all go through a few hubs.
-// Its round trips then come from a few entries of this table, without following those paths.
+// Its own count then comes from a few entries of this table, without following those paths.
 
 part hub_table_proofs
 
@@ -74,7 +74,7 @@ pub fn HubTable.add(edit self, take route: Route) {
   claim @start((old self).size()) == old route.start
 
   var shared = @shared_at(route.middles)
-  own = @own(route, shared)
+  own = @own_by_pairs(route, shared)
   number = @hubs.size
   spec at_middles = shared
   for other in 0..number {
@@ -116,7 +116,7 @@ fn add_visitor(edit visitors: Map<NodeId, Row>, hub: Size, middles: Row) {
 }
 
 // Counts the paths from the start of a route to the middle, and back to that start.
-pub fn HubTable.round_trips(self, take route: Route) -> Count {
+pub fn HubTable.own_count(self, take route: Route) -> Count {
   spec start = old route.start
 
   proved require @fits(route)
@@ -125,7 +125,7 @@ pub fn HubTable.round_trips(self, take route: Route) -> Count {
   // If the hubs have only a small share of the paths, it's quicker to work out the whole row.
   row_cost = @cost_to_spell_out(route)
   if row_cost > lookup_cost * route.middles.size and row_cost > @cost_of_pairs(route) {
-    return @own(route, @shared_at(route.middles))
+    return @own_by_pairs(route, @shared_at(route.middles))
   }
 
   var row = take route.middles
@@ -173,7 +173,7 @@ fn HubTable.cost_to_spell_out(self, route: Route) -> Count {
   cost
 }
 
-// What `shared_at` and `own` cost for a route.
+// What `shared_at` and `own_by_pairs` cost for a route.
 fn HubTable.cost_of_pairs(self, route: Route) -> Int {
   var steps = route.arrivals.size * route.arrivals.size + @hubs.size
   if route.middles.size > 0 { steps += @arrival_count }
@@ -270,8 +270,8 @@ fn HubTable.between(self, a: Size, b: Size) -> Count {
   @hubs[max(a, b)].shared[min(a, b)]
 }
 
-// Adds up a route's round trips, first those that go out through no hub, and then by that hub.
-fn HubTable.own(self, route: Route, shared: [Count]) -> Count {
+// Adds up a route's own paths, first those that go out through no hub, and then by that hub.
+fn HubTable.own_by_pairs(self, route: Route, shared: [Count]) -> Count {
   proved require @fits(route) and @are_shared_at(shared, route.middles)
   claim result == capped(shared_paths(@links, route.start, route.start))
 

@@ -1,4 +1,5 @@
-// Counts the round trips of many nodes, without following the paths beyond a hub for each of them.
+// Works out many nodes' own counts, without following the paths beyond a hub for each of them. A
+// hub is a node on the way out that has many links onward, and that many paths come to.
 
 part hubs_proofs
 
@@ -66,7 +67,7 @@ pub fn Hubs.new(links: ProofOnly<Links>, outward: [Hop], limits: Limits = Limits
 }
 
 // Counts the paths that follow the way out from a node, and then come back to that node.
-pub fn Hubs.round_trips(edit self, links: Links, node: NodeId) -> Count {
+pub fn Hubs.own_count(edit self, links: Links, node: NodeId) -> Count {
   proved require @is_for(links, @outward)
   claim @is_for(links, old @outward)
   claim result == capped(pattern_paths(links, @outward, node, node))
@@ -74,7 +75,7 @@ pub fn Hubs.round_trips(edit self, links: Links, node: NodeId) -> Count {
   (route, cost) = @follow(links, Place { layer: 0, node })
   @credit += cost + @dearest_hub(route)
   proof meeting(links, @outward, node, node)
-  @table.round_trips(route)
+  @table.own_count(route)
 }
 
 // Returns the route from a place, and the cost of following it.

@@ -15,18 +15,18 @@ fn full_layers(sizes: [Size]) -> (Links, List<Hop>) {
   (links, List.filled_by(sizes.size - 1, at => hop(at + 1)))
 }
 
-// Counts the round trips of the first layer's nodes, and checks them against their whole rows.
+// Works out the own counts of the first layer's nodes, and checks them against their whole rows.
 fn count_all(links: Links, outward: [Hop], nodes: Size, limits: Limits = Limits {}) -> Hubs {
   var hubs = Hubs(proof_only(links), outward, limits)
   for node in 0..nodes {
     row = links.product_row(outward, node).row
-    expect hubs.round_trips(links, node) == dot(row, row)
+    expect hubs.own_count(links, node) == dot(row, row)
   }
 
   hubs
 }
 
-test "round trips are the same whichever nodes become hubs" (seed: u64, has_huge_counts: Bool) {
+test "own counts are the same whichever nodes become hubs" (seed: u64, has_huge_counts: Bool) {
   var rng = random.new(seed), links = Links.new()
   nodes = 2 + rng.below(14)
   for _ in 0..rng.below(8 * nodes) {

@@ -28,7 +28,7 @@ pub fn Reach.overlap(
   claim counter.has_same_setup(old counter)
   claim result == true_overlap(counter.links, @outward, node, peer)
 
-  peer_own = counter.round_trips(@outward, peer)
+  peer_own = counter.own_count(@outward, peer)
   Overlap { shared: Int(count_at(@shared, peer)), own: @own, peer_own: Int(peer_own) }
 }
 
@@ -135,7 +135,7 @@ fn find_candidates(
     }
 
     outward = catalog.outward_hops(part.pattern)
-    own = exact(counter.round_trips(outward, node), part.pattern, name, name)
+    own = exact(counter.own_count(outward, node), part.pattern, name, name)
     shared = counter.count_to_all(outward, node)
     add_reached(edit candidates, shared)
     reaches.push(Reach { pattern: part.pattern, outward, own, shared })
@@ -167,7 +167,7 @@ fn score_peers(
   claim if succeeds { are_scores(result, links, reach.outward, node, peers) }
 
   name = catalog.name(node)
-  round_trips = counter.all_round_trips(reach.outward, peers)
+  own_counts = counter.own_counts(reach.outward, peers)
   var scores = List<F64?>(), overflowed = List<Str>()
   for at, peer in peers {
     // Shared paths are at most the mean of each node's own, so only a peer's own can overflow here.
@@ -178,7 +178,7 @@ fn score_peers(
     }
 
     proof at_most_own(links, reach.outward, node, peer)
-    peer_own = round_trips[at]
+    peer_own = own_counts[at]
     if peer_own == too_many {
       overflowed.push(catalog.name(peer))
       continue

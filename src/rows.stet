@@ -52,7 +52,7 @@ pub fn dot(a: Row, b: Row) -> Count {
   total
 }
 
-// Looks through the smaller row, since the other may be a hub's.
+// Looks through the smaller row, since the other may be far larger.
 pub fn common_nodes(a: Row, b: Row) -> List<NodeId> {
   claim every node: NodeId { result.has(node) == (a.has(node) and b.has(node)) }
   claim result.all_distinct(node => node)

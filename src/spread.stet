@@ -19,8 +19,8 @@ pub type Spread {
   traced: List<Traced>,
 } where layers.size == outward.size + 1 and traced.size == outward.size
 
-// For a node and a limit, the first nodes of the layer before it that lead to it. A hub's are slow
-// to find, and the trails of many connectors and peers go through it.
+// For a node and a limit, the first nodes of the layer before it that lead to it. They're slow to
+// find if it has many links, and the trails of many connectors and peers may go through it.
 type Traced { sources: Map<(NodeId, Size), List<NodeId>> = Map(), size: Int = 0 }
   claim @size == @sources.values().sum(nodes => nodes.size + 1)
 

@@ -32,7 +32,7 @@ fn check_cleaned(take network: Network) {
   }
 }
 
-// Each round is next to the busiest venue, which mustn't make it slow. Nor must the relations that
+// Each round is next to the largest venue, which mustn't make it slow. Nor must the relations that
 // it doesn't use.
 fn import_papers_twice(take network: Network) {
   for number in 0..50_000 {

@@ -5,7 +5,7 @@ import ./layers { Group, Layered, every_shape }
 import ./timing { Cases }
 
 // The slowest case takes about half a second, and many times that if it repeats its work. It's CPU
-// time, so a busy machine doesn't use it up.
+// time, so a loaded machine doesn't use it up.
 const time_limit = 4s
 
 const paper_count = 60_000

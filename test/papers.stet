@@ -1,4 +1,5 @@
-// A bibliography of 60,000 papers, in which a few authors, venues and terms are far the busiest.
+// A bibliography of 60,000 papers, in which a few authors, venues and terms have by far the most
+// links.
 
 import alike { Network, Relation }
 

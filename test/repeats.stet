@@ -1,5 +1,5 @@
 // Checks that the cache speeds up a run of searches. Each is timed in turn with and without a
-// cache, so a slow or busy machine affects both alike.
+// cache, so a slow or loaded machine affects both alike.
 
 import alike { Network, Pattern }
 import ./checks { check_first }

@@ -1,7 +1,7 @@
 import alike { Blend, Detail, Pattern }
 import ./samples { appears_in, by_output, by_paper, by_venue, describe, library, outputs, writes }
 
-test "a peer comes with the venues that connect it, busiest first, and a path through each" {
+test "a peer comes with the venues that connect it, most paths first, and a path through each" {
   var network = library()
   bo = network.peers(by_venue(), "Ann")[0]
   expect describe(bo.evidence[0].connectors)
