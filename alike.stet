@@ -62,21 +62,21 @@ pub type Network { catalog: Catalog, counter: Counter }
   ] { @has_same_graph(old self) }
 
   // The cache stays within the limit that the network was made with.
-  claim @counter.cached_counts() <= @counter.cache_limit
-  claim every method { @counter.cache_limit == old @counter.cache_limit }
+  claim @counter.cache.counts_held() <= @counter.cache.limit
+  claim every method { @counter.cache.limit == old @counter.cache.limit }
 
 // `cache_limit` is the most counts that the cache may hold, apart from each node's own. It starts
 // over when it's full.
 pub fn Network.new(cache_limit: Size = 20_000_000) -> Network {
   claim every hop: Hop, from: NodeId, to: NodeId { result.counter.links.count(hop, from, to) == 0 }
-  claim result.counter.cache_limit == cache_limit
+  claim result.counter.cache.limit == cache_limit
 
   Network { catalog: Catalog.new(), counter: Counter(cache_limit) }
 }
 
 // Frees the cache's memory.
 pub fn Network.clear_cache(edit self) {
-  claim @has_same_graph(old self) and @counter.cached_counts() == 0
+  claim @has_same_graph(old self) and @counter.cache.counts_held() == 0
 
   @counter.clear_cache()
 }
@@ -463,7 +463,7 @@ pub fn Network.blended_peers(
   spec ranked = peers
   for at, part in blend.parts {
     invariant @have_evidence(peers, blend.parts[..at], name, detail)
-    invariant @has_same_graph(old self) and @counter.cache_limit == old @counter.cache_limit
+    invariant @has_same_graph(old self) and @counter.cache.limit == old @counter.cache.limit
     invariant have_same_ranks(peers, ranked)
 
     @add_evidence(edit peers, part.pattern, reaches[at], name, detail)

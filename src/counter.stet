@@ -1,12 +1,11 @@
-// Counts paths, and caches the rows of the sparse products that it works out along the way.
+// Counts paths along a network's links, and takes what it can from the cache.
 //
-// A change to a link only makes a note. The next query then drops just the rows whose paths could
-// reach a changed link, so a batch of changes costs one sweep of the network and not one for each.
-// The sweeps for a product never follow more links than working it out did. One that would drops
-// the whole product instead.
+// A change to a link only makes a note. The next query then sweeps the cache, so a batch of changes
+// takes one sweep and not one for each.
 
 part counter_proofs
 
+import ./cache { Cache, are_own_counts, differ_only_at }
 import ./hubs { Hubs }
 import ./links { Hop, Links, Worked, is_product_row, is_set, way_back }
 import ./paths { joined, meeting, paths, pattern_paths, retraced }
@@ -14,98 +13,26 @@ import ./rows { Count, NodeId, Row, add_scaled, count_at, dot, has_no_zeros }
 import ./spread { Spread }
 import ./sums { all_nodes, capped, capped_dot, sparse_sum }
 
-// The parts of a product of matrices that have been needed so far.
-type Product {
-  rows: Map<NodeId, Frozen<Row>> = Map(),
-
-  // The diagonal of the product times its transpose. Ranking a node's peers needs this of every
-  // candidate, and it's far smaller than their rows.
-  own_counts: Map<NodeId, Count> = Map(),
-
-  // The links that were followed to work these out, less those that sweeps have followed since.
-  budget: Int = 0,
-
-  // The spreads of busy nodes, which may be in the evidence of a great many others.
-  spreads: Map<NodeId, Spread> = Map(),
-}
-
-fn Product.nodes(self) -> Set<NodeId> {
-  claim every node: NodeId {
-    result.has(node) == (@rows.has(node) or @own_counts.has(node) or @spreads.has(node))
-  }
-
-  Set.of(@rows.keys() + @own_counts.keys() + @spreads.keys())
-}
-
 pub type Counter {
   pub readonly links: Links,
-  products: Map<List<Hop>, Product>,
+  pub readonly cache: Cache,
 
-  // Where links have changed since the products were last brought up to date.
+  // Where links have changed since the cache was last swept.
   changed: Set<(Hop, NodeId)>,
-  links_then: ProofOnly<Links>,
-
-  // The most counts that the cached rows and spreads may hold, and how many more can be added.
-  pub readonly cache_limit: Size,
-  room: Size,
 }
   // The cache is right for the links as they were, and every change since then has been noted.
-  claim every hops, product in @products { is_right(product, @links_then, hops) }
-  claim differ_only_at(@links, @links_then, @changed)
-  claim if @changed.is_empty() { identical(@links, @links_then) }
+  claim differ_only_at(@links, @cache.links, @changed)
+  claim if @changed.is_empty() { @cache.is_for(@links) }
+  claim every method { @cache.limit == old @cache.limit }
 
-  // The cached rows and spreads and the room that's left add up to the limit, which never changes.
-  claim @products.values().sum(room_taken) + @room == @cache_limit
-  claim every method { @cache_limit == old @cache_limit }
-
-// A row takes room for each of its counts, and one more for itself.
-spec fn room_taken(product: Product) -> Int {
-  claim result >= 0
-
-  product.rows.values().sum(row => row.value.size + 1) + in_spreads(product)
-}
-
-spec fn in_spreads(product: Product) -> Int {
-  product.spreads.values().sum(spread => spread.room_taken())
-}
-
-// At most the cache has changed.
+// At most the cache's contents have changed.
 pub spec fn Counter.has_same_setup(self, earlier: Counter) -> Bool {
-  identical(@links, earlier.links) and @cache_limit == earlier.cache_limit
-}
-
-// The counts in all the cached rows and spreads.
-pub spec fn Counter.cached_counts(self) -> Int {
-  claim result <= @cache_limit
-
-  @products.values()
-    .sum(product => product.rows.values().sum(row => row.value.size) + in_spreads(product))
-}
-
-spec fn is_right(product: Product, links: Links, hops: [Hop]) -> Bool {
-  (every node, row in product.rows { is_product_row(row.value, links, hops, node) })
-    and (every node, spread in product.spreads { spread.is_from(links, hops, node) })
-    and every node, count in product.own_counts {
-      count == capped(pattern_paths(links, hops, node, node))
-    }
-}
-
-spec fn differ_only_at(now: Links, then: Links, changed: Set<(Hop, NodeId)>) -> Bool {
-  every hop: Hop, from: NodeId, to: NodeId {
-    changed.has((hop, from)) or now.count(hop, from, to) == then.count(hop, from, to)
-  }
+  identical(@links, earlier.links) and @cache.limit == earlier.cache.limit
 }
 
 pub fn Counter.new(cache_limit: Size) -> Counter {
   links = Links.new()
-  Counter {
-    links,
-    products: Map(),
-    changed: Set(),
-    links_then: proof_only(links),
-    cache_limit,
-    room: cache_limit,
-  }
+  Counter { links, cache: Cache(proof_only(links), cache_limit), changed: Set() }
 }
 
 pub fn Counter.set_link(edit self, hop: Hop, from: NodeId, to: NodeId, count: Count) {
@@ -113,8 +40,9 @@ pub fn Counter.set_link(edit self, hop: Hop, from: NodeId, to: NodeId, count: Co
 
   if @links.count(hop, from, to) == count { return }
   @links.set(hop, from, to, count)
-  if @products.is_empty() {
-    @links_then = proof_only(@links)
+  if @cache.is_empty() {
+    // There's nothing to spoil, so a new cache for the new links saves noting the change.
+    @cache = Cache(proof_only(@links), @cache.limit)
   } else {
     @changed.add((hop, from))
     @changed.add((hop.reversed(), to))
@@ -267,7 +195,7 @@ fn Counter.ways_back(
     // One hop's rows are just the links, and rows that could overfill the cache may not last.
     if back.size < 2 { return none }
     allowance = @links.links_from(back[0], nodes)
-    if allowance < few_links * nodes.size or max_growth * allowance > @cache_limit { return none }
+    if allowance < few_links * nodes.size or max_growth * allowance > @cache.limit { return none }
   }
 
   var rows = List<Frozen<Row>>()
@@ -290,11 +218,11 @@ fn Counter.way_back_from(edit self, back: [Hop], node: NodeId) -> (Frozen<Row>, 
   claim is_product_row(result.0.value, @links, back, node)
   claim identical(@links, old @links)
 
-  if @cached_row(back, node) is some(row) { return (row, 0) }
+  if @cache.row(back, node) is some(row) { return (row, 0) }
   start = @links.product_row([], node).row
   worked = @follow_back(start, back, proof_only([]), proof_only(node))
   effort = worked.effort
-  (@cache_row(back, node, worked), effort)
+  (@cache.keep_row(back, node, worked), effort)
 }
 
 // Counts the paths that follow `outward` from a node, and then come back to that node.
@@ -302,15 +230,15 @@ pub fn Counter.own_count(edit self, outward: [Hop], node: NodeId) -> Count {
   claim result == capped(pattern_paths(@links, outward, node, node))
   claim identical(@links, old @links)
 
-  @forget_stale()
-  edit product = @products.get_or_insert(outward, Product {})
-  if product.own_counts.get(node) is some(count) { return count }
+  @catch_up()
+  if @cache.own_count(outward, node) is some(count) { return count }
 
   Worked { row, effort } = @links.product_row(outward, node)
   proof rows_meet(@links, outward, node, node, row, row)
   count = dot(row, row)
-  product.own_counts[node] = count
-  product.budget += effort
+  var known = @cache.take_own_counts(outward)
+  known[node] = count
+  @cache.keep_own_counts(outward, known, effort)
   count
 }
 
@@ -323,22 +251,20 @@ pub fn Counter.own_counts(edit self, outward: [Hop], nodes: [NodeId]) -> List<Co
 
   claim identical(@links, old @links)
 
-  @forget_stale()
-  edit product = @products.get_or_insert(outward, Product {})
-  spec before = product
+  @catch_up()
+  var known = @cache.take_own_counts(outward)
   var hubs = Hubs(proof_only(@links), outward), counts = List<Count>()
   for at, node in nodes {
     invariant hubs.is_for(@links, outward) and counts.size == at
-    invariant is_right(product, @links, outward) and identical(product.rows, before.rows)
-    invariant identical(product.spreads, before.spreads)
+    invariant are_own_counts(known, @links, outward)
     invariant every i, count in counts {
       count == capped(pattern_paths(@links, outward, nodes[i], nodes[i]))
     }
 
-    counts.push(product.own_counts.get_or_insert_by(node, () => hubs.own_count(@links, node)))
+    counts.push(known.get_or_insert_by(node, () => hubs.own_count(@links, node)))
   }
 
-  product.budget += hubs.effort
+  @cache.keep_own_counts(outward, known, hubs.effort)
   counts
 }
 
@@ -347,52 +273,8 @@ pub fn Counter.row(edit self, hops: [Hop], from: NodeId) -> Frozen<Row> {
   claim is_product_row(result.value, @links, hops, from)
   claim identical(@links, old @links)
 
-  @cached_row(hops, from) else @cache_row(hops, from, @links.product_row(hops, from))
-}
-
-fn Counter.cached_row(edit self, hops: [Hop], from: NodeId) -> Frozen<Row>? {
-  claim if result is some(row) { is_product_row(row.value, @links, hops, from) }
-  claim identical(@links, old @links)
-
-  @forget_stale()
-  product = try @products.get(hops)
-  product.rows.get(from)
-}
-
-// Returns the row, and caches it if it's new and fits.
-fn Counter.cache_row(edit self, hops: [Hop], from: NodeId, take worked: Worked) -> Frozen<Row> {
-  proved require is_product_row(worked.row, @links, hops, from)
-  claim is_product_row(result.value, @links, hops, from)
-  claim identical(@links, old @links)
-
-  if @cached_row(hops, from) is some(row) { return row }
-  row = Frozen.of(worked.row)
-
-  // An empty row takes memory too.
-  size = row.value.size + 1
-  if size > @cache_limit { return row }
-  if size > @room { @start_over() }
-  @room -= size
-  keep_row(edit @products, hops, from, row, worked.effort)
-  row
-}
-
-fn keep_row(
-  edit products: Map<List<Hop>, Product>,
-  hops: [Hop],
-  from: NodeId,
-  row: Frozen<Row>,
-  effort: Int,
-) {
-  proved require not (products.get(hops) is some(product) and product.rows.has(from))
-  claim products.values().sum(room_taken)
-    == (old products).values().sum(room_taken) + row.value.size + 1
-
-  edit product = products.get_or_insert(hops, Product {})
-  spec before = room_taken(product)
-  product.rows[from] = row
-  product.budget += effort
-  prove room_taken(product) == before + row.value.size + 1
+  @catch_up()
+  @cache.row(hops, from) else @cache.keep_row(hops, from, @links.product_row(hops, from))
 }
 
 // Takes a node's spread out of the cache, so that more of it can be traced, or else works it out.
@@ -400,10 +282,8 @@ pub fn Counter.take_spread(edit self, outward: [Hop], node: NodeId) -> Spread {
   claim result.is_from(@links, outward, node)
   claim identical(@links, old @links)
 
-  @forget_stale()
-  spread = remove_spread(edit @products, outward, node) else return Spread(@links, outward, node)
-  @room += spread.size()
-  spread
+  @catch_up()
+  @cache.take_spread(outward, node) else Spread(@links, outward, node)
 }
 
 // Caches a spread, along with what has been traced in it.
@@ -411,160 +291,22 @@ pub fn Counter.keep_spread(edit self, take spread: Spread) {
   proved require spread.is_from(@links, spread.outward, spread.start)
   claim identical(@links, old @links)
 
-  @forget_stale()
-  size = spread.size()
-  if size > @cache_limit { return }
-  if size > @room { @start_over() }
-  if add_spread(edit @products, spread) { @room -= size }
-}
-
-fn remove_spread(edit products: Map<List<Hop>, Product>, hops: [Hop], node: NodeId) -> Spread? {
-  claim products.values().sum(room_taken)
-    == (old products).values().sum(room_taken) - (result?.room_taken() else 0)
-
-  edit product = products.get(hops) else return none
-  product.spreads.swap_remove(node)
-}
-
-// Returns false if the node already has one there.
-fn add_spread(edit products: Map<List<Hop>, Product>, take spread: Spread) -> Bool {
-  claim products.values().sum(room_taken)
-    == (old products).values().sum(room_taken) + if result { (old spread).room_taken() } else { 0 }
-
-  edit product = products.get_or_insert(spread.outward, Product {})
-  node = spread.start
-  if product.spreads.has(node) { return false }
-  product.spreads[node] = spread
-  true
+  @catch_up()
+  @cache.keep_spread(spread)
 }
 
 pub fn Counter.clear_cache(edit self) {
-  claim identical(@links, old @links) and @cached_counts() == 0
+  claim identical(@links, old @links) and @cache.counts_held() == 0
 
-  @products = Map()
+  @cache = Cache(proof_only(@links), @cache.limit)
   @changed = Set()
-  @links_then = proof_only(@links)
-  @room = @cache_limit
 }
 
-// Drops all that takes room.
-fn Counter.start_over(edit self) {
-  claim identical(@links, old @links) and identical(@changed, old @changed)
-  claim every _, product in @products { product.rows.is_empty() and product.spreads.is_empty() }
-
-  for _, edit product in @products {
-    product.rows = Map()
-    product.spreads = Map()
-  }
-
-  @room = @cache_limit
-}
-
-fn Counter.forget_stale(edit self) {
+// Sweeps the cache if links have changed. Each query does this before it uses the cache.
+fn Counter.catch_up(edit self) {
   claim identical(@links, old @links) and @changed.is_empty()
 
   if @changed.is_empty() { return }
-  for at in 0..@products.size {
-    invariant every i, entry in @products.entry_list() {
-      if i < at {
-        is_right(entry.value, @links, entry.key)
-      } else {
-        is_right(entry.value, @links_then, entry.key)
-      }
-    }
-
-    hops = copy @products.key_at(at)
-    affected = affected_starts(@links, @changed, hops, edit @products.value_at(at).budget)
-      else @products.value_at(at).nodes()
-    spec before = @products.value_at(at)
-    @room += forget(edit @products.value_at(at), affected)
-    proof still_right(before, @products.value_at(at), @links, @links_then, @changed, hops)
-  }
-
+  @cache.sweep(@links, @changed)
   @changed = Set()
-  @links_then = proof_only(@links)
-}
-
-// Drops what a product holds for these nodes, and returns the room that it took.
-fn forget(edit product: Product, nodes: Set<NodeId>) -> Int {
-  claim every node, row in product.rows {
-    not nodes.has(node) and identical((old product).rows.get(node), some(row))
-  }
-
-  claim every node, count in product.own_counts {
-    not nodes.has(node) and (old product).own_counts.get(node) == count
-  }
-
-  claim every node, spread in product.spreads {
-    not nodes.has(node) and identical((old product).spreads.get(node), some(spread))
-  }
-
-  claim result == room_taken(old product) - room_taken(product)
-
-  var freed = 0
-  for node in nodes {
-    // Each node that's done has gone. The prover is slow to find that by itself.
-    invariant every done: NodeId {
-      if nodes.has(done) and not _rest.has(done) {
-        not product.rows.has(done)
-          and not product.own_counts.has(done)
-          and not product.spreads.has(done)
-      }
-    }
-
-    product.own_counts.swap_remove(node)
-    if product.rows.swap_remove(node) is some(row) { freed += row.value.size + 1 }
-    if product.spreads.swap_remove(node) is some(spread) { freed += spread.size() }
-  }
-
-  freed
-}
-
-// The nodes from which the hops can lead to a changed link. Today's links are enough to find them:
-// up to the first changed link on a path, they're the same as the ones that the cache saw. Each
-// link that's followed comes out of the budget, and the result is none if that isn't enough.
-fn affected_starts(
-  links: Links,
-  changed: Set<(Hop, NodeId)>,
-  hops: [Hop],
-  edit budget: Int,
-) -> Set<NodeId>? {
-  claim if result is some(starts) {
-    every node: NodeId {
-      starts.has(node) or not meets_change(links, changed, hops, node)
-    }
-  }
-
-  var affected = Set<NodeId>()
-  for at, hop in reverse hops {
-    // Working from the last hop to the first, `affected` covers the hops that are done.
-    invariant every node: NodeId {
-      affected.has(node) or not meets_change(links, changed, hops[at..], node)
-    }
-
-    effort = links.links_into(hop, affected)
-    if effort > budget { return none }
-    budget -= effort
-
-    var earlier = links.sources(hop, affected)
-    add_changed(edit earlier, changed, hop)
-    affected = earlier
-  }
-
-  affected
-}
-
-fn add_changed(edit nodes: Set<NodeId>, changed: Set<(Hop, NodeId)>, hop: Hop) {
-  claim every node: NodeId {
-    nodes.has(node) == ((old nodes).has(node) or changed.has((hop, node)))
-  }
-
-  for (changed_hop, node) in changed {
-    invariant every other: NodeId {
-      is_done = changed.has((hop, other)) and not _rest.has((hop, other))
-      nodes.has(other) == ((old nodes).has(other) or is_done)
-    }
-
-    if changed_hop == hop { nodes.add(node) }
-  }
 }

@@ -2,6 +2,7 @@ const writes = Hop { relation: 0, is_backward: false }
 const appears_in = Hop { relation: 1, is_backward: false }
 const cites = Hop { relation: 2, is_backward: false }
 const to_venue: List<Hop> = [writes, appears_in]
+const authors: List<NodeId> = [0, 1, 2]
 
 // Authors 0 to 2 each wrote one of the papers 10 to 12, which all appear in venue 20.
 fn three_authors(cache_limit: Size = 100) -> Counter {
@@ -16,9 +17,8 @@ fn three_authors(cache_limit: Size = 100) -> Counter {
 }
 
 fn Counter.cached_authors(edit self) -> List<NodeId> {
-  @forget_stale()
-  product = @products.get(to_venue) else return []
-  product.rows.keys().sorted()
+  @catch_up()
+  authors.filter(author => @cache.row(to_venue, author) is not none)
 }
 
 test "a change drops only the rows whose paths can reach it" {
@@ -90,7 +90,7 @@ fn prolific_author(venues: Size, papers: Size, cache_limit: Size = 100_000) -> C
 }
 
 fn Counter.cached_ways_back(self, outward: [Hop]) -> Int {
-  @products.get(way_back(outward))?.rows.size else 0
+  List.filled_by(200, node => node).count(node => @cache.row(way_back(outward), node) is not none)
 }
 
 test "a search keeps the ways back that don't cross, however many there are" (
@@ -144,9 +144,9 @@ test "a very long way back that keeps fanning out doesn't run out of stack or ti
 }
 
 fn Counter.cached_spreads(edit self) -> List<NodeId> {
-  @forget_stale()
-  product = @products.get(to_venue) else return []
-  product.spreads.keys().sorted()
+  @catch_up()
+  var cache = copy @cache
+  authors.filter(author => cache.take_spread(to_venue, author) is not none)
 }
 
 test "a change drops only the spreads whose paths can reach it" {
@@ -162,9 +162,9 @@ test "a spread takes room just while it's in the cache, and only once" {
   var counter = three_authors()
   spread = counter.take_spread(to_venue, 0)
   for _ in 0..2 { counter.keep_spread(copy spread) }
-  expect counter.room == 88
+  expect counter.cache.room == 88
   _ = counter.take_spread(to_venue, 0)
-  expect counter.room == 94
+  expect counter.cache.room == 94
 }
 
 test "a full cache starts over for a spread, unless that's too large to keep" {
