@@ -300,18 +300,35 @@ pub fn Links.extend_row(
   proved require is_product_row(row, self, done, from)
   claim is_product_row(result.row, self, done + hops, from)
 
-  var effort = 0
+  (worked, _) = @extend_row_until(row, hops, done, from, (_, _) => false)
+  worked
+}
+
+// Does what `extend_row` does, but before each hop it asks whether to stop, given the row so far
+// and the number of hops taken. Returns both.
+pub fn Links.extend_row_until(
+  self,
+  take row: Row,
+  hops: [Hop],
+  done: ProofOnly<List<Hop>>,
+  from: ProofOnly<NodeId>,
+  should_stop: pure fn(Worked, Size) -> Bool,
+) -> (Worked, Size) {
+  proved require is_product_row(row, self, done, from)
+  claim result.1 <= hops.size and is_product_row(result.0.row, self, done + hops[..result.1], from)
+
+  var so_far = Worked { row, effort: 0 }
   for at, hop in hops {
     // The row counts the paths along the hops so far, and each hop extends them.
-    invariant is_product_row(row, self, done + hops[..at], from)
+    invariant is_product_row(so_far.row, self, done + hops[..at], from)
 
-    next = @advance(row, hop)
-    proof @advanced(row, next.row, done + hops[..at], hop, from)
-    effort += next.effort
-    row = next.row
+    if should_stop(so_far, at) { return (so_far, at) }
+    next = @advance(so_far.row, hop)
+    proof @advanced(so_far.row, next.row, done + hops[..at], hop, from)
+    so_far = Worked { row: take next.row, effort: so_far.effort + next.effort }
   }
 
-  Worked { row, effort }
+  (so_far, hops.size)
 }
 
 // Advancing a product's row by a hop gives the row of the longer product.
