@@ -7,7 +7,7 @@ part src/network_proofs
 import ./src/blends
 import ./src/catalog { Catalog }
 import ./src/counter { Counter }
-import ./src/evidence { Pair }
+import ./src/evidence { Pair, connectors_to_each }
 import ./src/links { Hop, LinkId, is_set }
 import ./src/merging { Merge }
 import ./src/paths { at_most_own, own_if_shared, pattern_paths, same_both_ways }
@@ -16,7 +16,6 @@ import ./src/ranking { Reach, Search }
 import ./src/renumbering { Graph, same_counts }
 import ./src/rows { Count, NodeId }
 import ./src/scores { exact, part_score }
-import ./src/spread { Spread }
 import ./src/totals { same_total, total }
 
 pub type Node = catalog.Node
@@ -521,12 +520,13 @@ fn Network.add_evidence(
       and @is_evidence(peer.evidence[before.size], pattern, name, peer.name, detail)
   }
 
-  spec node = @catalog.id_of(pattern.node_type(), name)
-  found = @connectors(pattern, name, peers.map(peer => peer.name[..]), detail)
+  outward = @catalog.outward_hops(pattern)
+  node = @catalog.node_id(pattern.node_type(), name)
+  ids = peers.map(peer => @catalog.node_id(pattern.node_type(), peer.name))
+  found = connectors_to_each(@catalog, edit @counter, outward, node, ids, detail)
   for at, connectors in take found {
     edit peer = peers[at]
-    peer_id = @catalog.node_id(pattern.node_type(), peer.name)
-    overlap = reach.overlap(edit @counter, proof_only(node), peer_id)
+    overlap = reach.overlap(edit @counter, proof_only(node), ids[at])
     peer.evidence.push(Evidence { pattern, overlap, connectors })
   }
 }
@@ -549,45 +549,11 @@ pub fn Network.explain(
   }
 
   overlap = @overlap(pattern, name, peer)
-  var found = @connectors(pattern, name, [peer], detail)
-  Evidence { pattern, overlap, connectors: found.remove(0) }
-}
-
-// Lists the connectors between a node and each of some others. Whichever of a pair is busy beside
-// the other has its spread cached, so a pair's time goes by the paths of its quieter node.
-fn Network.connectors(
-  edit self,
-  pattern: Pattern,
-  name: Str,
-  peers: [Str],
-  detail: Detail,
-) -> List<List<Connector>> fails NameError {
-  proved require @knows(pattern, name, name)
-  proved require every peer in peers { @knows(pattern, name, peer) }
-  claim succeeds and @has_same_graph(old self) and result.size == peers.size
-  claim if succeeds {
-    every at, listed in result { @are_connectors(listed, pattern, name, peers[at], detail) }
-  }
-
-  if detail.connectors == 0 { return List.filled(peers.size, List<Connector>()) }
   outward = @catalog.outward_hops(pattern)
-  var near = @counter.take_spread(outward, @catalog.node_id(pattern.node_type(), name))
-  var found = List<List<Connector>>(), is_near_busy = false
-  for at, peer in peers {
-    invariant @is_spread(near, pattern, name) and found.size == at
-
-    var far = @counter.take_spread(outward, @catalog.node_id(pattern.node_type(), peer))
-    spec pair = @pair(pattern, name, peer)
-    found.push(
-      evidence.connectors(@catalog, @counter.links, edit near, edit far, detail, proof_only(pair))
-    )
-
-    if near.is_busy_beside(far) { is_near_busy = true }
-    if far.is_busy_beside(near) { @counter.keep_spread(far) }
-  }
-
-  if is_near_busy { @counter.keep_spread(near) }
-  found
+  node_id = @catalog.node_id(pattern.node_type(), name)
+  peer_id = @catalog.node_id(pattern.node_type(), peer)
+  var found = connectors_to_each(@catalog, edit @counter, outward, node_id, [peer_id], detail)
+  Evidence { pattern, overlap, connectors: found.remove(0) }
 }
 
 fn Network.find_link(self, relation: Relation, from: Str, to: Str) -> (Hop, NodeId, NodeId)
@@ -792,9 +758,7 @@ pub spec fn Network.are_connectors(
   peer: Str,
   detail: Detail,
 ) -> Bool {
-  pair = @pair(pattern, name, peer)
-  pair.are_top_connectors(listed, detail.connectors)
-    and every connector in listed { pair.has_real_examples(connector, detail.examples) }
+  @pair(pattern, name, peer).are_connectors(listed, detail)
 }
 
 spec fn Network.pair(self, pattern: Pattern, name: Str, peer: Str) -> Pair {
@@ -809,14 +773,6 @@ spec fn Network.pair(self, pattern: Pattern, name: Str, peer: Str) -> Pair {
 
 spec fn Network.is_reach(self, reach: Reach, pattern: Pattern, name: Str) -> Bool {
   reach.is_from(
-    @counter.links,
-    @catalog.hops_of(pattern),
-    @catalog.id_of(pattern.node_type(), name),
-  )
-}
-
-spec fn Network.is_spread(self, spread: Spread, pattern: Pattern, name: Str) -> Bool {
-  spread.is_from(
     @counter.links,
     @catalog.hops_of(pattern),
     @catalog.id_of(pattern.node_type(), name),

@@ -140,11 +140,16 @@ pub fn Counter.take_spread(edit self, outward: [Hop], node: NodeId) -> Spread {
   @cache.take_spread(outward, node) else Spread(@links, outward, node)
 }
 
-// Caches a spread, along with what has been traced in it.
-pub fn Counter.keep_spread(edit self, take spread: Spread) {
+// A node is busy beside another if its spread takes this many times the effort.
+const busy_ratio = 8
+
+// Caches a spread if its node is busy beside the quietest one that it was paired with, whose spread
+// took `partner_effort`. So the time for a pair's evidence goes by the paths of its quieter node.
+pub fn Counter.return_spread(edit self, take spread: Spread, partner_effort: Int) {
   proved require spread.is_from(@links, spread.outward, spread.start)
   claim identical(@links, old @links)
 
+  if spread.effort <= busy_ratio * (partner_effort + 1) { return }
   @catch_up()
   @cache.keep_spread(spread)
 }

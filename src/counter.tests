@@ -83,7 +83,10 @@ fn Counter.cached_spreads(edit self) -> List<NodeId> {
 
 test "a change drops only the spreads whose paths can reach it" {
   var counter = three_authors()
-  for author in 0..3 { counter.keep_spread(counter.take_spread(to_venue, author)) }
+  for author in 0..3 {
+    counter.cache.keep_spread(counter.take_spread(to_venue, author))
+  }
+
   counter.set_link(appears_in, 11, 20, 5)
   expect counter.cached_spreads() == [0, 2]
   expect count_at(counter.take_spread(to_venue, 1).middles(), 20) == 5
@@ -93,7 +96,7 @@ test "a spread takes room just while it's in the cache, and only once" {
   // The three rows take 6, and so do a spread's three layers.
   var counter = three_authors()
   spread = counter.take_spread(to_venue, 0)
-  for _ in 0..2 { counter.keep_spread(copy spread) }
+  for _ in 0..2 { counter.cache.keep_spread(copy spread) }
   expect counter.cache.room == 88
   _ = counter.take_spread(to_venue, 0)
   expect counter.cache.room == 94
@@ -102,6 +105,17 @@ test "a spread takes room just while it's in the cache, and only once" {
 test "a full cache starts over for a spread, unless that's too large to keep" {
   (cache_limit, rows, spreads) = each((12, 3, 1), (11, 0, 1), (5, 1, 0))
   var counter = three_authors(cache_limit)
-  counter.keep_spread(counter.take_spread(to_venue, 0))
+  counter.cache.keep_spread(counter.take_spread(to_venue, 0))
   expect counter.cached_authors().size == rows and counter.cached_spreads().size == spreads
+}
+
+test "a returned spread is only cached if its node is busy beside its partner" {
+  // With its new papers, author 0's spread follows 24 or 25 links. Author 1's follows 2.
+  (last_paper, kept) = each((122, [0][..]), (121, []))
+  var counter = three_authors()
+  for paper in 100..=last_paper { counter.set_link(writes, 0, paper, 1) }
+  (busy, quiet) = (counter.take_spread(to_venue, 0), counter.take_spread(to_venue, 1))
+  counter.return_spread(busy, quiet.effort)
+  counter.return_spread(quiet, busy.effort)
+  expect counter.cached_spreads() == kept
 }

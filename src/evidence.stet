@@ -1,6 +1,7 @@
 // Finds the middle nodes that connect two others, and examples of the paths through them.
 
 import ./catalog { Catalog, Node }
+import ./counter { Counter }
 import ./links { Hop, Links, is_product_row }
 import ./paths { paths }
 import ./rows { NodeId, Row, common_nodes }
@@ -20,9 +21,46 @@ pub Example is Shown {
   fn text(self) -> Text { @nodes.map(node => node.name).join(" - ") }
 }
 
+// Lists the connectors between a node and each of some others.
+pub fn connectors_to_each(
+  catalog: Catalog,
+  edit counter: Counter,
+  outward: [Hop],
+  node: NodeId,
+  peers: [NodeId],
+  detail: Detail,
+) -> List<List<Connector>> {
+  spec links = old counter.links
+
+  proved require catalog.covers(counter.links) and outward.size > 0
+  claim counter.has_same_setup(old counter) and result.size == peers.size
+  claim every at, listed in result {
+    Pair { catalog, links, outward, from: node, to: peers[at] }.are_connectors(listed, detail)
+  }
+
+  if detail.connectors == 0 { return List.filled(peers.size, List<Connector>()) }
+  var near = counter.take_spread(outward, node)
+  var found = List<List<Connector>>(), least_effort = near.effort
+  for at, peer in peers {
+    invariant counter.has_same_setup(old counter)
+    invariant near.is_from(links, outward, node) and found.size == at
+
+    var far = counter.take_spread(outward, peer)
+    spec pair = Pair { catalog, links, outward, from: node, to: peer }
+    found.push(
+      pair_connectors(catalog, counter.links, edit near, edit far, detail, proof_only(pair))
+    )
+    least_effort = min(least_effort, far.effort)
+    counter.return_spread(far, near.effort)
+  }
+
+  counter.return_spread(near, least_effort)
+  found
+}
+
 // Lists the middle nodes that both spreads reach, those with the most paths first, and then by
 // name. The caller has checked that the shared paths fit in an Int, so any part of them does too.
-pub fn connectors(
+fn pair_connectors(
   catalog: Catalog,
   links: Links,
   edit near: Spread,
@@ -35,8 +73,7 @@ pub fn connectors(
   proved require near.is_from(links, pair.outward, pair.from)
   proved require far.is_from(links, pair.outward, pair.to)
   claim near.is_from(links, pair.outward, pair.from) and far.is_from(links, pair.outward, pair.to)
-  claim pair.are_top_connectors(result, detail.connectors)
-  claim every connector in result { pair.has_real_examples(connector, detail.examples) }
+  claim pair.are_connectors(result, detail)
 
   best = top_middles(catalog, near.middles(), far.middles(), detail.connectors, pair)
   var found = List<Connector>()
@@ -166,6 +203,11 @@ fn join(
 
 // Two nodes whose evidence is wanted, and the way out from each.
 pub data Pair { catalog: Catalog, links: Links, outward: List<Hop>, from: NodeId, to: NodeId }
+
+pub spec fn Pair.are_connectors(self, listed: [Connector], detail: Detail) -> Bool {
+  @are_top_connectors(listed, detail.connectors)
+    and every connector in listed { @has_real_examples(connector, detail.examples) }
+}
 
 // The number of their shared paths that have this node in the middle.
 pub spec fn Pair.through(self, middle: NodeId) -> Int {

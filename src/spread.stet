@@ -13,7 +13,7 @@ pub type Spread {
   layers: List<Row>,
 
   // The links that were followed to work out the layers.
-  effort: Int,
+  pub readonly effort: Int,
 
   // What has been traced back along each hop.
   traced: List<Traced>,
@@ -50,13 +50,6 @@ pub fn Spread.size(self) -> Int {
   claim result == @room_taken()
 
   @layers.sum(layer => layer.size + 1) + @traced.sum(traced => traced.size)
-}
-
-// A node is busy beside another if its paths follow this many times more links.
-const busy_ratio = 8
-
-pub fn Spread.is_busy_beside(self, other: Spread) -> Bool {
-  @effort > busy_ratio * (other.effort + 1)
 }
 
 pub fn Spread.middles(self) -> read Row { @layers[@outward.size] }
