@@ -12,7 +12,7 @@ import ./src/links { Hop, LinkId, is_set }
 import ./src/merging { Merge }
 import ./src/paths { at_most_own, own_if_shared, pattern_paths, same_both_ways }
 import ./src/patterns
-import ./src/ranking { Reach, Search }
+import ./src/ranking { Found, Search, best_peers }
 import ./src/renumbering { Graph, same_counts }
 import ./src/rows { Count, NodeId }
 import ./src/scores { exact, part_score }
@@ -32,6 +32,7 @@ pub type BlendError = blends.BlendError
 pub type Part = blends.Part
 pub type Connector = evidence.Connector
 pub type Detail = evidence.Detail
+pub type Evidence = evidence.Evidence
 pub type Example = evidence.Example
 pub type Overflow = scores.Overflow
 pub type Overlap = scores.Overlap
@@ -41,9 +42,6 @@ pub type LinkCount = Int where it >= 0
 
 // A node that resembles the one that was asked about. It has evidence for each of a blend's parts.
 pub data Peer { name: Text, score: F64, evidence: List<Evidence> }
-
-// Why two nodes are as alike as they are by one pattern.
-pub data Evidence { pattern: Pattern, overlap: Overlap, connectors: List<Connector> }
 
 // Queries edit a network, because they fill its cache. The cache never changes an answer.
 pub type Network { catalog: Catalog, counter: Counter }
@@ -458,77 +456,27 @@ pub fn Network.blended_peers(
 
   claim if succeeds { @have_evidence(result, blend.parts, name, detail) }
 
-  var (peers, reaches) = @rank(blend, name, limit)
-  spec ranked = peers
-  for at, part in blend.parts {
-    invariant @have_evidence(peers, blend.parts[..at], name, detail)
-    invariant @has_same_graph(old self) and @counter.cache.limit == old @counter.cache.limit
-    invariant have_same_ranks(peers, ranked)
-
-    @add_evidence(edit peers, part.pattern, reaches[at], name, detail)
-  }
-
-  peers
-}
-
-// Lists the peers without their evidence, and gives each pattern's reach.
-fn Network.rank(edit self, blend: Blend, name: Str, limit: Size) -> (List<Peer>, List<Reach>)
-    fails NameError | Overflow {
-  claim @has_same_graph(old self)
-  claim if not blend.parts.all(part => @knows(part.pattern, name, name)) {
-    fails
-  } else if not @can_score_all(blend, name) {
-    fails Overflow
-  } else {
-    succeeds and @are_best(result.0, blend, name, limit)
-  }
-
-  claim if succeeds {
-    (peers, reaches) = result
-    (every peer in peers { peer.evidence.is_empty() })
-      and reaches.size == blend.parts.size
-      and every at, reach in reaches { @is_reach(reach, blend.parts[at].pattern, name) }
-  }
-
   node = @catalog.node_id(blend.node_type(), name)
   proof @catalog.numbering(blend.node_type())
   proof @search_by_names(blend, name)
-  (best, reaches) = ranking.best_peers(@catalog, edit @counter, blend, node, limit)
-  peers = best.map(peer => Peer { name: @catalog.name(peer.node), score: peer.score, evidence: [] })
-  (peers, reaches)
+  @named(best_peers(@catalog, edit @counter, blend, node, limit, detail))
 }
 
-fn Network.add_evidence(
-  edit self,
-  edit peers: List<Peer>,
-  pattern: Pattern,
-  reach: Reach,
-  name: Str,
-  detail: Detail,
-) fails NameError {
-  proved require @knows(pattern, name, name) and @is_reach(reach, pattern, name)
-  proved require every peer in peers {
-    @knows(pattern, name, peer.name) and @counts_fit(pattern, name, peer.name)
+fn Network.named(self, take found: List<Found>) -> List<Peer> {
+  claim result.size == (old found).size
+  claim every at, each in old found {
+    result[at].name == @catalog.node_of(each.peer.node).name
+      and identical(result[at].score, each.peer.score)
+      and identical(result[at].evidence, each.evidence)
   }
 
-  claim succeeds and @has_same_graph(old self) and have_same_ranks(peers, old peers)
-
-  claim every at, peer in peers {
-    before = (old peers)[at].evidence
-    peer.evidence.size == before.size + 1
-      and peer.evidence[..before.size] == before
-      and @is_evidence(peer.evidence[before.size], pattern, name, peer.name, detail)
+  var peers = List<Peer>()
+  for each in take found {
+    Found { peer, evidence } = take each
+    peers.push(Peer { name: @catalog.name(peer.node), score: peer.score, evidence })
   }
 
-  outward = @catalog.outward_hops(pattern)
-  node = @catalog.node_id(pattern.node_type(), name)
-  ids = peers.map(peer => @catalog.node_id(pattern.node_type(), peer.name))
-  found = connectors_to_each(@catalog, edit @counter, outward, node, ids, detail)
-  for at, connectors in take found {
-    edit peer = peers[at]
-    overlap = reach.overlap(edit @counter, proof_only(node), ids[at])
-    peer.evidence.push(Evidence { pattern, overlap, connectors })
-  }
+  peers
 }
 
 // Gives the evidence for any two nodes, as `peers` does for those that it finds.
@@ -769,14 +717,6 @@ spec fn Network.pair(self, pattern: Pattern, name: Str, peer: Str) -> Pair {
     from: @catalog.id_of(pattern.node_type(), name),
     to: @catalog.id_of(pattern.node_type(), peer),
   }
-}
-
-spec fn Network.is_reach(self, reach: Reach, pattern: Pattern, name: Str) -> Bool {
-  reach.is_from(
-    @counter.links,
-    @catalog.hops_of(pattern),
-    @catalog.id_of(pattern.node_type(), name),
-  )
 }
 
 // The networks have the same nodes, relations and links, whatever order they came in.

@@ -4,9 +4,14 @@ import ./catalog { Catalog, Node }
 import ./counter { Counter }
 import ./links { Hop, Links, is_product_row }
 import ./paths { paths }
+import ./patterns { Pattern }
 import ./rows { NodeId, Row, common_nodes }
+import ./scores { Overlap }
 import ./selection { keep_first }
 import ./spread { Spread, Trail, are_trails, leads_to }
+
+// Why two nodes are as alike as they are by one pattern.
+pub data Evidence { pattern: Pattern, overlap: Overlap, connectors: List<Connector> }
 
 // How many connectors to list for each pattern, and how many examples for each connector.
 pub data Detail { connectors: Size = 3, examples: Size = 1 }

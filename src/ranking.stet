@@ -1,8 +1,9 @@
-// Finds the nodes that are most like a given one.
+// Finds the nodes that are most like a given one, and the evidence for each.
 
-import ./blends { Blend, is_in_range, weighted_mean }
+import ./blends { Blend, Part, is_in_range, weighted_mean }
 import ./catalog { Catalog, NameError }
 import ./counter { Counter }
+import ./evidence { Detail, Evidence, Pair, connectors_to_each }
 import ./links { Hop, Links }
 import ./paths { at_most_own, pattern_paths }
 import ./patterns { Pattern }
@@ -13,33 +14,22 @@ import ./sums { capped }
 
 pub data Scored { node: NodeId, score: F64 }
 
-// The paths that one of a blend's patterns gives, from the node whose peers are wanted.
-pub type Reach { pattern: Pattern, outward: List<Hop>, own: Int, shared: Row }
+// One of the best peers, with a piece of evidence for each of the blend's parts.
+pub data Found { peer: Scored, evidence: List<Evidence> }
 
-// The counts that a peer was scored by. The counter has kept its own, so no path is followed again.
-pub fn Reach.overlap(
-  self,
-  edit counter: Counter,
-  node: ProofOnly<NodeId>,
-  peer: NodeId,
-) -> Overlap {
-  proved require is_reach(self, counter.links, node)
-  proved require counts_fit(counter.links, @outward, node, peer)
-  claim counter.has_same_setup(old counter)
-  claim result == true_overlap(counter.links, @outward, node, peer)
+// The paths that one of a blend's patterns gives, from the node whose peers are wanted. They give
+// the candidates and their scores, and then the counts in the evidence of those that are listed.
+type Reach { pattern: Pattern, outward: List<Hop>, own: Int, shared: Row }
 
-  peer_own = counter.own_count(@outward, peer)
-  Overlap { shared: Int(count_at(@shared, peer)), own: @own, peer_own: Int(peer_own) }
-}
-
-// Returns the best of the nodes that share a path with `node`, in order, and each pattern's reach.
+// Returns the best of the nodes that share a path with `node`, in order.
 pub fn best_peers(
   catalog: Catalog,
   edit counter: Counter,
   blend: Blend,
   node: NodeId,
   limit: Size,
-) -> (List<Scored>, List<Reach>) fails NameError | Overflow {
+  detail: Detail,
+) -> List<Found> fails NameError | Overflow {
   spec search = Search { catalog, links: old counter.links, blend, node }
 
   proved require catalog.covers(counter.links), catalog.has_id(node, blend.node_type())
@@ -49,8 +39,10 @@ pub fn best_peers(
   } else if not search.can_score_all() {
     fails Overflow
   } else {
-    succeeds and search.are_best(result.0, limit) and search.are_reaches(result.1)
+    succeeds and search.are_best(result.map(each => each.peer), limit)
   }
+
+  claim if succeeds { search.have_evidence(result, blend.parts, detail) }
 
   (reaches, peers) = find_candidates(catalog, edit counter, blend, node)
   prove every peer in peers { catalog.has_id(peer, blend.node_type()) } by {
@@ -73,7 +65,49 @@ pub fn best_peers(
   }
 
   keep_best(catalog, edit scored, limit, proof_only(search))
-  (scored, reaches)
+  with_evidence(catalog, edit counter, reaches, node, scored, detail, proof_only(search))
+}
+
+fn with_evidence(
+  catalog: Catalog,
+  edit counter: Counter,
+  reaches: [Reach],
+  node: NodeId,
+  best: [Scored],
+  detail: Detail,
+  search: ProofOnly<Search>,
+) -> List<Found> {
+  proved require identical(catalog, search.catalog) and identical(counter.links, search.links)
+  proved require catalog.covers(counter.links) and node == search.node
+  proved require search.are_reaches(reaches) and every peer in best { search.can_score(peer.node) }
+  claim counter.has_same_setup(old counter) and identical(result.map(each => each.peer), best)
+  claim search.have_evidence(result, search.blend.parts, detail)
+
+  peers = best.map(peer => peer.node)
+  var found = best.map(peer => Found { peer, evidence: [] })
+  for done, reach in reaches {
+    invariant counter.has_same_setup(old counter) and identical(found.map(each => each.peer), best)
+    invariant search.have_evidence(found, search.blend.parts[..done], detail)
+
+    listed = connectors_to_each(catalog, edit counter, reach.outward, node, peers, detail)
+    for at, connectors in take listed {
+      overlap = reach.overlap(edit counter, proof_only(node), peers[at])
+      found[at].evidence.push(Evidence { pattern: reach.pattern, overlap, connectors })
+    }
+  }
+
+  found
+}
+
+// The counts that a peer was scored by. The counter has kept its own, so no path is followed again.
+fn Reach.overlap(self, edit counter: Counter, node: ProofOnly<NodeId>, peer: NodeId) -> Overlap {
+  proved require @is_from(counter.links, node)
+  proved require counts_fit(counter.links, @outward, node, peer)
+  claim counter.has_same_setup(old counter)
+  claim result == true_overlap(counter.links, @outward, node, peer)
+
+  peer_own = counter.own_count(@outward, peer)
+  Overlap { shared: Int(count_at(@shared, peer)), own: @own, peer_own: Int(peer_own) }
 }
 
 // Keeps the highest scores, in order, and goes by name where they tie.
@@ -126,7 +160,8 @@ fn find_candidates(
     invariant counter.has_same_setup(old counter) and reaches.size == at
     invariant every i in 0..at { catalog.has_relations(blend.parts[i].pattern) }
     invariant every i, reach in reaches {
-      is_reach(reach, search.links, node)
+      reach.is_from(search.links, node)
+        and reach.pattern == blend.parts[i].pattern
         and reach.outward == catalog.hops_of(blend.parts[i].pattern)
     }
 
@@ -161,7 +196,7 @@ fn score_peers(
 ) -> List<F64?> fails Overflow {
   spec links = old counter.links
 
-  proved require is_reach(reach, counter.links, node)
+  proved require reach.is_from(counter.links, node)
   claim counter.has_same_setup(old counter)
   claim succeeds == every peer in peers { counts_fit(links, reach.outward, node, peer) }
   claim if succeeds { are_scores(result, links, reach.outward, node, peers) }
@@ -220,16 +255,12 @@ fn blend_scores(blend: Blend, peers: [NodeId], by_part: [List<F64?>]) -> List<Sc
 
 // Claims use the definitions below, none of which reads the cache.
 
-spec fn is_reach(reach: Reach, links: Links, node: NodeId) -> Bool {
-  reach.own == pattern_paths(links, reach.outward, node, node)
-    and reach.own <= Int.max_value()
+spec fn Reach.is_from(self, links: Links, node: NodeId) -> Bool {
+  @own == pattern_paths(links, @outward, node, node)
+    and @own <= Int.max_value()
     and every to: NodeId {
-      count_at(reach.shared, to) == capped(pattern_paths(links, reach.outward, node, to))
+      count_at(@shared, to) == capped(pattern_paths(links, @outward, node, to))
     }
-}
-
-pub spec fn Reach.is_from(self, links: Links, outward: [Hop], node: NodeId) -> Bool {
-  @outward == outward and is_reach(self, links, node)
 }
 
 spec fn are_scores(
@@ -253,9 +284,11 @@ pub spec fn Search.knows_relations(self) -> Bool {
   every part in @blend.parts { @catalog.has_relations(part.pattern) }
 }
 
-pub spec fn Search.are_reaches(self, reaches: [Reach]) -> Bool {
+spec fn Search.are_reaches(self, reaches: [Reach]) -> Bool {
   reaches.size == @blend.parts.size and every at, reach in reaches {
-    reach.is_from(@links, @catalog.hops_of(@blend.parts[at].pattern), @node)
+    reach.is_from(@links, @node)
+      and reach.pattern == @blend.parts[at].pattern
+      and reach.outward == @catalog.hops_of(@blend.parts[at].pattern)
   }
 }
 
@@ -310,6 +343,28 @@ pub spec fn Search.are_best(self, best: [Scored], limit: Size) -> Bool {
         best.size == limit and every peer in best { @outranks(peer.node, other) }
       }
     }
+}
+
+pub spec fn Search.have_evidence(self, found: [Found], parts: [Part], detail: Detail) -> Bool {
+  every each in found {
+    each.evidence.size == parts.size and every at, part in parts {
+      @is_evidence(each.evidence[at], part.pattern, each.peer.node, detail)
+    }
+  }
+}
+
+pub spec fn Search.is_evidence(
+  self,
+  given: Evidence,
+  pattern: Pattern,
+  peer: NodeId,
+  detail: Detail,
+) -> Bool {
+  outward = pattern.outward.map(step => @catalog.hop_of(step.relation, step.is_backward))
+  pair = Pair { catalog: @catalog, links: @links, outward, from: @node, to: peer }
+  given.pattern == pattern
+    and given.overlap == true_overlap(@links, @catalog.hops_of(pattern), @node, peer)
+    and pair.are_connectors(given.connectors, detail)
 }
 
 pub proof fn Search.candidate_type(self, peer: NodeId) {
