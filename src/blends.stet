@@ -2,11 +2,12 @@
 
 import ./patterns { Pattern }
 
-// The weight is scaled so that a blend's largest is 1.
+// The weight is scaled so that a blend's largest is 1. It's there for callers to read, and no score
+// uses it.
 pub data Part { pattern: Pattern, weight: F64 }
 
-// `weights` has each part's weight as it was given. Scaling can round small weights to 0, and their
-// ratios are needed when a score leaves the large ones out.
+// The weights are kept twice. Scores use `weights`, which has each as it was given, because scaling
+// can round small ones to 0, and their ratios are needed when a score leaves the large ones out.
 pub type Blend { pub readonly parts: List<Part>, weights: List<F64> } where parts.size > 0
   claim @weights.size == @parts.size
   claim every weight in @weights { weight.is_finite() and weight > 0.0 }
@@ -19,6 +20,9 @@ pub Blend is Equal {
   fn equals(self, other: Blend) -> Bool { @parts == other.parts and @ratios() == other.ratios() }
 }
 
+// Any two patterns may be all that remain in a score, so this compares every pair of weights. Their
+// ratios to the largest wouldn't do, since two tiny ones can differ and both round to 0. Dividing
+// by the larger of each pair can't overflow.
 fn Blend.ratios(self) -> List<F64> { @weights.flat_map(a => @weights.map(b => a / max(a, b))) }
 
 pub type BlendError =

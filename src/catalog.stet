@@ -147,7 +147,9 @@ pub fn Catalog.outward_hops(self, pattern: Pattern) -> List<Hop> fails NameError
 
 // Claims use the definitions below. A number means nothing unless the catalog has the name.
 
-// A proof's strings can be of any size, but a node's can't.
+// A proof's strings can be of any size, but a node's can't, so `has_node` and `id_of` test this
+// before they build one. This package's own proofs pass without it, but a program that searches for
+// peers then can't be proved or released. Only slow/callers.sh shows that.
 spec fn fit_in_node(node_type: Str, name: Str) -> Bool {
   node_type.size <= Size.max_items() and name.size <= Size.max_items()
 }
