@@ -316,6 +316,7 @@ pub fn Links.extend_row_until(
 ) -> (Worked, Size) {
   proved require is_product_row(row, self, done, from)
   claim result.1 <= hops.size and is_product_row(result.0.row, self, done + hops[..result.1], from)
+  claim result.1 == hops.size or should_stop(result.0, result.1)
 
   var so_far = Worked { row, effort: 0 }
   for at, hop in hops {
