@@ -6,6 +6,7 @@ import ./checks { check_first }
 import ./papers { appears_in, bibliography, mentions, writes }
 import ./timing { Cases }
 import ./ways_out { round_trip }
+import ./yardstick { Yardstick }
 
 const long_way = "author-paper-venue-paper-author"
 
@@ -60,20 +61,22 @@ fn search_by_a_blend(take network: Network) {
   check_first(peers, "a1955 0.679376, a2290 0.668114, a1816 0.662169")
 }
 
-// Each way out passes through venues, terms or both, and spreads again after them.
-const other_ways: List<Text> = [
-  "author-paper-venue-paper",
-  "author-paper-venue-paper-term",
-  "author-paper-venue-paper-term-paper",
-  "author-paper-term-paper",
-  "author-paper-term-paper-author",
-  "author-paper-term-paper-venue",
-  "paper-venue-paper-author",
-  "paper-term-paper",
-  "paper-term-paper-term",
-  "paper-term-paper-venue-paper",
-  "paper-author-paper-venue-paper",
-  "term-paper-venue-paper-author",
+// Each way out passes through venues, terms or both, and spreads again after them. Its limit is in
+// yardsticks, and is about twice what it takes, but at most 14. That's about 10 s on a machine
+// where the slowest, which takes 12, needs 9 s.
+const other_ways: List<(Text, Int)> = [
+  ("author-paper-venue-paper", 2),
+  ("author-paper-venue-paper-term", 3),
+  ("author-paper-venue-paper-term-paper", 14),
+  ("author-paper-term-paper", 12),
+  ("author-paper-term-paper-author", 14),
+  ("author-paper-term-paper-venue", 12),
+  ("paper-venue-paper-author", 1),
+  ("paper-term-paper", 4),
+  ("paper-term-paper-term", 7),
+  ("paper-term-paper-venue-paper", 5),
+  ("paper-author-paper-venue-paper", 14),
+  ("term-paper-venue-paper-author", 5),
 ]
 
 // A score that's worked out for one pair, from an empty cache, shares no work with other nodes'.
@@ -96,9 +99,9 @@ fn main() -> u8 {
   cases.run("terms to venues", 3s, () => search_through_terms_to_venues(network))
   cases.run("a blend", 3s, () => search_by_a_blend(network))
 
-  // The slowest of these takes about 3 s, or over 10 s in a development build on a slow machine.
-  for way_out in other_ways {
-    cases.run(way_out, 25s, () => search_and_score_each_pair(network, way_out))
+  yardstick = Yardstick()
+  for (way_out, limit) in other_ways {
+    cases.run_against(way_out, yardstick, limit, () => search_and_score_each_pair(network, way_out))
   }
 
   cases.exit_code()
