@@ -37,7 +37,7 @@ pub type Cache {
   // The rows and spreads and the room that's left add up to the limit, which never changes.
   claim @products.values().sum(room_taken) + @room == @limit
   claim every method { @limit == old @limit }
-  claim every method except [sweep] { identical(@links, old @links) }
+  claim every method except [sweep, skip_sweep] { identical(@links, old @links) }
 
 pub fn Cache.new(links: ProofOnly<Links>, limit: Size) -> Cache {
   claim result.is_for(links) and result.limit == limit and result.counts_held() == 0

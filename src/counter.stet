@@ -40,8 +40,7 @@ pub fn Counter.set_link(edit self, hop: Hop, from: NodeId, to: NodeId, count: Co
   if @links.count(hop, from, to) == count { return }
   @links.set(hop, from, to, count)
   if @cache.is_empty() {
-    // There's nothing to spoil, so a new cache for the new links saves noting the change.
-    @cache = Cache(proof_only(@links), @cache.limit)
+    @cache.skip_sweep(proof_only(@links))
   } else {
     @changed.add((hop, from))
     @changed.add((hop.reversed(), to))

@@ -31,6 +31,14 @@ pub fn Cache.sweep(edit self, links: Links, changed: Set<(Hop, NodeId)>) {
   @links = proof_only(links)
 }
 
+// An empty cache is right for any links, so a change needn't even be noted.
+pub fn Cache.skip_sweep(edit self, links: ProofOnly<Links>) {
+  proved require @is_empty()
+  claim @is_for(links)
+
+  @links = links
+}
+
 fn Product.nodes(self) -> Set<NodeId> {
   claim every node: NodeId {
     result.has(node) == (@rows.has(node) or @own_counts.has(node) or @spreads.has(node))
