@@ -245,7 +245,8 @@ pub fn Links.links_from(self, hop: Hop, row: Row) -> Int {
   total
 }
 
-// A row, and the number of links that were followed to work it out.
+// A row, and the effort that it took, in links that were followed. AGENTS.md says how effort
+// differs from the other measures of work.
 pub data Worked { row: Row, effort: Int }
 
 // Extends the paths that `row` counts by one hop, which multiplies it by that hop's matrix.
