@@ -37,8 +37,24 @@ fn main() {
 }
 ```
 
-demo/main.stet goes on to blend two patterns and change a link.
+`stet run` prints what the comments show. In this folder, `stet run demo/main.stet` runs a longer
+example, which blends two patterns and changes a link. Searches need a `var` network, because they
+fill its cache.
 
+### Patterns and evidence
+A pattern goes out to a middle node, and comes back by the same relations. Its *way out* is its
+first half, so the pattern above has the way out author-paper-venue. This page names patterns by
+their ways out. Each step follows a relation forward or backward, and the direction matters. Going
+out by `cites` forward finds papers that cite the same papers, and going out by it backward finds
+papers that are cited together.
+
+A node's *peers* are the other nodes that share a path with it. Each comes with evidence. Its
+`overlap` has the formula's three counts: the `shared` paths, the node's `own` paths back to itself,
+and the peer's, `peer_own`. Its *connectors* are the middle nodes that the shared paths go through,
+such as venues, and each has example paths. By default you get three connectors with one example
+each, which is `Detail { connectors: 3, examples: 1 }`.
+
+### The calls
 | Call | What it does |
 |-|-|
 | `add_node(type, name)` | Adds a node. Nodes of different types may share a name. |
@@ -56,10 +72,16 @@ demo/main.stet goes on to blend two patterns and change a link.
 | `explain(pattern, a, b, detail)` | Gives one pair's evidence: its counts, its connectors, and example paths through each. |
 | `count_paths(pattern, a, b)` | Counts paths exactly. `overlap` gives all three counts of the formula. |
 
-Missing data doesn't drag a blend down. If either node of a pair has no paths of its own by a
-pattern, as when an author's papers have no terms, the pair's score is the weighted mean of the other
-patterns, or 0 if none remains. A pattern by which both have paths, but share none, counts as 0. A
-peer has evidence even for a pattern that was left out, where `own` or `peer_own` is then 0.
+A node has to be added before it's linked. A call fails with `NameError` for an unknown node or
+relation, `PatternError` or `BlendError` for a pattern or blend that's refused, and `Overflow` if a
+count that it needs is above 2^63 - 1. A merge fails with `LinkOverflow` if it would add a link's
+count up to more than that, and names the link.
+
+### Blends and missing data
+A blend scores a pair by the weighted mean of several patterns. If either node has no paths of its
+own by a pattern, as when an author's papers have no terms, that pattern is left out of the pair's
+score, which is 0 if none remains. A pattern by which both have paths, but share none, counts as 0.
+A peer has evidence even for a pattern that was left out, where `own` or `peer_own` is then 0.
 
 **Peers with missing data can outrank those with full records,** since a pattern that would have
 lowered their score doesn't count. In one equal blend of venues and terms, the 7% of authors without
@@ -67,119 +89,96 @@ terms took 52% of the top-ten places of the others. Such a peer has evidence who
 though its `own` isn't. (Where `own` is 0, the pattern is left out for every peer alike.) To drop
 them, filter the whole ranking, since filtering a top ten would leave it short:
 
-    ranked = network.blended_peers(blend, "Ann", Size.max_items(), alike.Detail { connectors: 0 })
-    full = ranked.filter(peer => {
-      peer.evidence.all(each => each.overlap.own == 0 or each.overlap.peer_own > 0)
-    })
+```stet
+import local/alike { Blend, Detail, Network, Pattern }
 
-    top_ten = full.first_items(10)
+fn main() {
+  var network = Network()
+  publishes_in = network.add_relation("publishes in", "author", "venue")
+  writes_about = network.add_relation("writes about", "author", "term")
+  network.add_node("venue", "VLDB")
+  for author in ["Ann", "Bo", "Cy"] {
+    network.add_node("author", author)
+    network.set_link(publishes_in, author, "VLDB")
+  }
 
-`explain` then gives the connectors of those that you keep.
+  for (author, term) in [("Ann", "joins"), ("Bo", "graphs")] {
+    network.add_node("term", term)
+    network.set_link(writes_about, author, term)
+  }
+
+  by_venue = Pattern.round_trip([publishes_in.forward()])
+  by_term = Pattern.round_trip([writes_about.forward()])
+  blend = Blend.of([(by_venue, 1.0), (by_term, 1.0)])
+  ranked = network.blended_peers(blend, "Ann", Size.max_items(), Detail { connectors: 0 })
+  Console.print("{ranked[0].name} {ranked[0].score}")  // Cy 1
+
+  full = ranked.filter(peer => {
+    peer.evidence.all(each => each.overlap.own == 0 or each.overlap.peer_own > 0)
+  })
+
+  for peer in full.first_items(10) { Console.print("{peer.name} {peer.score}") }  // Bo 0.5
+}
+```
+
+`explain` then gives the connectors of the peers that you keep.
 
 **A pattern that's left out still takes time, and can still overflow.** Its paths are counted for
 the node and every candidate, even if it's left out of all their scores. So a slow pattern makes the
 whole blend slow, and a count by it that's too large fails the call with `Overflow`. To skip a
 pattern altogether, give it a weight of 0.
 
-A *connector* is a node in the middle of the pattern, such as a venue. The default detail is
-`Detail { connectors: 3, examples: 1 }`, and `examples` is for each connector.
+## Choosing a pattern that's quick
+**Keep the way out to one or two steps, and end it at the first *hub*,** which is a node with many
+links that many paths come to, such as a venue or a term. Longer patterns can do on a small network,
+but **their times don't grow in line with it.** These are the times to find one node's top ten from
+an empty cache, on machines whose speeds differ about twofold.
 
-A call fails with `NameError` for an unknown node or relation, `PatternError` or `BlendError` for a
-pattern or blend that's refused, and `Overflow` if a count that it needs is above 2^63 - 1. A merge
-fails with `LinkOverflow` if it would add a link's count up to more than that, and names the link.
-
-## Speed
-Rows of the sparse products are worked out when they're first needed, and cached, so queries need a
-`var` network. A change to a link drops only the rows that can reach it. But once finding those
-would have cost more than working out a pattern's rows did, it drops them all.
-`Network(cache_limit: n)` bounds the counts in cached rows, and what's kept for busy peers (20
-million in all by default). Each node's own count is kept as well, at about 40 bytes for each
-pattern, and that limit doesn't cover it. No other count is kept from one query to the next, and
-`clear_cache()` frees them all.
-
-A pattern is named here by its way out. Unless they say otherwise, the times are for the 60,000
-papers of test/papers.stet. They come from machines whose speeds differ about twofold.
-
-`links`, `remove_node` and `merge_nodes` take time in line with those nodes' own links. A thousand
-merges and a thousand removals take about 25 ms in all, and the cache sees them as changes to those
-links. A new node takes a removed one's place, so memory goes by the most nodes that there have been
-at once, and not by how many have come and gone. `nodes` looks through the nodes of every type.
-
-Searches share the way back from their middle nodes. A hundred authors' peers take about 0.8 s by
-author-paper-term and 0.3 s by author-paper-venue, and 0.6 s and 0.2 s the second time. If there are
-many middle nodes, and they have few links or their ways back run together, each search follows
-them afresh, as by author-paper-author-paper (25 ms each).
-
-A search counts each candidate's own paths the first time that it meets them, and again after a
-change that they can reach. It follows the paths beyond a *hub* just once for all the candidates. A
-hub is a node on the way out with at least 16 links onward, which many paths come to. What the hubs
-have in common goes in a table, which lasts for that search only, and takes no more hubs once it has
-20 million counts (about 700 MB). So these take as long after a new paper as at first:
-
-| Way out | One search |
-|-|-|
-| author-paper-venue-paper-author | 0.3 s |
-| paper-term-paper-venue | 0.3 s |
-| author-paper-term-paper-author | 1.5 s |
-| author-paper-venue-paper-author-paper | 3.5 s |
-
-Two kinds of search are still quadratic, or worse:
-- **The paths spread widely without hubs.** Each candidate's are then followed separately.
-  paper-author-paper-author-paper takes 5 s at first, and 0.2 s after a new paper.
-- **There are many hubs, and each reaches much of the same wide middle.** The table costs the square
-  of the number of hubs for each middle node, and nodes that it has no room for are followed for
-  each candidate. Through hundreds of terms, paper-term-paper-term-paper takes 8 s, and
-  paper-term-paper-author-paper takes 27 s, both at first and after a new paper.
-  paper-author-paper-term-paper takes about a minute at first.
-
-### Long lists
-With `Detail { connectors: 0 }`, a whole ranking takes about as long as its top ten, by a pattern or
-a blend. **Connectors cost time for each listed peer,** even without examples, since finding them
-follows that peer's paths to the middle. These are from a1000 or p1000, with an empty cache:
-
-| Way out | Peers | Top ten | All, with no connectors | With the default connectors |
+| The paths | Way out | 60,000 papers | A million papers | A million, searched again |
 |-|-|-|-|-|
-| author-paper-venue-paper-author | 17,988 | 0.6 s | 0.6 s | 10 s for 1,000, and 120 s for all |
-| author-paper-term-paper-author | 17,988 | 3 s | 3 s | 46 s for 1,000 |
-| paper-term-paper | 59,999 | 0.8 s | 0.8 s | 2.5 s for 1,000, and 160 s for all |
+| Take one step, or two without hubs | author-paper, paper-author, paper-venue | under 1 ms | under 1 ms | under 1 ms |
+| | paper-term | 9 ms | 80 ms | 13 ms |
+| | paper-author-paper | 13 ms | 15 ms | under 1 ms |
+| | author-paper-author | 13 ms | 70 ms | 1 ms |
+| All go through one hub | paper-venue-paper | under 1 ms | 1 ms | under 1 ms |
+| End at hubs | author-paper-venue | 50 ms | 1.1 s | 40 ms |
+| | author-paper-term | 0.2 s | 5 s | 0.5 s |
+| Spread again after hubs | author-paper-venue-paper | 0.1 s | 7 s | 0.1 s |
+| | author-paper-venue-paper-author | 0.3 s | 20 s | 3 s |
+| | paper-term-paper | 0.3 s | 120 s | 1.3 s |
+| | paper-term-paper-venue | 0.3 s | 160 s | 3 s |
+| | author-paper-term-paper-author | 1.5 s | over 3 minutes | |
+| | author-paper-venue-paper-author-paper | 3.5 s | not timed | |
+| | paper-term-paper-term-paper | 8 s | not timed | |
+| | paper-term-paper-author-paper | 27 s | not timed | |
+| | paper-author-paper-term-paper | about a minute | over 3 minutes | |
+| Spread widely without hubs | author-paper-author-paper | 0.4 s | 8 s | 0.1 s |
+| | paper-author-paper-author-paper | 5 s | 170 s | 0.4 s |
 
-### Busy peers
-A bot, or an author named "Anonymous", can be a peer of everyone. Its paths are followed once and
-cached, so a pair's evidence takes time in line with the paths of its quieter node. In
-test/busy_peers.stet, 100,000 users share 50,000 repos with a bot. Listing everyone's peers takes
-0.8 s by user-repo and 1.5 s by user-repo-team, and explaining each with the bot about 0.6 s.
+The smaller network is test/papers.stet. The last two columns come from slow/million_papers.stet,
+which times any way out with 333,333 authors, 2,500 venues and 50,000 terms. A million papers
+without terms load in about 6 s, and take 1.1 GB.
 
-The cache needs room for about three counts for each node that the bot's way out reaches, and a change
-that those paths can reach has them followed again. A way out that goes on *through* the bot, such
-as user-repo-user-repo, makes every user as busy as it is.
-
-### A million papers
-**Those times don't grow in line with the network.** These are for a million papers that are drawn in
-the same way, with 333,333 authors, 2,500 venues and 50,000 terms. Each search is for the top ten of
-a1000 or p1000, from an empty cache and then again. slow/million_papers.stet times any way out.
-
-| Kind of pattern | Way out | First search | Again |
-|-|-|-|-|
-| Stays quick: one step, or two without hubs | author-paper, paper-author, paper-venue | under 1 ms | under 1 ms |
-| | paper-term | 80 ms | 13 ms |
-| | paper-author-paper | 15 ms | under 1 ms |
-| | author-paper-author | 70 ms | 1 ms |
-| Stays quick: every path goes through one hub | paper-venue-paper | 1 ms | under 1 ms |
-| Seconds: ends at hubs, so has very many candidates | author-paper-venue | 1.1 s | 40 ms |
-| | author-paper-term | 5 s | 0.5 s |
-| Slow: spreads again after thousands of hubs | author-paper-venue-paper | 7 s | 0.1 s |
-| | author-paper-venue-paper-author | 20 s | 3 s |
-| | paper-term-paper | 120 s | 1.3 s |
-| | paper-term-paper-venue | 160 s | 3 s |
-| | author-paper-term-paper-author | stopped after 3 minutes | |
-| | paper-author-paper-term-paper | stopped after 3 minutes | |
-| Slow: spreads widely without hubs | author-paper-author-paper | 8 s | 0.1 s |
-| | paper-author-paper-author-paper | 170 s | 0.4 s |
-
-So at this size, keep to ways out of one or two steps, and end them at the first venue or term. A
-search from another node is only as quick as "Again" once its candidates' own paths have been
-counted. test/large.stet has another million papers, without terms, which load in about 6 s and
-1.1 GB. Its first hundred searches by author-paper-venue average 25 ms, and then 8 ms.
+- **Later searches are quicker** once the cache has their candidates' own counts. On 60,000 papers,
+  a hundred authors' peers take 0.3 s in all by author-paper-venue, and 0.8 s by author-paper-term.
+- **Changes are quick, but may slow the next search.** Listing a node's links, removing it or
+  merging it takes time in line with its own links, so a thousand merges and a thousand removals
+  take about 25 ms. The next search is as quick as if you had changed those links by hand. But a
+  pattern that spreads again after hubs can be as slow after one new paper as at first. `nodes`
+  looks through the nodes of every type.
+- **Connectors take time for each listed peer,** even without examples. With `connectors: 0`, a
+  whole ranking takes about as long as its top ten. With the default, on 60,000 papers, 17,988 peers
+  by author-paper-venue-paper-author take 120 s, 59,999 by paper-term-paper take 160 s, and just
+  1,000 by author-paper-term-paper-author take 46 s.
+- **A busy peer does little harm.** That's one with far more paths than the node, such as a bot.
+  With 100,000 users and a bot in every repo, everyone's peers take 0.8 s by user-repo, and 1.5 s by
+  user-repo-team. That needs room in the cache for about three counts for each node that the bot
+  reaches, and its paths are followed again after a change to them. But a way out that goes on
+  *through* the bot, such as user-repo-user-repo, is slow for every user.
+- **The cache holds up to 20 million counts,** or n with `Network(cache_limit: n)`, and
+  `clear_cache()` frees it. Each node's own count takes another 40 bytes for each pattern, and a
+  search through many hubs can use 700 MB while it runs. Memory goes by the most nodes that there
+  have been at once, and not by how many have come and gone, even with no search between.
 
 ## What's proved
 These hold for every network, whatever was cached or changed before. They don't rule out a slow call
@@ -202,10 +201,10 @@ or a panic.
   of them if `limit` allows. Each is listed once, with the score that the pair would get by itself.
   The highest score comes first, and equal scores go by the bytes of the names.
 - **Evidence.** From `explain`, and for each pattern of each peer, the counts are exact. The
-  connectors are the busiest, in order and as many as were asked for, each with its exact number of
-  paths. Each example goes from the one node through its connector to the other, and follows the
-  pattern along links that exist. A connector has no more examples than were asked for, and at least
-  one if any were.
+  connectors are those with the most paths, in order and as many as were asked for, each with its
+  exact number. Each example goes from the one node through its connector to the other, and follows
+  the pattern along links that exist. A connector has no more examples than were asked for, and at
+  least one if any were.
 - **A fresh network.** If two networks have the same nodes, relations and links, `count_paths` and
   `blended_likeness` give the same answer in both, and `blended_peers` the same names and scores. A
   call that fails in one fails in the other. It doesn't matter how they were built or changed.
@@ -219,8 +218,8 @@ or a panic.
   gives their links to the kept node. No link's count goes down, and a link that touches none of the
   merged nodes doesn't change. A merge that adds counts leaves each relation's total as it was. An
   unknown node is refused before any overflow, and a merge that fails changes nothing.
-- **The cache.** The cached rows, and what's kept for busy peers, never hold more counts than
-  `cache_limit` between them. The limit doesn't cover the own counts that are kept for nodes, the
+- **The cache.** The cache never holds more counts than `cache_limit`, including those that it
+  keeps for busy peers. The limit doesn't cover the own counts that are kept for nodes, the
   record of which links have changed, or the memory that a query uses while it runs.
 - **Patterns.** Every pattern's node types connect. `Pattern.of` accepts a list of steps just when
   it isn't empty, its types connect, and its second half retraces its first. So an odd number of
@@ -228,31 +227,28 @@ or a panic.
 - **Blends.** `Blend.of` accepts a list just when all its patterns compare the same type of node,
   and its weights are finite, none is negative and at least one is above 0.
 
-The network's claims are in alike.stet, and those that compare two calls are in proved.stet.
+The network's claims are in alike.stet, in words that src/network_specs.stet defines. Those that
+compare two calls are in proved.stet.
 
 ## What's only tested
-- Which examples are listed, their order, that there are as many as were asked for, and each one's
-  own `paths`. These are compared with a model that lists every path, on random networks of 4 and of
-  14 names for each type, whose links change.
-- What `links` lists, and that `nodes` repeats no name. Exactly which links the kept node has after
-  a merge, and their counts. That a merge of known nodes succeeds unless a sum is too large, and
-  which node or link a refused merge names. These are compared with the same model.
-- That a pair's score is, to the last bit, the one from a blend of just its remaining patterns. That
-  a node has no peers if no pattern remains, and which blends are equal.
-- Which nodes an overflow names. That a changed network names the same ones as a fresh network, and
-  lists the same evidence, even for a busy peer.
-- The default limit and detail, when `pattern(node_types)` is accepted, which `NameError`,
-  `PatternError` or `BlendError` a refusal gives, and the messages. These have example tests.
-- Which rows a change drops from the cache, and speed. test/hubs.stet puts a limit on the time for
-  networks with hubs in every position, and test/long_patterns.stet on searches by long patterns.
-  test/repeats.stet checks that the cache speeds up a run of searches. The limit on the table of
-  hubs has an example test. test/cleaning.stet limits the time for removals and merges, and
-  test/rolling_window.stet the memory while a million papers come and go. test/long_lists.stet
-  limits the time for whole rankings, and test/busy_peers.stet and test/busy_shapes.stet for busy
-  peers.
-- That a separate project can prove and release, with the example above, with each call alone and
-  with them all. slow/callers.sh checks that. It takes minutes at first, so `stet test` doesn't run
-  it. Run it after any change to the package's code or proofs.
+- **Examples.** A slow model that lists every path checks which examples are listed, their order,
+  that there are as many as were asked for, and each one's own `paths`. It's compared with the
+  package on random networks of 4 and of 14 names for each type, whose links change.
+- **Lists and merges.** The same model checks what `links` lists, that `nodes` repeats no name, and
+  exactly which links and counts the kept node has after a merge. It checks that a merge of known
+  nodes succeeds unless a sum is too large, and which node or link a refused merge names.
+- **Blends.** Tests check that a pair's score is, to the last bit, the one from a blend of just its
+  remaining patterns, that a node has no peers if no pattern remains, and which blends are equal.
+- **Changed networks.** Tests check which nodes an overflow names, and that a changed network names
+  the same ones as a fresh network, and lists the same evidence, even for a busy peer.
+- **Defaults and refusals.** Example tests cover the default limit and detail, when
+  `pattern(node_types)` is accepted, which error a refusal gives, and the messages.
+- **Speed and memory.** The scripts in test/ limit the time for hubs in every position, long
+  patterns, whole rankings, busy peers, removals and merges. They check that the cache speeds up a
+  run of searches, and limit the memory while a million papers come and go. Example tests cover what
+  a change drops from the cache, and the limit on the memory that a search uses for hubs.
+- **Callers.** slow/callers.sh checks that a separate project can prove and release with each of the
+  examples above, with each call alone and with them all, and that the examples print what they say.
 
 ## What's checked at run time
 The proofs are about calls that return, and don't rule out a panic. Indexes, sums and conversions

@@ -25,14 +25,23 @@ quietly stet new "$scratch/caller" tool empty
 cd "$scratch/caller"
 quietly stet add "$package" local/alike
 
-awk '/^```$/ { exit } is_code; /^```stet$/ { is_code = 1 }' "$package/README.md" |
-  release "README.md's example"
+# Releases README.md's first or second example, and compares what it prints with the standard input.
+check_example() {
+  awk -v wanted="$1" '/^```$/ { is_code = 0 } is_code; /^```stet$/ { is_code = ++seen == wanted }' \
+    "$package/README.md" | release "README.md's example $1"
+  out/main </dev/null >"$scratch/printed"
+  diff - "$scratch/printed"
+}
 
-out/main >"$scratch/printed"
-diff - "$scratch/printed" <<'END'
+check_example 1 <<'END'
 Bo 0.8
 venue VLDB: 2 paths
 Ann - p1 - VLDB - p3 - Bo
+END
+
+check_example 2 <<'END'
+Cy 1
+Bo 0.5
 END
 
 calls='network.add_node("author", "Ann")
