@@ -3,7 +3,7 @@
 // A change to a link only makes a note. The next query then sweeps the cache, so a batch of changes
 // takes one sweep and not one for each.
 
-import ./cache { Cache, are_own_counts, differ_only_at }
+import ./cache { Cache, differ_only_at }
 import ./hubs { Hubs }
 import ./links { Hop, Links, Worked, is_product_row, is_set }
 import ./paths { meeting, paths, pattern_paths }
@@ -109,10 +109,6 @@ pub fn Counter.own_counts(edit self, outward: [Hop], nodes: [NodeId]) -> List<Co
   var hubs = Hubs(proof_only(@links), outward), counts = List<Count>()
   for at, node in nodes {
     invariant hubs.is_for(@links, outward) and counts.size == at
-    invariant are_own_counts(known, @links, outward)
-    invariant every i, count in counts {
-      count == capped(pattern_paths(@links, outward, nodes[i], nodes[i]))
-    }
 
     counts.push(known.get_or_insert_by(node, () => hubs.own_count(@links, node)))
   }

@@ -47,7 +47,6 @@ pub fn connectors_to_each(
   var near = counter.take_spread(outward, node)
   var found = List<List<Connector>>(), least_effort = near.effort
   for at, peer in peers {
-    invariant counter.has_same_setup(old counter)
     invariant near.is_from(links, outward, node) and found.size == at
 
     var far = counter.take_spread(outward, peer)

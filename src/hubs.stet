@@ -93,6 +93,8 @@ fn Hubs.follow(edit self, links: Links, from: Place) -> (Route, Int) {
   proof setting_out(links, start, row)
   for layer in from.layer..@outward.size {
     invariant @extends(old self) and every arrival in arrivals { @table.has(arrival) }
+
+    // Each path has either stopped at a hub, or is in the row with the rest of the way to go.
     invariant is_under_way(links, start, arrivals, row, outward[layer..])
 
     spec earlier = arrivals

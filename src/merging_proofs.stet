@@ -91,11 +91,5 @@ proof fn Merge.all_moved(self, links: Links, counts: Map<LinkId, Count>, done: [
   claim every relation: Size {
     total(relation, link => @count_after(links, counts, link))
       == total(relation, link => count_so_far(links, counts, done, link))
-  } by {
-    same_total(
-      relation,
-      link => @count_after(links, counts, link),
-      link => count_so_far(links, counts, done, link),
-    )
   }
 }

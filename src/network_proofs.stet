@@ -60,7 +60,6 @@ proof fn Network.search_by_names(self, blend: Blend, name: Str) {
         and if search.knows_relations() { search.can_score(id) == @can_score(blend, name, peer) }
     }
   } by {
-    @catalog.numbering(node_type)
     prove identical(
       search.part_scores(@catalog.id_of(node_type, peer)),
       @part_scores(blend, name, peer),

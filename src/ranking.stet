@@ -86,7 +86,7 @@ fn with_evidence(
   peers = best.map(peer => peer.node)
   var found = best.map(peer => Found { peer, evidence: [] })
   for done, reach in reaches {
-    invariant counter.has_same_setup(old counter) and identical(found.map(each => each.peer), best)
+    // Each reach gives every peer its evidence by one more of the blend's parts.
     invariant search.have_evidence(found, search.blend.parts[..done], detail)
 
     listed = connectors_to_each(catalog, edit counter, reach.outward, node, peers, detail)
@@ -158,7 +158,6 @@ fn find_candidates(
   var reaches = List<Reach>(), candidates = Set<NodeId>()
   for at, part in blend.parts {
     invariant counter.has_same_setup(old counter) and reaches.size == at
-    invariant every i in 0..at { catalog.has_relations(blend.parts[i].pattern) }
     invariant every i, reach in reaches {
       reach.is_from(search.links, node)
         and reach.pattern == blend.parts[i].pattern

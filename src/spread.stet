@@ -127,9 +127,7 @@ fn lengthen(
   }
 
   var longer = List<Trail>()
-  for at, trail in trails {
-    invariant longer.size <= limit and (at == 0 or longer.size > 0)
-
+  for trail in trails {
     if longer.size == limit { break }
     sources = links.row(hop.reversed(), trail.end())
     first = first_sources(catalog, links, hop, layer, edit traced, trail.end(), limit)

@@ -10,8 +10,6 @@ pub spec fn total(relation: Size, term: fn(LinkId) -> Int) -> Int {
 pub proof fn same_total(relation: Size, f: fn(LinkId) -> Int, g: fn(LinkId) -> Int) {
   require every link: LinkId { link.relation != relation or f(link) == g(link) }
   claim total(relation, f) == total(relation, g)
-
-  total_differs_at(LinkId { relation, from: 0, to: 0 }, f, g)
 }
 
 pub proof fn total_differs_at(at: LinkId, f: fn(LinkId) -> Int, g: fn(LinkId) -> Int) {
@@ -49,9 +47,7 @@ pub proof fn total_differs_at(at: LinkId, f: fn(LinkId) -> Int, g: fn(LinkId) ->
 pub proof fn transfer(a: LinkId, b: LinkId, f: fn(LinkId) -> Int, g: fn(LinkId) -> Int) {
   require a.relation == b.relation, f(a) + f(b) == g(a) + g(b)
   require every link: LinkId { link == a or link == b or f(link) == g(link) }
-  claim every relation: Size { total(relation, f) == total(relation, g) } by {
-    if relation != a.relation { same_total(relation, f, g) }
-  }
+  claim every relation: Size { total(relation, f) == total(relation, g) }
 
   total_differs_at(a, f, link => if link == a { g(a) } else { f(link) })
   total_differs_at(b, g, link => if link == a { g(a) } else { f(link) })
